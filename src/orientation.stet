@@ -1,0 +1,75 @@
+// The eight ways to turn and mirror a square, and the sets of them that a rule can allow.
+
+// A step from a cell to one of its neighbors, along one axis. x grows to the right, and y downward.
+pub type Step = Int where -1 <= it <= 1
+
+// One of the nine places of a three-by-three square, in reading order.
+pub type Place = Int where 0 <= it < 9
+
+pub fn place_at(dx: Step, dy: Step) -> Place { (dy + 1) * 3 + dx + 1 }
+
+pub fn steps_to(place: Place) -> (Step, Step) {
+  claim place_at(result.0, result.1) == place
+
+  (place % 3 - 1, place / 3 - 1)
+}
+
+pub type QuarterTurns = Int where 0 <= it <= 3
+
+// What to do to a pattern, or to its tile, so that it fits a cell: first swap its left and right if
+// it's mirrored, and then turn it clockwise.
+pub data Orientation { is_mirrored: Bool = false, turns: QuarterTurns = 0 }
+
+// Returns where a point ends up, given as its distance right of and below the center.
+pub fn Orientation.move(self, dx: Int, dy: Int) -> (Int, Int) {
+  require dx > Int.min_value() and dy > Int.min_value()
+
+  x = if @is_mirrored { -dx } else { dx }
+  match @turns {
+    0 => (x, dy)
+    1 => (-dy, x)
+    2 => (-x, -dy)
+    else => (dy, -x)
+  }
+}
+
+// Returns the place that ends up at this one.
+internal fn Orientation.source_of(self, place: Place) -> Place {
+  claim @move(steps_to(result).0, steps_to(result).1) == steps_to(place)
+
+  (dx, dy) = steps_to(place)
+  (x, y) = Orientation { turns: (4 - @turns) % 4 }.move(dx, dy)
+  place_at(if @is_mirrored { -x } else { x }, y)
+}
+
+// The ways that a rule's pattern may be turned or mirrored.
+pub type Symmetry =
+  | fixed
+  | half_turn
+  | turn
+  | mirror_left_right
+  | mirror_top_bottom
+  | mirror_both
+  | turn_and_mirror
+
+pub table allows(symmetry: Symmetry, is_mirrored: Bool, turns: QuarterTurns) -> Bool {
+  _                  | false | 0      => true
+  :half_turn         | false | 2      => true
+  :turn              | false | _      => true
+  :mirror_left_right | true  | 0      => true
+  :mirror_top_bottom | true  | 2      => true
+  :mirror_both       | _     | 0 or 2 => true
+  :turn_and_mirror   | _     | _      => true
+  _                  | _     | _      => false
+}
+
+// Returns the orientations that are allowed, in order of preference: those that aren't mirrored
+// come first, and then those with fewer turns.
+pub fn Symmetry.orientations(self) -> List<Orientation> {
+  claim every orientation: Orientation {
+    result.has(orientation) == allows(self, orientation.is_mirrored, orientation.turns)
+  }
+
+  all = List.filled_by(8, i => Orientation { is_mirrored: i >= 4, turns: i % 4 })
+  all.filter(orientation => allows(self, orientation.is_mirrored, orientation.turns))
+}
