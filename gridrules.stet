@@ -3,8 +3,14 @@
 pub module
 
 import ./src/orientation
+import ./src/pattern
 
 pub type QuarterTurns = orientation.QuarterTurns
-
 pub type Orientation = orientation.Orientation
 pub type Symmetry = orientation.Symmetry
+
+pub type Want<Class: Key + Copy> = pattern.Want<Class>
+pub type Legend<Class: Key + Copy> = pattern.Legend<Class>
+pub type Neighborhood<Class: Key + Copy> = pattern.Neighborhood<Class>
+pub type Pattern<Class: Key + Copy> = pattern.Pattern<Class>
+pub type PatternError = pattern.PatternError

@@ -14,6 +14,21 @@ pub fn steps_to(place: Place) -> (Step, Step) {
   (place % 3 - 1, place / 3 - 1)
 }
 
+// Returns what `item_at` gives for each place.
+pub inline fn square_of<T, E>(item_at: fn(Place) -> T fails E) -> [T; 9] fails E {
+  [
+    item_at(0),
+    item_at(1),
+    item_at(2),
+    item_at(3),
+    item_at(4),
+    item_at(5),
+    item_at(6),
+    item_at(7),
+    item_at(8),
+  ]
+}
+
 pub type QuarterTurns = Int where 0 <= it <= 3
 
 // What to do to a pattern, or to its tile, so that it fits a cell: first swap its left and right if

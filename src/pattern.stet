@@ -1,0 +1,75 @@
+// Three-by-three patterns, whose places require, forbid or ignore classes of cell.
+
+import ./orientation { Orientation, square_of }
+
+// What a pattern asks of the cell at one of its places.
+pub type Want<Class: Key + Copy> = anything | one_of(List<Class>) | none_of(List<Class>)
+
+pub fn Want.accepts(self, class: Class) -> Bool {
+  match self {
+    :anything => true
+    :one_of(classes) => classes.has(class)
+    :none_of(classes) => not classes.has(class)
+  }
+}
+
+// Returns the classes that are named, whether they're required or forbidden.
+internal fn Want.named(self) -> [Class] {
+  match self {
+    :anything => []
+    :one_of(classes) | :none_of(classes) => classes[..]
+  }
+}
+
+internal fn Want.accepts_unnamed(self) -> Bool { self is not :one_of(_) }
+
+// Compares what two wants mean, so the order of their classes and any repeats don't matter.
+fn Want.is_same_as(self, other: Want<Class>) -> Bool {
+  @accepts_unnamed() == other.accepts_unnamed() and Set.of(@named()) == Set.of(other.named())
+}
+
+// The classes of a cell and its eight neighbors, in reading order. The cell itself is at index 4.
+pub type Neighborhood<Class: Key + Copy> = [Class; 9]
+
+// The wants are in reading order, as a Neighborhood is.
+pub data Pattern<Class: Key + Copy> { wants: [Want<Class>; 9] }
+
+pub fn Pattern.fits(self, neighborhood: Neighborhood<Class>) -> Bool {
+  every place in 0..9 { @wants[place].accepts(neighborhood[place]) }
+}
+
+// Returns the pattern as it is after it's been mirrored and turned.
+pub fn Pattern.oriented(self, orientation: Orientation) -> Pattern<Class> {
+  Pattern { wants: square_of(place => @wants[orientation.source_of(place)]) }
+}
+
+internal fn Pattern.is_same_as(self, other: Pattern<Class>) -> Bool {
+  every place in 0..9 { @wants[place].is_same_as(other.wants[place]) }
+}
+
+pub type PatternError = not_three_by_three | unknown_symbol(Char)
+
+PatternError is Shown {
+  fn text(self) -> Text {
+    match self {
+      :not_three_by_three => "a pattern needs three rows of three symbols"
+      :unknown_symbol(symbol) => "the legend doesn't have the symbol '{symbol}'"
+    }
+  }
+}
+
+// What each symbol in a pattern's picture stands for.
+pub type Legend<Class: Key + Copy> = Map<Char, Want<Class>>
+
+// Reads a picture such as "?#? .## ?.?", whose three rows are separated by spaces or line breaks.
+pub fn Pattern.parse(picture: Str, legend: Legend<Class>) -> Pattern<Class> fails PatternError {
+  rows = picture.words().map(row => row.char_list())
+  if rows.size != 3 or rows.any(row => row.size != 3) { fail :not_three_by_three }
+
+  wants = square_of(place => {
+    symbol = rows[place / 3][place % 3]
+    legend.get(symbol) else fail PatternError.unknown_symbol(symbol)
+  })
+
+  Pattern { wants }
+}
