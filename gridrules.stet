@@ -4,6 +4,7 @@ pub module
 
 import ./src/orientation
 import ./src/pattern
+import ./src/rules
 
 pub type QuarterTurns = orientation.QuarterTurns
 pub type Orientation = orientation.Orientation
@@ -14,3 +15,8 @@ pub type Legend<Class: Key + Copy> = pattern.Legend<Class>
 pub type Neighborhood<Class: Key + Copy> = pattern.Neighborhood<Class>
 pub type Pattern<Class: Key + Copy> = pattern.Pattern<Class>
 pub type PatternError = pattern.PatternError
+
+pub type Rule<Class: Key + Copy, Outcome: Owned + Equal + Copy> = rules.Rule<Class, Outcome>
+pub type RuleSet<Class: Key + Copy, Outcome: Owned + Equal + Copy> = rules.RuleSet<Class, Outcome>
+pub type Variant<Class: Key + Copy, Outcome: Owned + Equal + Copy> = rules.Variant<Class, Outcome>
+pub type Pick<Outcome: Owned + Equal + Copy> = rules.Pick<Outcome>

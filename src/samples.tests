@@ -1,7 +1,9 @@
 // Helpers that the other tests share. Their classes are Chars, so that pictures can show them.
 
-import ./orientation { square_of }
-import ./pattern { Legend, Neighborhood, Pattern }
+import random
+import ./orientation { Symmetry, square_of }
+import ./pattern { Legend, Neighborhood, Pattern, Want }
+import ./rules { Rule }
 
 pub fn legend() -> Legend<Char> {
   var symbols = Legend<Char>()
@@ -16,6 +18,37 @@ pub fn legend() -> Legend<Char> {
 pub fn pattern_of(picture: Str) -> Pattern<Char> { Pattern.parse(picture, legend()) }
 
 pub fn neighborhood_of(picture: Str) -> Neighborhood<Char> {
-  classes = picture.replace(" ", "").char_list()
-  square_of(place => classes[place])
+  symbols = picture.replace(" ", "").char_list()
+  square_of(place => symbols[place])
+}
+
+pub fn rule_of(
+  picture: Str,
+  outcome: Int,
+  symmetry: Symmetry = :fixed,
+  priority: Int = 0,
+) -> Rule<Char, Int> {
+  Rule { pattern: pattern_of(picture), outcome, symmetry, priority }
+}
+
+// No random rule names the last class.
+const classes = ['#', '.', '~', 'z']
+
+pub fn random_class(edit rng: random.Rng) -> Char { classes[rng.below(4)] }
+
+fn random_want(edit rng: random.Rng, strictness: Int) -> Want<Char> {
+  if rng.below(9) >= strictness { return :anything }
+  named = List.filled_by(rng.below(4), _ => classes[rng.below(3)])
+  if rng.below(2) == 0 { :one_of(named) } else { :none_of(named) }
+}
+
+// With few outcomes and priorities, rules often share them. The more rules there are, the stricter
+// they are, so that late ones win too and some cells get nothing.
+pub fn random_rules(edit rng: random.Rng, count: Int) -> List<Rule<Char, Int>> {
+  List.filled_by(count, _ => Rule {
+    pattern: Pattern { wants: square_of(_ => random_want(edit rng, min(3 + count / 2, 9))) },
+    outcome: rng.below(3),
+    symmetry: Symmetry.all[rng.below(Symmetry.all.size)],
+    priority: rng.below(3) - 1,
+  })
 }

@@ -1,0 +1,50 @@
+// A slow, plain version of the package, written from the spec. It uses the package's data types,
+// but calls none of its code.
+
+import ./orientation { Orientation, Symmetry }
+import ./pattern { Want }
+import ./rules { Pick, Rule }
+
+// Returns the mirrorings and turns that a symmetry allows, with the preferred ones first.
+fn moves(symmetry: Symmetry) -> List<(Bool, Int)> {
+  match symmetry {
+    :fixed => [(false, 0)]
+    :half_turn => [(false, 0), (false, 2)]
+    :turn => [(false, 0), (false, 1), (false, 2), (false, 3)]
+    :mirror_left_right => [(false, 0), (true, 0)]
+    :mirror_top_bottom => [(false, 0), (true, 2)]
+    :mirror_both => [(false, 0), (false, 2), (true, 0), (true, 2)]
+    :turn_and_mirror => moves(:turn) + [(true, 0), (true, 1), (true, 2), (true, 3)]
+  }
+}
+
+// Returns the index that each place's want has in the pattern as it was written.
+fn arranged(is_mirrored: Bool, turns: Int) -> [Int; 9] {
+  var s = if is_mirrored { [2, 1, 0, 5, 4, 3, 8, 7, 6] } else { [0, 1, 2, 3, 4, 5, 6, 7, 8] }
+  for _ in 0..turns { s = [s[6], s[3], s[0], s[7], s[4], s[1], s[8], s[5], s[2]] }
+  s
+}
+
+fn is_met(want: Want<Char>, class: Char) -> Bool {
+  match want {
+    :anything => true
+    :one_of(classes) => classes.any(named => named == class)
+    :none_of(classes) => classes.all(named => named != class)
+  }
+}
+
+pub fn pick(rules: [Rule<Char, Int>], around: [Char]) -> Pick<Int>? {
+  var best: Pick<Int>? = none, best_priority = 0
+  for rule in rules {
+    for (is_mirrored, turns) in moves(rule.symmetry) {
+      order = arranged(is_mirrored, turns)
+      fits = every place in 0..9 { is_met(rule.pattern.wants[order[place]], around[place]) }
+      if fits and (best is none or rule.priority > best_priority) {
+        best = Pick { outcome: rule.outcome, orientation: Orientation { is_mirrored, turns } }
+        best_priority = rule.priority
+      }
+    }
+  }
+
+  best
+}

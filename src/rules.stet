@@ -1,0 +1,60 @@
+// Rules, the variants that their symmetries give, and the choice among those that fit.
+
+import ./orientation { Orientation, Symmetry }
+import ./pattern { Neighborhood, Pattern }
+
+// Of the rules that fit a cell, the one with the highest priority wins, and then the earliest.
+pub data Rule<Class: Key + Copy, Outcome: Owned + Equal + Copy> {
+  pattern: Pattern<Class>,
+  outcome: Outcome,
+  symmetry: Symmetry = :fixed,
+  priority: Int = 0,
+}
+
+// What a cell gets: a rule's outcome, and the orientation in which the rule's pattern fits.
+pub data Pick<Outcome: Owned + Equal + Copy> { outcome: Outcome, orientation: Orientation }
+
+// A rule in one orientation. `rule` is its index in the list that the RuleSet was made from.
+pub data Variant<Class: Key + Copy, Outcome: Owned + Equal + Copy> {
+  rule: Size,
+  priority: Int,
+  pattern: Pattern<Class>,
+  pick: Pick<Outcome>,
+}
+
+// The variants are in the order in which they're tried.
+pub type RuleSet<Class: Key + Copy, Outcome: Owned + Equal + Copy> {
+  pub readonly variants: List<Variant<Class, Outcome>>,
+}
+
+pub fn RuleSet.new(rules: [Rule<Class, Outcome>]) -> RuleSet<Class, Outcome> {
+  var variants = List<Variant<Class, Outcome>>()
+  for index, rule in rules { variants.append(rule.variants(index)) }
+
+  // The sort is stable, which is what settles ties.
+  variants.sort_with((a, b) => a.priority > b.priority)
+  RuleSet { variants }
+}
+
+// Returns a variant for each different pattern that the symmetry gives, in the first orientation
+// that gives it.
+fn Rule.variants(self, index: Size) -> List<Variant<Class, Outcome>> {
+  var variants = List<Variant<Class, Outcome>>()
+  for orientation in @symmetry.orientations() {
+    pattern = @pattern.oriented(orientation)
+    if variants.any(earlier => earlier.pattern.is_same_as(pattern)) { continue }
+
+    pick = Pick { outcome: @outcome, orientation }
+    variants.push(Variant { rule: index, priority: @priority, pattern, pick })
+  }
+
+  variants
+}
+
+// Returns what the cell at the center of a neighborhood gets, or none if no rule fits.
+pub fn RuleSet.pick(self, neighborhood: Neighborhood<Class>) -> read Pick<Outcome>? {
+  from self
+
+  winner = try @variants.find_where(variant => variant.pattern.fits(neighborhood))
+  @variants[winner].pick
+}

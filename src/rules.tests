@@ -1,0 +1,85 @@
+import random
+import ./model
+import ./orientation { square_of }
+import ./samples { neighborhood_of, random_class, random_rules, rule_of }
+
+fn outcome_for(rules: [Rule<Char, Int>], picture: Str) -> Int? {
+  RuleSet.new(rules).pick(neighborhood_of(picture))?.outcome
+}
+
+fn orientation_for(rule: Rule<Char, Int>, picture: Str) -> Orientation? {
+  RuleSet.new([rule]).pick(neighborhood_of(picture))?.orientation
+}
+
+fn variant_count(picture: Str, symmetry: Symmetry) -> Int {
+  RuleSet.new([rule_of(picture, 0, symmetry)]).variants.size
+}
+
+test "the highest priority wins, wherever it's listed" {
+  low = rule_of("??? ??? ???", 1, priority: Int.min_value())
+  high = rule_of("??? ?#? ???", 2, priority: Int.max_value())
+  rules = each([low, high], [high, low])
+  expect outcome_for(rules, "... .#. ...") == 2
+  expect outcome_for(rules, "... ... ...") == 1
+}
+
+test "the earlier rule wins a tie, even if it has to be turned" {
+  turned = rule_of("?#? ??? ???", 1, :turn)
+  upright = rule_of("??? #?? ???", 2)
+  expect outcome_for([turned, upright], "... #.. ...") == 1
+  expect outcome_for([upright, turned], "... #.. ...") == 2
+}
+
+test "a cell that no rule fits gets nothing" {
+  expect outcome_for([], "... ... ...") is none
+  expect outcome_for([rule_of("?#? ??? ???", 1)], "... ..# ...") is none
+}
+
+test "the orientation says how the pattern was moved to fit" {
+  hook = rule_of("##x xxx xxx", 1, :turn_and_mirror)
+  expect orientation_for(hook, "##. ... ...") == Orientation {}
+  expect orientation_for(hook, "..# ..# ...") == Orientation { turns: 1 }
+  expect orientation_for(hook, ".## ... ...") == Orientation { is_mirrored: true }
+  expect orientation_for(hook, "... ..# ..#") == Orientation { is_mirrored: true, turns: 1 }
+  expect orientation_for(Rule { ..hook, symmetry: :turn }, ".## ... ...") is none
+}
+
+test "a turn is preferred to a mirror image" {
+  end = rule_of("?x? #?x ?x?", 1, :turn_and_mirror)
+  expect orientation_for(end, "... ..# ...") == Orientation { turns: 2 }
+}
+
+test "a symmetric pattern counts once" {
+  expect variant_count("?#? ### ?#?", :turn_and_mirror) == 1
+  expect variant_count("?#? x#x ?#?", :turn_and_mirror) == 2
+  expect variant_count("?#? x## ?x?", :turn_and_mirror) == 4
+  expect variant_count("##? ??? ?##", :turn) == 2
+  expect variant_count("##? ??? ?##", :turn_and_mirror) == 4
+  expect variant_count("##? ??? ???", :turn_and_mirror) == 8
+  expect variant_count("?#? ??? ???", :mirror_left_right) == 1
+  expect variant_count("?#? ??? ???", :mirror_top_bottom) == 2
+}
+
+test "a pattern is symmetric however its classes were written" {
+  var rule = rule_of("??? ??? ???", 1, :half_turn)
+  rule.pattern.wants[1] = :one_of(['#', '.'])
+  rule.pattern.wants[7] = :one_of(['.', '#', '.'])
+  rule.pattern.wants[3] = :none_of([])
+  expect RuleSet.new([rule]).variants.size == 1
+}
+
+test "variants are listed in the order that they're tried" {
+  rules = RuleSet.new([rule_of("?#? ??? ???", 7, :half_turn), rule_of("??? ??? ???", 8, :turn, 1)])
+  expect rules.variants.map(variant => (variant.rule, variant.pick.orientation.turns))
+    == [(1, 0), (0, 0), (0, 2)]
+}
+
+test "a rule set picks what the model does" (seed: u64) {
+  var rng = random.new(seed)
+  rules = random_rules(edit rng, rng.below(60))
+  rule_set = RuleSet.new(rules)
+  for _ in 0..20 {
+    around = square_of(_ => random_class(edit rng))
+    expect rule_set.pick(around) == model.pick(rules, around)
+  }
+}
