@@ -2,6 +2,7 @@
 
 pub module
 
+import ./src/grid
 import ./src/orientation
 import ./src/pattern
 import ./src/rules
@@ -20,3 +21,11 @@ pub type Rule<Class: Key + Copy, Outcome: Owned + Equal + Copy> = rules.Rule<Cla
 pub type RuleSet<Class: Key + Copy, Outcome: Owned + Equal + Copy> = rules.RuleSet<Class, Outcome>
 pub type Variant<Class: Key + Copy, Outcome: Owned + Equal + Copy> = rules.Variant<Class, Outcome>
 pub type Pick<Outcome: Owned + Equal + Copy> = rules.Pick<Outcome>
+
+pub type Grid<Class: Key + Copy> = grid.Grid<Class>
+pub type GridError = grid.GridError
+pub type Edge<Class: Key + Copy> = grid.Edge<Class>
+pub type Edges<Class: Key + Copy> = grid.Edges<Class>
+
+// Reads a picture that has a line for each row, and a character for each cell. Spaces are cells.
+pub fn parse_grid(picture: Str) -> Grid<Char> fails GridError { grid.parse_grid(picture) }

@@ -1,6 +1,7 @@
 // A slow, plain version of the package, written from the spec. It uses the package's data types,
 // but calls none of its code.
 
+import ./grid { Edge, Edges }
 import ./orientation { Orientation, Symmetry }
 import ./pattern { Want }
 import ./rules { Pick, Rule }
@@ -47,4 +48,30 @@ pub fn pick(rules: [Rule<Char, Int>], around: [Char]) -> Pick<Int>? {
   }
 
   best
+}
+
+// Adds an item at each end of a row, or a row at each end of a grid.
+fn padded<T: Owned + Copy>(items: [T], edge: Edge<Char>, filled: fn(Char) -> T) -> List<T> {
+  (first, last) = (items[0], items[items.size - 1])
+  (before, after) = match edge {
+    :fill(class) => (filled(class), filled(class))
+    :extend => (copy first, copy last)
+    :wrap => (copy last, copy first)
+  }
+
+  var all = copy items
+  all.insert(0, before)
+  all.push(after)
+  all
+}
+
+// Returns each cell's neighborhood, in reading order, by first drawing a border around the grid.
+pub fn neighborhoods(cells: [Char], width: Int, edges: Edges<Char>) -> List<List<Char>> {
+  if cells.is_empty() { return [] }
+  wide = cells.chunks(width).map(row => padded(row, edges.left_right, class => class))
+  rows = padded(wide, edges.top_bottom, class => List.filled(width + 2, class))
+  List.filled_by(cells.size, index => {
+    (x, y) = (index % width, index / width)
+    rows[y..y + 3].flat_map(row => copy row[x..x + 3])
+  })
 }

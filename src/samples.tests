@@ -1,6 +1,7 @@
 // Helpers that the other tests share. Their classes are Chars, so that pictures can show them.
 
 import random
+import ./grid { Edge, Edges, Grid }
 import ./orientation { Symmetry, square_of }
 import ./pattern { Legend, Neighborhood, Pattern, Want }
 import ./rules { Rule }
@@ -51,4 +52,22 @@ pub fn random_rules(edit rng: random.Rng, count: Int) -> List<Rule<Char, Int>> {
     symmetry: Symmetry.all[rng.below(Symmetry.all.size)],
     priority: rng.below(3) - 1,
   })
+}
+
+// Grids with no cells, or only a row or two, are common, since that's where the edges meet.
+pub fn random_grid(edit rng: random.Rng) -> Grid<Char> {
+  (width, height) = (rng.below(7), rng.below(7))
+  Grid.new(width, height, List.filled_by(width * height, _ => random_class(edit rng)))
+}
+
+fn random_edge(edit rng: random.Rng) -> Edge<Char> {
+  match rng.below(3) {
+    0 => :fill(random_class(edit rng))
+    1 => :extend
+    else => :wrap
+  }
+}
+
+pub fn random_edges(edit rng: random.Rng) -> Edges<Char> {
+  Edges { left_right: random_edge(edit rng), top_bottom: random_edge(edit rng) }
 }

@@ -1,0 +1,107 @@
+// A rectangle of cells, and the policies for what lies past its edges.
+
+import ./orientation { Step, square_of, steps_to }
+import ./pattern { Neighborhood }
+
+// The cells are in reading order. (0, 0) is the top left one.
+pub type Grid<Class: Key + Copy> {
+  pub readonly width: Size,
+  pub readonly height: Size,
+  pub readonly cells: List<Class>,
+} where cells.size == width * height
+
+pub type GridError = wrong_cell_count | uneven_row(Int) | outside(Int, Int)
+
+GridError is Shown {
+  fn text(self) -> Text {
+    match self {
+      :wrong_cell_count => "the number of cells isn't the width times the height"
+      :uneven_row(y) => "row {y} isn't as long as row 0"
+      :outside(x, y) => "({x}, {y}) is outside the grid"
+    }
+  }
+}
+
+pub fn Grid.new(width: Int, height: Int, take cells: List<Class>) -> Grid<Class> fails GridError {
+  columns = Size.of(width) else fail :wrong_cell_count
+  rows = Size.of(height) else fail :wrong_cell_count
+  if columns.checked_mul(rows) != cells.size { fail :wrong_cell_count }
+  Grid { width: columns, height: rows, cells }
+}
+
+pub fn Grid.filled(width: Size, height: Size, class: Class) -> Grid<Class> {
+  Grid { width, height, cells: List.filled(width * height, class) }
+}
+
+pub fn Grid.of_rows(rows: [List<Class>]) -> Grid<Class> fails GridError {
+  width = rows.first()?.size else 0
+  if rows.find_where(row => row.size != width) is some(y) { fail :uneven_row(y) }
+  Grid.new(width, rows.size, rows.flat_map(row => row))
+}
+
+pub fn parse_grid(picture: Str) -> Grid<Char> fails GridError {
+  Grid.of_rows(picture.lines().map(line => line.char_list()))
+}
+
+// Returns a grid of the same shape, as when tiles or characters are sorted into classes.
+pub fn Grid.map<Class: Key + Copy, Other: Key + Copy, E>(
+  self,
+  convert: fn(Class) -> Other fails E,
+) -> Grid<Other> fails E {
+  Grid { width: @width, height: @height, cells: @cells.map(convert) }
+}
+
+pub fn Grid.has(self, x: Int, y: Int) -> Bool { 0 <= x < @width and 0 <= y < @height }
+
+internal fn Grid.index_of(self, x: Int, y: Int) -> Size {
+  require @has(x, y)
+
+  y * @width + x
+}
+
+pub fn Grid.at(self, x: Int, y: Int) -> read Class {
+  require @has(x, y)
+
+  @cells[@index_of(x, y)]
+}
+
+pub fn Grid.set(edit self, x: Int, y: Int, take class: Class) {
+  require @has(x, y)
+
+  @cells[@index_of(x, y)] = class
+}
+
+// What a pattern sees past an edge: cells of one class, copies of the nearest cell, or the cells
+// at the opposite edge.
+pub type Edge<Class: Key + Copy> = fill(Class) | extend | wrap
+
+// What's found a step away along one axis: a row or column of the grid, or the edge's filling.
+internal type Reached<Class: Key + Copy> = line(Size) | filling(Class)
+
+internal fn Edge.reach(self, at: Int, step: Step, size: Size) -> Reached<Class> {
+  require 0 <= at < size
+
+  if 0 <= at + step < size { return :line(at + step) }
+  match self {
+    :fill(class) => :filling(class)
+    :extend => :line(at)
+    :wrap => :line(if step < 0 { size - 1 } else { 0 })
+  }
+}
+
+// If both are filled, the four places past the corners are filled as the top and bottom are.
+pub data Edges<Class: Key + Copy> { left_right: Edge<Class>, top_bottom: Edge<Class> }
+
+pub fn Edges.all(edge: Edge<Class>) -> Edges<Class> { Edges { left_right: edge, top_bottom: edge } }
+
+pub fn Grid.neighborhood(self, x: Int, y: Int, edges: Edges<Class>) -> Neighborhood<Class> {
+  require @has(x, y)
+
+  square_of(place => {
+    (dx, dy) = steps_to(place)
+    match (edges.left_right.reach(x, dx, @width), edges.top_bottom.reach(y, dy, @height)) {
+      (:line(column), :line(row)) => copy @at(column, row)
+      (_, :filling(class)) | (:filling(class), _) => class
+    }
+  })
+}

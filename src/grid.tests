@@ -1,0 +1,60 @@
+import random
+import ./model
+import ./samples { neighborhood_of, random_edges, random_grid }
+
+fn letters() -> Grid<Char> { parse_grid("abcd\nefgh\nijkl") }
+
+test "a picture is read row by row" {
+  grid = parse_grid("é b\r\ncde\n")
+  expect (grid.width, grid.height) == (3, 2)
+  expect grid.at(0, 0) == 'é' and grid.at(1, 0) == ' ' and grid.at(2, 1) == 'e'
+  expect parse_grid("").cells.is_empty()
+}
+
+test "rows of different lengths are refused" {
+  expect parse_grid("ab\nab\na") fails :uneven_row(2)
+  expect "{GridError.uneven_row(2)}" == "row 2 isn't as long as row 0"
+}
+
+test "a size that doesn't match the cells is refused" {
+  (width, height) = each((2, 3), (-2, -2), (0, 4), (1 << 40, 1 << 40), (Int.max_value(), 1))
+  expect Grid<Int>.new(width, height, [1, 2, 3, 4]) fails :wrong_cell_count
+}
+
+test "a cell can be set, and a grid converted" {
+  var grid = Grid<Int>.filled(3, 2, 0)
+  grid.set(1, 1, 5)
+  expect grid.map(n => n > 0).cells == [false, false, false, false, true, false]
+  expect grid.has(2, 1) and not grid.has(3, 1) and not grid.has(2, 2) and not grid.has(-1, 0)
+}
+
+test "the edges don't matter to an inner cell" {
+  edges = Edges<Char>.all(each(Edge<Char>.fill('.'), Edge<Char>.extend, Edge<Char>.wrap))
+  expect letters().neighborhood(2, 1, edges) == neighborhood_of("bcd fgh jkl")
+}
+
+test "each policy says what's past a corner" {
+  expect letters().neighborhood(0, 0, Edges.all(:fill('.'))) == neighborhood_of("... .ab .ef")
+  expect letters().neighborhood(0, 0, Edges.all(:extend)) == neighborhood_of("aab aab eef")
+  expect letters().neighborhood(0, 0, Edges.all(:wrap)) == neighborhood_of("lij dab hef")
+  expect letters().neighborhood(3, 2, Edges.all(:wrap)) == neighborhood_of("ghe kli cda")
+}
+
+test "the two axes can have different policies" {
+  tube = Edges<Char> { left_right: :wrap, top_bottom: :fill('.') }
+  expect letters().neighborhood(3, 0, tube) == neighborhood_of("... cda ghe")
+  framed = Edges<Char> { left_right: :fill('|'), top_bottom: :fill('-') }
+  expect letters().neighborhood(0, 2, framed) == neighborhood_of("|ef |ij ---")
+}
+
+test "a lone cell that wraps is its own neighbor" {
+  expect parse_grid("a").neighborhood(0, 0, Edges.all(:wrap)) == neighborhood_of("aaa aaa aaa")
+}
+
+test "neighborhoods are the model's" (seed: u64) {
+  var rng = random.new(seed)
+  (grid, edges) = (random_grid(edit rng), random_edges(edit rng))
+  for index, expected in model.neighborhoods(grid.cells, grid.width, edges) {
+    expect grid.neighborhood(index % grid.width, index / grid.width, edges)[..] == expected
+  }
+}
