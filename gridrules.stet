@@ -6,6 +6,7 @@ import ./src/grid
 import ./src/orientation
 import ./src/pattern
 import ./src/rules
+import ./src/tiling
 
 pub type QuarterTurns = orientation.QuarterTurns
 pub type Orientation = orientation.Orientation
@@ -29,3 +30,5 @@ pub type Edges<Class: Key + Copy> = grid.Edges<Class>
 
 // Reads a picture that has a line for each row, and a character for each cell. Spaces are cells.
 pub fn parse_grid(picture: Str) -> Grid<Char> fails GridError { grid.parse_grid(picture) }
+
+pub type Tiling<Class: Key + Copy, Outcome: Owned + Equal + Copy> = tiling.Tiling<Class, Outcome>

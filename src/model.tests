@@ -75,3 +75,12 @@ pub fn neighborhoods(cells: [Char], width: Int, edges: Edges<Char>) -> List<List
     rows[y..y + 3].flat_map(row => copy row[x..x + 3])
   })
 }
+
+pub fn picks(
+  rules: [Rule<Char, Int>],
+  cells: [Char],
+  width: Int,
+  edges: Edges<Char>,
+) -> List<Pick<Int>?> {
+  neighborhoods(cells, width, edges).map(around => pick(rules, around))
+}

@@ -55,6 +55,16 @@ fn Rule.variants(self, index: Size) -> List<Variant<Class, Outcome>> {
 pub fn RuleSet.pick(self, neighborhood: Neighborhood<Class>) -> read Pick<Outcome>? {
   from self
 
-  winner = try @variants.find_where(variant => variant.pattern.fits(neighborhood))
-  @variants[winner].pick
+  @pick_of(@winner(neighborhood))
+}
+
+// The index of the variant that wins, or none. It's kept for each cell, so it's narrow.
+internal type Winner = u32?
+
+internal fn RuleSet.winner(self, neighborhood: Neighborhood<Class>) -> Winner {
+  u32(try @variants.find_where(variant => variant.pattern.fits(neighborhood)))
+}
+
+internal fn RuleSet.pick_of(self, winner: Winner) -> read Pick<Outcome>? {
+  @variants[try winner].pick
 }
