@@ -4,7 +4,7 @@ import ./orientation { Step, square_of, steps_to }
 import ./pattern { Neighborhood }
 
 // The cells are in reading order. (0, 0) is the top left one.
-pub type Grid<Class: Key + Copy> {
+pub type Grid<Class: Owned + Key + Copy> {
   pub readonly width: Size,
   pub readonly height: Size,
   pub readonly cells: List<Class>,
@@ -44,7 +44,7 @@ pub fn parse_grid(picture: Str) -> Grid<Char> fails GridError {
 }
 
 // Returns a grid of the same shape, as when tiles or characters are sorted into classes.
-pub fn Grid.map<Class: Key + Copy, Other: Key + Copy, E>(
+pub fn Grid.map<Class: Owned + Key + Copy, Other: Owned + Key + Copy, E>(
   self,
   convert: fn(Class) -> Other fails E,
 ) -> Grid<Other> fails E {
@@ -57,6 +57,12 @@ internal fn Grid.index_of(self, x: Int, y: Int) -> Size {
   require @has(x, y)
 
   y * @width + x
+}
+
+internal fn Grid.position_of(self, index: Size) -> (Size, Size) {
+  require index < @cells.size
+
+  (index % @width, index / @width)
 }
 
 pub fn Grid.at(self, x: Int, y: Int) -> read Class {
@@ -73,10 +79,10 @@ pub fn Grid.set(edit self, x: Int, y: Int, take class: Class) {
 
 // What a pattern sees past an edge: cells of one class, copies of the nearest cell, or the cells
 // at the opposite edge.
-pub type Edge<Class: Key + Copy> = fill(Class) | extend | wrap
+pub type Edge<Class: Owned + Key + Copy> = fill(Class) | extend | wrap
 
 // What's found a step away along one axis: a row or column of the grid, or the edge's filling.
-internal type Reached<Class: Key + Copy> = line(Size) | filling(Class)
+internal type Reached<Class: Owned + Key + Copy> = line(Size) | filling(Class)
 
 internal fn Edge.reach(self, at: Int, step: Step, size: Size) -> Reached<Class> {
   require 0 <= at < size
@@ -90,7 +96,7 @@ internal fn Edge.reach(self, at: Int, step: Step, size: Size) -> Reached<Class> 
 }
 
 // If both are filled, the four places past the corners are filled as the top and bottom are.
-pub data Edges<Class: Key + Copy> { left_right: Edge<Class>, top_bottom: Edge<Class> }
+pub data Edges<Class: Owned + Key + Copy> { left_right: Edge<Class>, top_bottom: Edge<Class> }
 
 pub fn Edges.all(edge: Edge<Class>) -> Edges<Class> { Edges { left_right: edge, top_bottom: edge } }
 

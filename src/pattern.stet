@@ -3,7 +3,7 @@
 import ./orientation { Orientation, square_of }
 
 // What a pattern asks of the cell at one of its places.
-pub type Want<Class: Key + Copy> = anything | one_of(List<Class>) | none_of(List<Class>)
+pub type Want<Class: Owned + Key + Copy> = anything | one_of(List<Class>) | none_of(List<Class>)
 
 pub fn Want.accepts(self, class: Class) -> Bool {
   match self {
@@ -29,10 +29,10 @@ fn Want.is_same_as(self, other: Want<Class>) -> Bool {
 }
 
 // The classes of a cell and its eight neighbors, in reading order. The cell itself is at index 4.
-pub type Neighborhood<Class: Key + Copy> = [Class; 9]
+pub type Neighborhood<Class: Owned + Key + Copy> = [Class; 9]
 
 // The wants are in reading order, as a Neighborhood is.
-pub data Pattern<Class: Key + Copy> { wants: [Want<Class>; 9] }
+pub data Pattern<Class: Owned + Key + Copy> { wants: [Want<Class>; 9] }
 
 pub fn Pattern.fits(self, neighborhood: Neighborhood<Class>) -> Bool {
   every place in 0..9 { @wants[place].accepts(neighborhood[place]) }
@@ -59,7 +59,7 @@ PatternError is Shown {
 }
 
 // What each symbol in a pattern's picture stands for.
-pub type Legend<Class: Key + Copy> = Map<Char, Want<Class>>
+pub type Legend<Class: Owned + Key + Copy> = Map<Char, Want<Class>>
 
 // Reads a picture such as "?#? .## ?.?", whose three rows are separated by spaces or line breaks.
 pub fn Pattern.parse(picture: Str, legend: Legend<Class>) -> Pattern<Class> fails PatternError {

@@ -4,7 +4,7 @@ import ./orientation { Orientation, Symmetry }
 import ./pattern { Neighborhood, Pattern }
 
 // Of the rules that fit a cell, the one with the highest priority wins, and then the earliest.
-pub data Rule<Class: Key + Copy, Outcome: Owned + Equal + Copy> {
+pub data Rule<Class: Owned + Key + Copy, Outcome: Owned + Equal + Copy> {
   pattern: Pattern<Class>,
   outcome: Outcome,
   symmetry: Symmetry = :fixed,
@@ -15,7 +15,7 @@ pub data Rule<Class: Key + Copy, Outcome: Owned + Equal + Copy> {
 pub data Pick<Outcome: Owned + Equal + Copy> { outcome: Outcome, orientation: Orientation }
 
 // A rule in one orientation. `rule` is its index in the list that the RuleSet was made from.
-pub data Variant<Class: Key + Copy, Outcome: Owned + Equal + Copy> {
+pub data Variant<Class: Owned + Key + Copy, Outcome: Owned + Equal + Copy> {
   rule: Size,
   priority: Int,
   pattern: Pattern<Class>,
@@ -23,7 +23,7 @@ pub data Variant<Class: Key + Copy, Outcome: Owned + Equal + Copy> {
 }
 
 // The variants are in the order in which they're tried.
-pub type RuleSet<Class: Key + Copy, Outcome: Owned + Equal + Copy> {
+pub type RuleSet<Class: Owned + Key + Copy, Outcome: Owned + Equal + Copy> {
   pub readonly variants: List<Variant<Class, Outcome>>,
 }
 

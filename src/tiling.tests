@@ -1,8 +1,9 @@
 import random
 import ./grid { parse_grid }
 import ./model
+import ./orientation { Orientation }
 import ./rules { Rule }
-import ./samples { random_edges, random_grid, random_rules, rule_of }
+import ./samples { random_class, random_edges, random_grid, random_rules, rule_of }
 
 // Tiles a picture with one rule, whose outcome is 1 for the end of a wall.
 fn wall_ends(picture: Str, edges: Edges<Char>) -> Tiling<Char, Int> {
@@ -47,4 +48,82 @@ test "a whole grid gets what the model gives it" (seed: u64) {
   (grid, edges) = (random_grid(edit rng), random_edges(edit rng))
   expect Tiling.new(RuleSet.new(rules), grid, edges).picks()
     == model.picks(rules, grid.cells, grid.width, edges)
+}
+
+fn positions(changes: [Change<Int>]) -> List<(Int, Int)> {
+  changes.map(change => (change.x, change.y))
+}
+
+test "an edit lists the cells whose picks changed, with the old and the new" {
+  var tiling = wall_ends(".....\n.##..\n.....", Edges.all(:fill('.')))
+  end = Pick { outcome: 1, orientation: Orientation { turns: 3 } }
+  expect tiling.set(3, 1, '#') == [
+    Change<Int> { x: 2, y: 1, before: end, after: none },
+    Change<Int> { x: 3, y: 1, before: none, after: end },
+  ]
+
+  expect tiling.grid.at(3, 1) == '#' and turns(tiling) == "----- -1-3- -----"
+}
+
+test "a cell that only turns has changed" {
+  var tiling = wall_ends("##.", Edges.all(:fill('.')))
+  changes = tiling.update([Edit { x: 2, y: 0, class: '#' }, Edit { x: 0, y: 0, class: '.' }])
+  expect positions(changes) == [(0, 0), (1, 0), (2, 0)]
+  expect changes[1].before?.outcome == changes[1].after?.outcome
+}
+
+test "an edit reaches across a wrapped corner" {
+  rules = RuleSet.new([rule_of("#?? ??? ???", 1, :turn)])
+  var tiling = Tiling.new(rules, Grid.filled(5, 4, '.'), Edges<Char>.all(:wrap))
+  expect positions(tiling.set(0, 0, '#')) == [(1, 1), (4, 1), (1, 3), (4, 3)]
+}
+
+test "edits that cancel out, or change no pick, list nothing" {
+  var tiling = wall_ends("##..", Edges.all(:fill('.')))
+  expect tiling.update([Edit { x: 2, y: 0, class: '#' }, Edit { x: 2, y: 0, class: '.' }]) == []
+  expect tiling.set(0, 0, '#') == [] and tiling.set(3, 0, '~') == [] and tiling.update([]) == []
+  expect tiling.grid.cells == "##.~".char_list()
+}
+
+test "a cell that gets the same pick from another rule hasn't changed" {
+  rules = RuleSet.new([rule_of("??? ?#? ???", 1), rule_of("??? ?.? ???", 1)])
+  var tiling = Tiling.new(rules, parse_grid("#"), Edges<Char>.all(:extend))
+  expect tiling.set(0, 0, '.') == []
+}
+
+test "an edit outside the grid is refused, along with its batch" {
+  var tiling = wall_ends("##..", Edges.all(:fill('.')))
+  (x, y) = each((4, 0), (0, 1), (-1, 0), (Int.min_value(), Int.max_value()))
+  expect tiling.update([Edit { x: 2, y: 0, class: '#' }, Edit { x, y, class: '#' }]) fails :outside(
+    x, y,
+  )
+  expect tiling.grid.cells == "##..".char_list() and turns(tiling) == "13--"
+}
+
+test "after each batch of edits, the picks and the changes are the model's" (seed: u64) {
+  var rng = random.new(seed)
+  rules = random_rules(edit rng, rng.below(16))
+  (grid, edges) = (random_grid(edit rng), random_edges(edit rng))
+  if grid.cells.is_empty() { return }
+
+  var tiling = Tiling.new(RuleSet.new(rules), grid, edges), cells = copy grid.cells
+  for _ in 0..4 {
+    edits = List.filled_by(rng.below(5), _ => {
+      Edit { x: rng.below(grid.width), y: rng.below(grid.height), class: random_class(edit rng) }
+    })
+
+    before = tiling.picks()
+    for e in edits { cells[e.y * grid.width + e.x] = e.class }
+    after = model.picks(rules, cells, grid.width, edges)
+
+    var expected = List<Change<Int>>()
+    for i in 0..cells.size {
+      if before[i] == after[i] { continue }
+      (x, y) = (i % grid.width, i / grid.width)
+      expected.push(Change { x, y, before: before[i], after: after[i] })
+    }
+
+    expect tiling.update(edits) == expected
+    expect tiling.grid.cells == cells and tiling.picks() == after
+  }
 }
