@@ -84,3 +84,13 @@ pub fn picks(
 ) -> List<Pick<Int>?> {
   neighborhoods(cells, width, edges).map(around => pick(rules, around))
 }
+
+pub fn unhandled(rules: [Rule<Char, Int>], a: Char, b: Char) -> List<List<Char>> {
+  classes = Set.of([a, b]).keys()
+  var all: List<List<Char>> = [[]]
+  for _ in 0..9 {
+    all = all.flat_map(start => classes.map(class => start + [class]))
+  }
+
+  all.filter(around => pick(rules, around) is none)
+}

@@ -1,6 +1,6 @@
 // Rules, the variants that their symmetries give, and the choice among those that fit.
 
-import ./orientation { Orientation, Symmetry }
+import ./orientation { Orientation, Symmetry, square_of }
 import ./pattern { Neighborhood, Pattern }
 
 // Of the rules that fit a cell, the one with the highest priority wins, and then the earliest.
@@ -56,6 +56,22 @@ pub fn RuleSet.pick(self, neighborhood: Neighborhood<Class>) -> read Pick<Outcom
   from self
 
   @pick_of(@winner(neighborhood))
+}
+
+// Returns each neighborhood of these two classes that no rule fits, once. They're in the order of a
+// dictionary in which `a` comes before `b`.
+pub fn RuleSet.unhandled(self, a: Class, b: Class) -> List<Neighborhood<Class>> {
+  count = if a == b { 1 } else { 512 }
+  all = List.filled_by(count, bits => neighborhood_from_bits(bits, a, b))
+  all.filter(neighborhood => @winner(neighborhood) is none)
+}
+
+fn neighborhood_from_bits<Class: Owned + Key + Copy>(
+  bits: Int,
+  zero: Class,
+  one: Class,
+) -> Neighborhood<Class> {
+  square_of(place => if ((bits >> (8 - place)) & 1) == 0 { copy zero } else { copy one })
 }
 
 // The index of the variant that wins, or none. It's kept for each cell, so it's narrow.

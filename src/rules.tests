@@ -83,3 +83,32 @@ test "a rule set picks what the model does" (seed: u64) {
     expect rule_set.pick(around) == model.pick(rules, around)
   }
 }
+
+test "a gap in the rules is found" {
+  rules = RuleSet.new([
+    rule_of("??? ?.? ???", 0),
+    rule_of("?#? ?#? ???", 1, :turn),
+    rule_of("#?? ?#? ???", 2, :turn),
+  ])
+
+  expect rules.unhandled('.', '#') == [neighborhood_of("... .#. ...")]
+}
+
+test "no rules leave everything unhandled, and a rule that asks for nothing leaves nothing" {
+  all = RuleSet<Char, Int>.new([]).unhandled('.', '#')
+  expect all.size == 512 and Set.of(all).size == 512
+  expect all[1] == neighborhood_of("... ... ..#") and all[256] == neighborhood_of("#.. ... ...")
+  expect RuleSet.new([rule_of("??? ??? ???", 0)]).unhandled('.', '#') == []
+}
+
+test "one class given twice has just one neighborhood" {
+  expect RuleSet<Char, Int>.new([]).unhandled('#', '#') == [neighborhood_of("### ### ###")]
+}
+
+test "the unhandled neighborhoods are the model's" (seed: u64) {
+  var rng = random.new(seed)
+  rules = random_rules(edit rng, rng.below(5))
+  (a, b) = (random_class(edit rng), random_class(edit rng))
+  expect RuleSet.new(rules).unhandled(a, b).map(around => copy around[..])
+    == model.unhandled(rules, a, b)
+}
