@@ -100,6 +100,24 @@ pub data Edges<Class: Owned + Key + Copy> { left_right: Edge<Class>, top_bottom:
 
 pub fn Edges.all(edge: Edge<Class>) -> Edges<Class> { Edges { left_right: edge, top_bottom: edge } }
 
+internal fn Edges.map<Class: Owned + Key + Copy, Other: Owned + Key + Copy>(
+  self,
+  convert: fn(Class) -> Other,
+) -> Edges<Other> {
+  Edges { left_right: @left_right.map(convert), top_bottom: @top_bottom.map(convert) }
+}
+
+fn Edge.map<Class: Owned + Key + Copy, Other: Owned + Key + Copy>(
+  self,
+  convert: fn(Class) -> Other,
+) -> Edge<Other> {
+  match self {
+    :fill(class) => :fill(convert(class))
+    :extend => :extend
+    :wrap => :wrap
+  }
+}
+
 pub fn Grid.neighborhood(self, x: Int, y: Int, edges: Edges<Class>) -> Neighborhood<Class> {
   require @has(x, y)
 

@@ -1,5 +1,7 @@
 // Rules, the variants that their symmetries give, and the choice among those that fit.
 
+import ./grid { Edges, Grid }
+import ./matcher { Matcher }
 import ./orientation { Orientation, Symmetry, square_of }
 import ./pattern { Neighborhood, Pattern }
 
@@ -22,9 +24,10 @@ pub data Variant<Class: Owned + Key + Copy, Outcome: Owned + Equal + Copy> {
   pick: Pick<Outcome>,
 }
 
-// The variants are in the order in which they're tried.
+// Rules that are ready to use. A copy shares their memory, so many tilings can each have one.
 pub type RuleSet<Class: Owned + Key + Copy, Outcome: Owned + Equal + Copy> {
-  pub readonly variants: List<Variant<Class, Outcome>>,
+  variants: Frozen<List<Variant<Class, Outcome>>>,
+  matcher: Frozen<Matcher<Class>>,
 }
 
 pub fn RuleSet.new(rules: [Rule<Class, Outcome>]) -> RuleSet<Class, Outcome> {
@@ -33,8 +36,12 @@ pub fn RuleSet.new(rules: [Rule<Class, Outcome>]) -> RuleSet<Class, Outcome> {
 
   // The sort is stable, which is what settles ties.
   variants.sort_with((a, b) => a.priority > b.priority)
-  RuleSet { variants }
+  matcher = Matcher.new(variants.map(variant => variant.pattern))
+  RuleSet { variants: Frozen.of(variants), matcher: Frozen.of(matcher) }
 }
+
+// Returns what the rules were expanded to, in order of precedence.
+pub fn RuleSet.variants(self) -> [Variant<Class, Outcome>] { @variants.value[..] }
 
 // Returns a variant for each different pattern that the symmetry gives, in the first orientation
 // that gives it.
@@ -78,7 +85,18 @@ fn neighborhood_from_bits<Class: Owned + Key + Copy>(
 internal type Winner = u32?
 
 internal fn RuleSet.winner(self, neighborhood: Neighborhood<Class>) -> Winner {
-  u32(try @variants.find_where(variant => variant.pattern.fits(neighborhood)))
+  @matcher.first_fit(square_of(place => @matcher.code_of(neighborhood[place])))
+}
+
+// Returns each cell's winner, in reading order. It looks up each cell's code once, where calling
+// `winner` for each would do so nine times.
+internal fn RuleSet.winners(self, grid: Grid<Class>, edges: Edges<Class>) -> List<Winner> {
+  codes = grid.map(class => @matcher.code_of(class))
+  code_edges = edges.map(class => @matcher.code_of(class))
+  List.filled_by(codes.cells.size, index => {
+    (x, y) = codes.position_of(index)
+    @matcher.first_fit(codes.neighborhood(x, y, code_edges))
+  })
 }
 
 internal fn RuleSet.pick_of(self, winner: Winner) -> read Pick<Outcome>? {

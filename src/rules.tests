@@ -12,7 +12,7 @@ fn orientation_for(rule: Rule<Char, Int>, picture: Str) -> Orientation? {
 }
 
 fn variant_count(picture: Str, symmetry: Symmetry) -> Int {
-  RuleSet.new([rule_of(picture, 0, symmetry)]).variants.size
+  RuleSet.new([rule_of(picture, 0, symmetry)]).variants().size
 }
 
 test "the highest priority wins, wherever it's listed" {
@@ -65,12 +65,12 @@ test "a pattern is symmetric however its classes were written" {
   rule.pattern.wants[1] = :one_of(['#', '.'])
   rule.pattern.wants[7] = :one_of(['.', '#', '.'])
   rule.pattern.wants[3] = :none_of([])
-  expect RuleSet.new([rule]).variants.size == 1
+  expect RuleSet.new([rule]).variants().size == 1
 }
 
 test "variants are listed in the order that they're tried" {
   rules = RuleSet.new([rule_of("?#? ??? ???", 7, :half_turn), rule_of("??? ??? ???", 8, :turn, 1)])
-  expect rules.variants.map(variant => (variant.rule, variant.pick.orientation.turns))
+  expect rules.variants().map(variant => (variant.rule, variant.pick.orientation.turns))
     == [(1, 0), (0, 0), (0, 2)]
 }
 

@@ -18,11 +18,7 @@ pub fn Tiling.new(
   take grid: Grid<Class>,
   take edges: Edges<Class>,
 ) -> Tiling<Class, Outcome> {
-  winners = List.filled_by(grid.cells.size, index => {
-    (x, y) = grid.position_of(index)
-    rules.winner(grid.neighborhood(x, y, edges))
-  })
-
+  winners = rules.winners(grid, edges)
   Tiling { rules, grid, edges, winners }
 }
 
