@@ -1,7 +1,7 @@
 // Finds the first of many patterns that fits a neighborhood, by testing 64 of them at a time.
 
-import ./orientation { square_of }
-import ./pattern { Pattern, Want }
+import ./orientation { Place, square_of }
+import ./pattern { Neighborhood, Pattern }
 
 // Stands for a class. Those that patterns name count from 1, and all the others share 0.
 pub type Code = u32
@@ -13,40 +13,109 @@ type Block = [List<u64>; 9]
 pub type Matcher<Class: Owned + Key + Copy> { named: Set<Class>, blocks: List<Block> }
 
 pub fn Matcher.new(patterns: [Pattern<Class>]) -> Matcher<Class> {
-  var named = Set<Class>()
-  for pattern in patterns {
-    for want in pattern.wants { named.extend(want.named()) }
-  }
+  claim result.is_for(patterns)
 
-  blocks = patterns.chunks(64).map(chunk => {
-    square_of(place => masks_by_code(chunk.map(pattern => pattern.wants[place]), named))
+  named = named_classes(patterns)
+  blocks = List.filled_by(patterns.size.ceil_div(64), index => {
+    block_of(patterns[index * 64..min(index * 64 + 64, patterns.size)], named)
   })
 
   Matcher { named, blocks }
 }
 
-fn masks_by_code<Class: Owned + Key + Copy>(wants: [Want<Class>], named: Set<Class>) -> List<u64> {
-  require wants.size <= 64
+fn named_classes<Class: Owned + Key + Copy>(patterns: [Pattern<Class>]) -> Set<Class> {
+  claim every pattern in patterns { has_all_named(result, pattern) }
+
+  var named = Set<Class>()
+  for index, pattern in patterns {
+    invariant every earlier in patterns[..index] { has_all_named(named, earlier) }
+
+    for place in 0..9 {
+      invariant every earlier in patterns[..index] { has_all_named(named, earlier) }
+      invariant every p in 0..place {
+        every class in pattern.wants[p].named() { named.has(class) }
+      }
+
+      named.extend(pattern.wants[place].named())
+    }
+  }
+
+  named
+}
+
+fn block_of<Class: Owned + Key + Copy>(patterns: [Pattern<Class>], named: Set<Class>) -> Block {
+  require patterns.size <= 64
+  proved require every pattern in patterns { has_all_named(named, pattern) }
+  claim every place in 0..9 { are_masks_for(result[place], patterns, place, named) }
+
+  square_of(place => masks_by_code(patterns, place, named))
+}
+
+fn masks_by_code<Class: Owned + Key + Copy>(
+  patterns: [Pattern<Class>],
+  place: Place,
+  named: Set<Class>,
+) -> List<u64> {
+  require patterns.size <= 64
+  proved require every pattern in patterns { has_all_named(named, pattern) }
+  claim are_masks_for(result, patterns, place, named)
 
   var unnamed: u64 = 0
-  for k, want in wants {
-    if want.accepts_unnamed() { unnamed |= u64(1) << k }
+  proof zero_has_no_bits()
+  for k, pattern in patterns {
+    invariant every j in 0..64 {
+      has_bit(unnamed, j) == (j < k and patterns[j].wants[place].accepts_unnamed())
+    }
+
+    unnamed = with_bit(unnamed, k, pattern.wants[place].accepts_unnamed())
   }
 
   // A want treats the classes that it names in the opposite way from all others.
   var masks = List.filled(named.size + 1, unnamed)
-  for k, want in wants {
-    bit = u64(1) << k
-    for class in want.named() {
-      edit mask = masks[code_in(named, class)]
-      mask = if want.accepts_unnamed() { mask & ~bit } else { mask | bit }
+  for k, pattern in patterns {
+    invariant masks.size == named.size + 1
+    invariant every class: Class {
+      every j in 0..64 {
+        has_bit(masks[code_in(named, class)], j)
+          == if j < k { patterns[j].wants[place].accepts(class) } else { has_bit(unnamed, j) }
+      }
+    }
+
+    want = pattern.wants[place]
+    spec before = masks
+    for done, class in want.named() {
+      invariant masks.size == named.size + 1
+      invariant every other: Class {
+        every j in 0..64 {
+          has_bit(masks[code_in(named, other)], j)
+            == if j == k and want.named()[..done].has(other) {
+              not want.accepts_unnamed()
+            } else {
+              has_bit(before[code_in(named, other)], j)
+            }
+        }
+      }
+
+      code = code_in(named, class)
+      masks[code] = with_bit(masks[code], k, not want.accepts_unnamed())
     }
   }
 
   masks
 }
 
+fn with_bit(mask: u64, k: Int, is_set: Bool) -> u64 {
+  require 0 <= k < 64
+  claim every j in 0..64 {
+    has_bit(result, j) == if j == k { is_set } else { has_bit(mask, j) }
+  }
+
+  if is_set { mask | (u64(1) << k) } else { mask & ~(u64(1) << k) }
+}
+
 fn code_in<Class: Owned + Key + Copy>(named: Set<Class>, class: Class) -> Code {
+  claim result <= named.size
+
   if named.position(class) is some(position) { u32(position + 1) } else { 0 }
 }
 
@@ -54,11 +123,96 @@ pub fn Matcher.code_of(self, class: Class) -> Code { code_in(@named, class) }
 
 // Returns the index of the first pattern that fits the neighborhood that has these codes.
 pub fn Matcher.first_fit(self, codes: [Code; 9]) -> u32? {
+  claim if result is some(n) { n < @blocks.size * 64 and @has_bits(n, codes) }
+  claim every n in 0..@blocks.size * 64 {
+    if @has_bits(n, codes) { result is some(first) and first <= n }
+  }
+
   for index, block in @blocks {
-    var fitting = u64.max_value()
-    for place in 0..9 { fitting &= block[place][codes[place]] }
-    if fitting != 0 { return u32(index * 64 + fitting.trailing_zeros()) }
+    invariant every n in 0..index * 64 { not @has_bits(n, codes) }
+
+    fitting = common_bits(square_of(place => block[place][codes[place]]))
+    if lowest_bit(fitting) is some(k) { return u32(index * 64 + k) }
   }
 
   none
+}
+
+inline fn common_bits(masks: [u64; 9]) -> u64 {
+  claim every k in 0..64 {
+    has_bit(result, k) == every place in 0..9 { has_bit(masks[place], k) }
+  }
+
+  var common = u64.max_value()
+  for place in 0..9 { common &= masks[place] }
+  common
+}
+
+inline fn lowest_bit(mask: u64) -> Int? {
+  claim if result is some(k) { 0 <= k < 64 and has_bit(mask, k) }
+  claim every j in 0..64 {
+    if has_bit(mask, j) { result is some(k) and k <= j }
+  }
+
+  if mask == 0 { none } else { mask.trailing_zeros() }
+}
+
+// The claims above are written in terms of these definitions.
+
+// Whether the matcher stands for these patterns.
+pub spec fn Matcher.is_for(self, patterns: [Pattern<Class>]) -> Bool {
+  @blocks.size == patterns.size.ceil_div(64) and every index, block in @blocks {
+    every place in 0..9 {
+      are_masks_for(
+        block[place],
+        patterns[index * 64..min(index * 64 + 64, patterns.size)],
+        place,
+        @named,
+      )
+    }
+  }
+}
+
+spec fn has_all_named<Class: Owned + Key + Copy>(
+  named: Set<Class>,
+  pattern: Pattern<Class>,
+) -> Bool {
+  every place in 0..9 {
+    every class in pattern.wants[place].named() { named.has(class) }
+  }
+}
+
+spec fn are_masks_for<Class: Owned + Key + Copy>(
+  masks: [u64],
+  patterns: [Pattern<Class>],
+  place: Place,
+  named: Set<Class>,
+) -> Bool {
+  masks.size == named.size + 1 and every class: Class {
+    every k in 0..64 {
+      has_bit(masks[code_in(named, class)], k)
+        == (k < patterns.size and patterns[k].wants[place].accepts(class))
+    }
+  }
+}
+
+// Whether pattern n's bit is set for the code at every place.
+spec fn Matcher.has_bits(self, n: Int, codes: [Code; 9]) -> Bool {
+  0 <= n < @blocks.size * 64 and every place in 0..9 {
+    @blocks[n / 64][place].get(codes[place]) is some(mask) and has_bit(mask, n % 64)
+  }
+}
+
+// For a neighborhood's own codes, a pattern's bits are set just when it fits.
+pub proof fn Matcher.bits_say_what_fits(
+  self,
+  patterns: [Pattern<Class>],
+  neighborhood: Neighborhood<Class>,
+  codes: [Code; 9],
+) {
+  require @is_for(patterns)
+  require every place in 0..9 { codes[place] == @code_of(neighborhood[place]) }
+  claim every n in 0..@blocks.size * 64 {
+    @has_bits(n, codes) == (n < patterns.size and patterns[n].fits(neighborhood))
+  }
 }

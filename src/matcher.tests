@@ -1,4 +1,5 @@
 import random
+import ./pattern { Want }
 import ./samples { random_class, random_rules }
 
 // Pattern n fits only a cell of class n.

@@ -67,7 +67,7 @@ pub type Symmetry =
   | mirror_both
   | turn_and_mirror
 
-pub table allows(symmetry: Symmetry, is_mirrored: Bool, turns: QuarterTurns) -> Bool {
+table permits(symmetry: Symmetry, is_mirrored: Bool, turns: QuarterTurns) -> Bool {
   _                  | false | 0      => true
   :half_turn         | false | 2      => true
   :turn              | false | _      => true
@@ -78,13 +78,15 @@ pub table allows(symmetry: Symmetry, is_mirrored: Bool, turns: QuarterTurns) -> 
   _                  | _     | _      => false
 }
 
+pub fn Symmetry.allows(self, orientation: Orientation) -> Bool {
+  permits(self, orientation.is_mirrored, orientation.turns)
+}
+
 // Returns the orientations that are allowed, in order of preference: those that aren't mirrored
 // come first, and then those with fewer turns.
 pub fn Symmetry.orientations(self) -> List<Orientation> {
-  claim every orientation: Orientation {
-    result.has(orientation) == allows(self, orientation.is_mirrored, orientation.turns)
-  }
+  claim every orientation: Orientation { result.has(orientation) == @allows(orientation) }
 
   all = List.filled_by(8, i => Orientation { is_mirrored: i >= 4, turns: i % 4 })
-  all.filter(orientation => allows(self, orientation.is_mirrored, orientation.turns))
+  all.filter(orientation => @allows(orientation))
 }

@@ -1,6 +1,6 @@
 // Three-by-three patterns, whose places require, forbid or ignore classes of cell.
 
-import ./orientation { Orientation, square_of }
+import ./orientation { Orientation, place_at, square_of, steps_to }
 
 // What a pattern asks of the cell at one of its places.
 pub type Want<Class: Owned + Key + Copy> = anything | one_of(List<Class>) | none_of(List<Class>)
@@ -25,6 +25,8 @@ internal fn Want.accepts_unnamed(self) -> Bool { self is not :one_of(_) }
 
 // Compares what two wants mean, so the order of their classes and any repeats don't matter.
 fn Want.is_same_as(self, other: Want<Class>) -> Bool {
+  claim result == @is_like(other)
+
   @accepts_unnamed() == other.accepts_unnamed() and Set.of(@named()) == Set.of(other.named())
 }
 
@@ -40,10 +42,17 @@ pub fn Pattern.fits(self, neighborhood: Neighborhood<Class>) -> Bool {
 
 // Returns the pattern as it is after it's been mirrored and turned.
 pub fn Pattern.oriented(self, orientation: Orientation) -> Pattern<Class> {
+  claim every place in 0..9 {
+    (dx, dy) = orientation.move(steps_to(place).0, steps_to(place).1)
+    result.wants[place_at(dx, dy)] == @wants[place]
+  }
+
   Pattern { wants: square_of(place => @wants[orientation.source_of(place)]) }
 }
 
 internal fn Pattern.is_same_as(self, other: Pattern<Class>) -> Bool {
+  claim result == @is_like(other)
+
   every place in 0..9 { @wants[place].is_same_as(other.wants[place]) }
 }
 
@@ -72,4 +81,14 @@ pub fn Pattern.parse(picture: Str, legend: Legend<Class>) -> Pattern<Class> fail
   })
 
   Pattern { wants }
+}
+
+// Whether two patterns require or forbid the same classes at each place.
+pub spec fn Pattern.is_like(self, other: Pattern<Class>) -> Bool {
+  every place in 0..9 { @wants[place].is_like(other.wants[place]) }
+}
+
+spec fn Want.is_like(self, other: Want<Class>) -> Bool {
+  @accepts_unnamed() == other.accepts_unnamed()
+    and every class: Class { @accepts(class) == other.accepts(class) }
 }

@@ -29,10 +29,36 @@ pub type RuleSet<Class: Owned + Key + Copy, Outcome: Owned + Equal + Copy> {
   variants: Frozen<List<Variant<Class, Outcome>>>,
   matcher: Frozen<Matcher<Class>>,
 }
+  claim @matcher.is_for(@variants.map(variant => variant.pattern))
 
 pub fn RuleSet.new(rules: [Rule<Class, Outcome>]) -> RuleSet<Class, Outcome> {
+  claim every variant in result.variants() {
+    variant.rule < rules.size and rules[variant.rule].gives(variant)
+  }
+
+  claim every index, rule in rules { rule.is_covered_by(result.variants(), index) }
+  claim has_no_repeats(result.variants())
+  claim every j, later in result.variants() {
+    every earlier in result.variants()[..j] {
+      earlier.priority > later.priority
+        or earlier.priority == later.priority and earlier.rule <= later.rule
+    }
+  }
+
   var variants = List<Variant<Class, Outcome>>()
-  for index, rule in rules { variants.append(rule.variants(index)) }
+  for index, rule in rules {
+    invariant every variant in variants {
+      variant.rule < index and rules[variant.rule].gives(variant)
+    }
+
+    invariant every done in 0..index { rules[done].is_covered_by(variants, done) }
+    invariant has_no_repeats(variants)
+    invariant every j in 0..variants.size {
+      every i in 0..j { variants[i].rule <= variants[j].rule }
+    }
+
+    variants.append(rule.variants(index))
+  }
 
   // The sort is stable, which is what settles ties.
   variants.sort_with((a, b) => a.priority > b.priority)
@@ -46,8 +72,20 @@ pub fn RuleSet.variants(self) -> [Variant<Class, Outcome>] { @variants.value[..]
 // Returns a variant for each different pattern that the symmetry gives, in the first orientation
 // that gives it.
 fn Rule.variants(self, index: Size) -> List<Variant<Class, Outcome>> {
+  claim every variant in result { variant.rule == index and @gives(variant) }
+  claim @is_covered_by(result, index)
+  claim has_no_repeats(result)
+
   var variants = List<Variant<Class, Outcome>>()
-  for orientation in @symmetry.orientations() {
+  orientations = @symmetry.orientations()
+  for done, orientation in orientations {
+    invariant every variant in variants { variant.rule == index and @gives(variant) }
+    invariant every earlier in orientations[..done] {
+      any variant in variants { variant.pattern.is_like(@pattern.oriented(earlier)) }
+    }
+
+    invariant has_no_repeats(variants)
+
     pattern = @pattern.oriented(orientation)
     if variants.any(earlier => earlier.pattern.is_same_as(pattern)) { continue }
 
@@ -61,6 +99,10 @@ fn Rule.variants(self, index: Size) -> List<Variant<Class, Outcome>> {
 // Returns what the cell at the center of a neighborhood gets, or none if no rule fits.
 pub fn RuleSet.pick(self, neighborhood: Neighborhood<Class>) -> read Pick<Outcome>? {
   from self
+  claim @variants
+      .first_where(variant => variant.pattern.fits(neighborhood))
+      .map(variant => variant.pick)
+    == result
 
   @pick_of(@winner(neighborhood))
 }
@@ -85,7 +127,11 @@ fn neighborhood_from_bits<Class: Owned + Key + Copy>(
 internal type Winner = u32?
 
 internal fn RuleSet.winner(self, neighborhood: Neighborhood<Class>) -> Winner {
-  @matcher.first_fit(square_of(place => @matcher.code_of(neighborhood[place])))
+  claim @is_winner(result, neighborhood)
+
+  codes = square_of(place => @matcher.code_of(neighborhood[place]))
+  proof @matcher.bits_say_what_fits(@variants.map(variant => variant.pattern), neighborhood, codes)
+  @matcher.first_fit(codes)
 }
 
 // Returns each cell's winner, in reading order. It looks up each cell's code once, where calling
@@ -101,4 +147,48 @@ internal fn RuleSet.winners(self, grid: Grid<Class>, edges: Edges<Class>) -> Lis
 
 internal fn RuleSet.pick_of(self, winner: Winner) -> read Pick<Outcome>? {
   @variants[try winner].pick
+}
+
+// Whether this is the first variant that fits, or else is none and no variant does.
+internal spec fn RuleSet.is_winner(
+  self,
+  winner: Winner,
+  neighborhood: Neighborhood<Class>,
+) -> Bool {
+  if winner is some(first) {
+    first < @variants.size
+      and @variants[first].pattern.fits(neighborhood)
+      and every n in 0..Int(first) { not @variants[n].pattern.fits(neighborhood) }
+  } else {
+    every variant in @variants.value { not variant.pattern.fits(neighborhood) }
+  }
+}
+
+// Whether the variant is this rule, in an orientation that it allows.
+pub spec fn Rule.gives(self, variant: Variant<Class, Outcome>) -> Bool {
+  @symmetry.allows(variant.pick.orientation)
+    and variant.pattern == @pattern.oriented(variant.pick.orientation)
+    and variant.pick.outcome == @outcome
+    and variant.priority == @priority
+}
+
+// Whether the rule at this index has a variant for each pattern that its symmetry gives.
+internal spec fn Rule.is_covered_by(self, variants: [Variant<Class, Outcome>], index: Int) -> Bool {
+  every orientation: Orientation {
+    if @symmetry.allows(orientation) {
+      any variant in variants {
+        variant.rule == index and variant.pattern.is_like(@pattern.oriented(orientation))
+      }
+    }
+  }
+}
+
+spec fn has_no_repeats<Class: Owned + Key + Copy, Outcome: Owned + Equal + Copy>(
+  variants: [Variant<Class, Outcome>],
+) -> Bool {
+  every i, a in variants {
+    every j, b in variants {
+      i == j or a.rule != b.rule or not a.pattern.is_like(b.pattern)
+    }
+  }
 }

@@ -1,0 +1,52 @@
+// Laws about several calls. This file is only here for its proofs, and users can't import it.
+
+import ./src/orientation { Orientation }
+import ./src/pattern { Neighborhood }
+import ./src/rules { Pick, Rule, RuleSet }
+
+spec fn fits_as(rule: Rule<Int, Int>, orientation: Orientation, around: Neighborhood<Int>) -> Bool {
+  rule.symmetry.allows(orientation) and rule.pattern.oriented(orientation).fits(around)
+}
+
+spec fn fits_somehow(rule: Rule<Int, Int>, around: Neighborhood<Int>) -> Bool {
+  any orientation: Orientation { fits_as(rule, orientation, around) }
+}
+
+// Whether no rule that fits has a higher priority than this one, or the same and is listed earlier.
+spec fn is_unbeaten(rules: [Rule<Int, Int>], index: Int, around: Neighborhood<Int>) -> Bool {
+  0 <= index < rules.size and every other, rule in rules {
+    if fits_somehow(rule, around) {
+      rule.priority < rules[index].priority
+        or rule.priority == rules[index].priority and other >= index
+    }
+  }
+}
+
+// The best rule that fits is picked, in an allowed orientation in which it fits. This is in terms
+// of the rules as they were written, so it covers expanding, sorting and matching them.
+pub fn pick_by_rules(rules: [Rule<Int, Int>], around: Neighborhood<Int>) -> Pick<Int>? {
+  claim if result is some(pick) {
+    any index, rule in rules {
+      rule.outcome == pick.outcome
+        and fits_as(rule, pick.orientation, around)
+        and is_unbeaten(rules, index, around)
+    }
+  } else {
+    every rule in rules { not fits_somehow(rule, around) }
+  }
+
+  rule_set = RuleSet.new(rules)
+  spec variants = rule_set.variants()
+  prove every index, rule in rules {
+    if fits_somehow(rule, around) {
+      any variant in variants { variant.rule == index and variant.pattern.fits(around) }
+    }
+  }
+
+  prove if variants.find_where(variant => variant.pattern.fits(around)) is some(first) {
+    fits_as(rules[variants[first].rule], variants[first].pick.orientation, around)
+      and is_unbeaten(rules, variants[first].rule, around)
+  }
+
+  copy rule_set.pick(around)
+}
