@@ -55,12 +55,14 @@ pub fn Grid.has(self, x: Int, y: Int) -> Bool { 0 <= x < @width and 0 <= y < @he
 
 internal fn Grid.index_of(self, x: Int, y: Int) -> Size {
   require @has(x, y)
+  claim result < @cells.size and result % @width == x and result / @width == y
 
   y * @width + x
 }
 
 internal fn Grid.position_of(self, index: Size) -> (Size, Size) {
   require index < @cells.size
+  claim @has(result.0, result.1) and @index_of(result.0, result.1) == index
 
   (index % @width, index / @width)
 }
@@ -73,6 +75,8 @@ pub fn Grid.at(self, x: Int, y: Int) -> read Class {
 
 pub fn Grid.set(edit self, x: Int, y: Int, take class: Class) {
   require @has(x, y)
+  claim @width == old @width and @height == old @height
+  claim @cells == (old @cells).with_item_at(y * @width + x, old class)
 
   @cells[@index_of(x, y)] = class
 }
@@ -120,6 +124,9 @@ fn Edge.map<Class: Owned + Key + Copy, Other: Owned + Key + Copy>(
 
 pub fn Grid.neighborhood(self, x: Int, y: Int, edges: Edges<Class>) -> Neighborhood<Class> {
   require @has(x, y)
+  claim every place in 0..9 {
+    result[place] == @class_seen_at(x + place % 3 - 1, y + place / 3 - 1, edges)
+  }
 
   square_of(place => {
     (dx, dy) = steps_to(place)
@@ -128,4 +135,31 @@ pub fn Grid.neighborhood(self, x: Int, y: Int, edges: Edges<Class>) -> Neighborh
       (_, :filling(class)) | (:filling(class), _) => class
     }
   })
+}
+
+internal fn Grid.neighborhood_at(self, index: Size, edges: Edges<Class>) -> Neighborhood<Class> {
+  require index < @cells.size
+
+  (x, y) = @position_of(index)
+  @neighborhood(x, y, edges)
+}
+
+// What the policies put at any position, inside the grid or past its edges.
+pub spec fn Grid.class_seen_at(self, x: Int, y: Int, edges: Edges<Class>) -> Class {
+  require @width > 0 and @height > 0
+
+  if edges.top_bottom is :fill(class) and not (0 <= y < @height) { return class }
+  if edges.left_right is :fill(class) and not (0 <= x < @width) { return class }
+  @at(edges.left_right.brought_inside(x, @width), edges.top_bottom.brought_inside(y, @height))
+}
+
+spec fn Edge.brought_inside(self, at: Int, size: Int) -> Int {
+  require size > 0
+
+  if self is :wrap { at.floor_mod(size) } else { max(0, min(at, size - 1)) }
+}
+
+// Whether two rows, or two columns, are the same or next to each other.
+internal spec fn Edge.are_near(self, a: Int, b: Int, size: Int) -> Bool {
+  -1 <= a - b <= 1 or self is :wrap and (a - b == size - 1 or b - a == size - 1)
 }

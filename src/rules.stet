@@ -99,10 +99,7 @@ fn Rule.variants(self, index: Size) -> List<Variant<Class, Outcome>> {
 // Returns what the cell at the center of a neighborhood gets, or none if no rule fits.
 pub fn RuleSet.pick(self, neighborhood: Neighborhood<Class>) -> read Pick<Outcome>? {
   from self
-  claim @variants
-      .first_where(variant => variant.pattern.fits(neighborhood))
-      .map(variant => variant.pick)
-    == result
+  claim result == @plain_pick(neighborhood)
 
   @pick_of(@winner(neighborhood))
 }
@@ -137,16 +134,32 @@ internal fn RuleSet.winner(self, neighborhood: Neighborhood<Class>) -> Winner {
 // Returns each cell's winner, in reading order. It looks up each cell's code once, where calling
 // `winner` for each would do so nine times.
 internal fn RuleSet.winners(self, grid: Grid<Class>, edges: Edges<Class>) -> List<Winner> {
+  claim @are_winners(result, grid, edges)
+
   codes = grid.map(class => @matcher.code_of(class))
   code_edges = edges.map(class => @matcher.code_of(class))
   List.filled_by(codes.cells.size, index => {
-    (x, y) = codes.position_of(index)
-    @matcher.first_fit(codes.neighborhood(x, y, code_edges))
+    around = codes.neighborhood_at(index, code_edges)
+    proof @matcher.bits_say_what_fits(
+      @variants.map(variant => variant.pattern),
+      grid.neighborhood_at(index, edges),
+      around,
+    )
+    @matcher.first_fit(around)
   })
 }
 
 internal fn RuleSet.pick_of(self, winner: Winner) -> read Pick<Outcome>? {
   @variants[try winner].pick
+}
+
+// What a search of the variants from the start finds.
+pub spec fn RuleSet.plain_pick(self, neighborhood: Neighborhood<Class>) -> Pick<Outcome>? {
+  @variants[try @variants.find_where(variant => variant.pattern.fits(neighborhood))].pick
+}
+
+internal spec fn RuleSet.plain_pick_of(self, winner: Winner) -> Pick<Outcome>? {
+  (try @variants.get(try winner)).pick
 }
 
 // Whether this is the first variant that fits, or else is none and no variant does.
@@ -162,6 +175,17 @@ internal spec fn RuleSet.is_winner(
   } else {
     every variant in @variants.value { not variant.pattern.fits(neighborhood) }
   }
+}
+
+// Whether these are the winners of the grid's cells, in reading order.
+internal spec fn RuleSet.are_winners(
+  self,
+  winners: [Winner],
+  grid: Grid<Class>,
+  edges: Edges<Class>,
+) -> Bool {
+  winners.size == grid.cells.size
+    and every index, winner in winners { @is_winner(winner, grid.neighborhood_at(index, edges)) }
 }
 
 // Whether the variant is this rule, in an orientation that it allows.

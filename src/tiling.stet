@@ -1,7 +1,7 @@
 // A grid together with what the rules pick for each of its cells, which edits keep up to date.
 
 import ./grid { Edges, Grid, GridError }
-import ./orientation { steps_to }
+import ./orientation { square_of, steps_to }
 import ./rules { Pick, RuleSet, Winner }
 
 // The winners are in the same order as the grid's cells.
@@ -11,6 +11,8 @@ pub type Tiling<Class: Owned + Key + Copy, Outcome: Owned + Equal + Copy> {
   pub readonly edges: Edges<Class>,
   winners: List<Winner>,
 }
+  // No cell's winner is ever out of date.
+  claim @rules.are_winners(@winners, @grid, @edges)
 
 // Processes the whole grid.
 pub fn Tiling.new(
@@ -18,6 +20,8 @@ pub fn Tiling.new(
   take grid: Grid<Class>,
   take edges: Edges<Class>,
 ) -> Tiling<Class, Outcome> {
+  claim identical((result.rules, result.grid, result.edges), (old rules, old grid, old edges))
+
   winners = rules.winners(grid, edges)
   Tiling { rules, grid, edges, winners }
 }
@@ -25,6 +29,7 @@ pub fn Tiling.new(
 // Returns a cell's outcome and orientation, or none if no rule fits it.
 pub fn Tiling.pick(self, x: Int, y: Int) -> read Pick<Outcome>? {
   require @grid.has(x, y)
+  claim result == @rules.plain_pick(@grid.neighborhood(x, y, @edges))
 
   @rules.pick_of(@winners[@grid.index_of(x, y)])
 }
@@ -53,26 +58,38 @@ pub fn Tiling.set(edit self, x: Int, y: Int, class: Class) -> List<Change<Outcom
 // Makes the edits in order, and returns the cells whose picks are different after all of them, in
 // reading order. If an edit is outside the grid, it fails and makes none.
 pub fn Tiling.update(edit self, edits: [Edit<Class>]) -> List<Change<Outcome>> fails GridError {
+  claim fails == edits.any(e => not (old @grid).has(e.x, e.y))
+  claim if fails { identical(self, old self) }
+  claim identical(@rules, old @rules) and @edges == old @edges
+  claim if succeeds { is_edited(@grid, old @grid, edits) }
+  claim if succeeds { are_changes(result, @rules, @grid, old @winners, @winners) }
+
   if edits.first_where(e => not @grid.has(e.x, e.y)) is some(stray) {
     fail :outside(stray.x, stray.y)
   }
 
+  spec unedited = @grid
+  apply_edits(edit @grid, edits)
   stale = stale_cells(@grid, @edges, edits)
-  for e in edits { @grid.set(e.x, e.y, e.class) }
-
-  var changes = List<Change<Outcome>>()
-  for index in stale {
-    (x, y) = @grid.position_of(index)
-    winner = @rules.winner(@grid.neighborhood(x, y, @edges))
-
-    // The picks are compared, and not the winners, since two rules may give the same one.
-    before = @rules.pick_of(@winners[index])
-    after = @rules.pick_of(winner)
-    if before != after { changes.push(Change { x, y, before, after }) }
-    @winners[index] = winner
+  prove every index in 0..@grid.cells.size {
+    stale.has(index)
+      or @grid.neighborhood_at(index, @edges) == unedited.neighborhood_at(index, @edges)
+  } by {
+    far_cells_see_no_edit(@grid, unedited, @edges, edits, index % @grid.width, index / @grid.width)
   }
 
-  changes
+  refresh(edit @winners, stale, @rules, @grid, @edges)
+}
+
+fn apply_edits<Class: Owned + Key + Copy>(edit grid: Grid<Class>, edits: [Edit<Class>]) {
+  proved require every e in edits { grid.has(e.x, e.y) }
+  claim is_edited(grid, old grid, edits)
+
+  for done, e in edits {
+    invariant is_edited(grid, old grid, edits[..done])
+
+    grid.set(e.x, e.y, e.class)
+  }
 }
 
 // Returns the index of each cell that can see an edited one, once and in order. Under every edge
@@ -82,17 +99,180 @@ fn stale_cells<Class: Owned + Key + Copy>(
   edges: Edges<Class>,
   edits: [Edit<Class>],
 ) -> List<Size> {
+  proved require every e in edits { grid.has(e.x, e.y) }
+  claim every index in result { index < grid.cells.size }
+  claim every j in 0..result.size {
+    every i in 0..j { result[i] < result[j] }
+  }
+
+  claim every e in edits { has_cells_near(result, grid, edges, e) }
+
   var stale = List<Size>()
-  for e in edits {
-    for place in 0..9 {
-      (dx, dy) = steps_to(place)
-      :line(x) = edges.left_right.reach(e.x, dx, grid.width) else continue
-      :line(y) = edges.top_bottom.reach(e.y, dy, grid.height) else continue
-      stale.push(grid.index_of(x, y))
-    }
+  for done, e in edits {
+    invariant every index in stale { index < grid.cells.size }
+    invariant every earlier in edits[..done] { has_cells_near(stale, grid, edges, earlier) }
+
+    stale.extend(cells_near(grid, edges, e))
   }
 
   stale.sort_by_int(index => index)
   stale.dedup()
   stale
+}
+
+// A neighbor that's past a filled edge is given as a cell that's near anyway.
+fn cells_near<Class: Owned + Key + Copy>(
+  grid: Grid<Class>,
+  edges: Edges<Class>,
+  e: Edit<Class>,
+) -> [Size; 9] {
+  require grid.has(e.x, e.y)
+  claim every index in result { index < grid.cells.size }
+  claim has_cells_near(result, grid, edges, e)
+
+  square_of(place => {
+    (dx, dy) = steps_to(place)
+    x = if edges.left_right.reach(e.x, dx, grid.width) is :line(column) { column } else { e.x }
+    y = if edges.top_bottom.reach(e.y, dy, grid.height) is :line(row) { row } else { e.y }
+    grid.index_of(x, y)
+  })
+}
+
+// Picks again for the stale cells, and returns those that changed.
+fn refresh<Class: Owned + Key + Copy, Outcome: Owned + Equal + Copy>(
+  edit winners: List<Winner>,
+  stale: [Size],
+  rules: RuleSet<Class, Outcome>,
+  grid: Grid<Class>,
+  edges: Edges<Class>,
+) -> List<Change<Outcome>> {
+  proved require winners.size == grid.cells.size
+  proved require every index in stale { index < grid.cells.size }
+  proved require every j in 0..stale.size {
+    every i in 0..j { stale[i] < stale[j] }
+  }
+
+  proved require every index, winner in winners {
+    stale.has(index) or rules.is_winner(winner, grid.neighborhood_at(index, edges))
+  }
+
+  claim rules.are_winners(winners, grid, edges)
+  claim are_changes(result, rules, grid, old winners, winners)
+
+  var changes = List<Change<Outcome>>()
+  for done, index in stale {
+    invariant winners.size == grid.cells.size
+    invariant every i, winner in winners {
+      if stale[..done].has(i) {
+        rules.is_winner(winner, grid.neighborhood_at(i, edges))
+      } else {
+        winner == (old winners)[i]
+      }
+    }
+
+    invariant every change in changes { stale[..done].has(change.y * grid.width + change.x) }
+    invariant are_changes(changes, rules, grid, old winners, winners)
+
+    (x, y) = grid.position_of(index)
+    winner = rules.winner(grid.neighborhood(x, y, edges))
+
+    // The picks are compared, and not the winners, since two rules may give the same one.
+    before = rules.pick_of(winners[index])
+    after = rules.pick_of(winner)
+    if before != after { changes.push(Change { x, y, before, after }) }
+    winners[index] = winner
+  }
+
+  changes
+}
+
+// The claims above are written in terms of these definitions.
+
+// Whether each cell has the class of its last edit, or else the one that it had before.
+spec fn is_edited<Class: Owned + Key + Copy>(
+  grid: Grid<Class>,
+  before: Grid<Class>,
+  edits: [Edit<Class>],
+) -> Bool {
+  grid.width == before.width and grid.height == before.height and every index, class in grid.cells {
+    class == class_after(edits, index % grid.width, index / grid.width, before.cells[index])
+  }
+}
+
+spec fn class_after<Class: Owned + Key + Copy>(
+  edits: [Edit<Class>],
+  x: Int,
+  y: Int,
+  before: Class,
+) -> Class {
+  claim result == before or any e in edits { e.x == x and e.y == y }
+
+  last = edits.last() else return before
+  if last.x == x and last.y == y {
+    last.class
+  } else {
+    class_after(edits[..edits.size - 1], x, y, before)
+  }
+}
+
+spec fn is_near<Class: Owned + Key + Copy>(
+  grid: Grid<Class>,
+  edges: Edges<Class>,
+  e: Edit<Class>,
+  x: Int,
+  y: Int,
+) -> Bool {
+  edges.left_right.are_near(x, e.x, grid.width) and edges.top_bottom.are_near(y, e.y, grid.height)
+}
+
+spec fn has_cells_near<Class: Owned + Key + Copy>(
+  indexes: [Size],
+  grid: Grid<Class>,
+  edges: Edges<Class>,
+  e: Edit<Class>,
+) -> Bool {
+  every index in 0..grid.cells.size {
+    if is_near(grid, edges, e, index % grid.width, index / grid.width) { indexes.has(index) }
+  }
+}
+
+// Whether the changes are just the cells whose picks differ, each once and in reading order.
+spec fn are_changes<Class: Owned + Key + Copy, Outcome: Owned + Equal + Copy>(
+  changes: [Change<Outcome>],
+  rules: RuleSet<Class, Outcome>,
+  grid: Grid<Class>,
+  before: [Winner],
+  after: [Winner],
+) -> Bool {
+  before.size == grid.cells.size
+    and after.size == grid.cells.size
+    and (every change in changes {
+      grid.has(change.x, change.y)
+        and change.before == rules.plain_pick_of(before[grid.index_of(change.x, change.y)])
+        and change.after == rules.plain_pick_of(after[grid.index_of(change.x, change.y)])
+        and change.before != change.after
+    })
+    and (every index in 0..grid.cells.size {
+      rules.plain_pick_of(before[index]) == rules.plain_pick_of(after[index])
+        or any change in changes { change.y * grid.width + change.x == index }
+    })
+    and every j, later in changes {
+      every earlier in changes[..j] {
+        earlier.y * grid.width + earlier.x < later.y * grid.width + later.x
+      }
+    }
+}
+
+proof fn far_cells_see_no_edit<Class: Owned + Key + Copy>(
+  grid: Grid<Class>,
+  before: Grid<Class>,
+  edges: Edges<Class>,
+  edits: [Edit<Class>],
+  x: Int,
+  y: Int,
+) {
+  require is_edited(grid, before, edits) and grid.has(x, y)
+  claim if every e in edits { not is_near(grid, edges, e, x, y) } {
+    grid.neighborhood(x, y, edges) == before.neighborhood(x, y, edges)
+  }
 }
