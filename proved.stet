@@ -1,8 +1,10 @@
 // Laws about several calls. This file is only here for its proofs, and users can't import it.
 
+import ./src/grid { Edges, Grid }
 import ./src/orientation { Orientation }
 import ./src/pattern { Neighborhood }
 import ./src/rules { Pick, Rule, RuleSet }
+import ./src/tiling { Edit, Tiling }
 
 spec fn fits_as(rule: Rule<Int, Int>, orientation: Orientation, around: Neighborhood<Int>) -> Bool {
   rule.symmetry.allows(orientation) and rule.pattern.oriented(orientation).fits(around)
@@ -49,4 +51,52 @@ pub fn pick_by_rules(rules: [Rule<Int, Int>], around: Neighborhood<Int>) -> Pick
   }
 
   copy rule_set.pick(around)
+}
+
+// After any batches of edits, each cell has what processing the whole grid again would give it.
+pub fn updating_matches_starting_over(
+  rules: RuleSet<Int, Int>,
+  grid: Grid<Int>,
+  edges: Edges<Int>,
+  batches: [List<Edit<Int>>],
+) -> Bool {
+  claim result
+
+  var tiling = Tiling.new(rules, grid, edges)
+  for edits in batches {
+    _ = tiling.update(edits) catch _ { continue }
+  }
+
+  tiling.picks() == Tiling.new(rules, tiling.grid, edges).picks()
+}
+
+// A caller who redraws only the cells that are listed misses nothing, and redraws nothing in vain.
+pub fn change_is_listed(edit tiling: Tiling<Int, Int>, edits: [Edit<Int>], x: Int, y: Int) -> Bool {
+  require tiling.grid.has(x, y)
+  claim if succeeds { result }
+
+  before = copy tiling.pick(x, y)
+  changes = tiling.update(edits)
+  after = copy tiling.pick(x, y)
+  match changes.first_where(change => change.x == x and change.y == y) {
+    some(change) => change.before == before and change.after == after and before != after
+    none => before == after
+  }
+}
+
+// If nothing is unhandled, no cell of a two-class grid is left without an outcome.
+pub fn no_gaps_means_no_holes(
+  rules: RuleSet<Int, Int>,
+  grid: Grid<Int>,
+  edges: Edges<Int>,
+  a: Int,
+  b: Int,
+) -> Bool {
+  require grid.cells.all(class => class == a or class == b)
+  require if edges.left_right is :fill(class) { class == a or class == b } else { true }
+  require if edges.top_bottom is :fill(class) { class == a or class == b } else { true }
+  claim result
+
+  rules.unhandled(a, b).size > 0
+    or Tiling.new(rules, grid, edges).picks().all(pick => pick is not none)
 }

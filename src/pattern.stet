@@ -1,6 +1,6 @@
 // Three-by-three patterns, whose places require, forbid or ignore classes of cell.
 
-import ./orientation { Orientation, place_at, square_of, steps_to }
+import ./orientation { Orientation, Place, place_at, square_of, steps_to }
 
 // What a pattern asks of the cell at one of its places.
 pub type Want<Class: Owned + Key + Copy> = anything | one_of(List<Class>) | none_of(List<Class>)
@@ -32,6 +32,66 @@ fn Want.is_same_as(self, other: Want<Class>) -> Bool {
 
 // The classes of a cell and its eight neighbors, in reading order. The cell itself is at index 4.
 pub type Neighborhood<Class: Owned + Key + Copy> = [Class; 9]
+
+// Returns each neighborhood that has only these classes, once, in dictionary order.
+pub fn all_neighborhoods<Class: Owned + Key + Copy>(
+  a: Class,
+  b: Class,
+) -> List<Neighborhood<Class>> {
+  claim every around in result { has_only(around, a, b) }
+  claim every around: Neighborhood<Class> {
+    if has_only(around, a, b) { result.has(around) }
+  }
+
+  claim every j in 0..result.size {
+    every i in 0..j { result[i] != result[j] }
+  }
+
+  var all: List<Neighborhood<Class>> = [square_of(_ => copy a)]
+  if a == b { return all }
+
+  // Each pass lets one more place vary, which doubles the list.
+  for place in reverse 0..9 {
+    invariant every around in all {
+      has_only(around, a, b) and every p in 0..place { around[p] == a }
+    }
+
+    invariant every around: Neighborhood<Class> {
+      if has_only(around, a, b) and (every p in 0..place { around[p] == a }) { all.has(around) }
+    }
+
+    invariant every j in 0..all.size {
+      every i in 0..j { all[i] != all[j] }
+    }
+
+    prove every around: Neighborhood<Class> {
+      if has_only(around, a, b) and (every p in 0..place { around[p] == a }) {
+        all.has(with_class(around, place, a))
+          and with_class(with_class(around, place, a), place, around[place]) == around
+      }
+    }
+
+    all.append(all.map(around => with_class(around, place, b)))
+  }
+
+  all
+}
+
+fn with_class<Class: Owned + Key + Copy>(
+  around: Neighborhood<Class>,
+  place: Place,
+  class: Class,
+) -> Neighborhood<Class> {
+  square_of(other => if other == place { copy class } else { copy around[other] })
+}
+
+pub spec fn has_only<Class: Owned + Key + Copy>(
+  around: Neighborhood<Class>,
+  a: Class,
+  b: Class,
+) -> Bool {
+  every place in 0..9 { around[place] == a or around[place] == b }
+}
 
 // The wants are in reading order, as a Neighborhood is.
 pub data Pattern<Class: Owned + Key + Copy> { wants: [Want<Class>; 9] }

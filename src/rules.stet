@@ -3,7 +3,7 @@
 import ./grid { Edges, Grid }
 import ./matcher { Matcher }
 import ./orientation { Orientation, Symmetry, square_of }
-import ./pattern { Neighborhood, Pattern }
+import ./pattern { Neighborhood, Pattern, all_neighborhoods, has_only }
 
 // Of the rules that fit a cell, the one with the highest priority wins, and then the earliest.
 pub data Rule<Class: Owned + Key + Copy, Outcome: Owned + Equal + Copy> {
@@ -107,17 +107,16 @@ pub fn RuleSet.pick(self, neighborhood: Neighborhood<Class>) -> read Pick<Outcom
 // Returns each neighborhood of these two classes that no rule fits, once. They're in the order of a
 // dictionary in which `a` comes before `b`.
 pub fn RuleSet.unhandled(self, a: Class, b: Class) -> List<Neighborhood<Class>> {
-  count = if a == b { 1 } else { 512 }
-  all = List.filled_by(count, bits => neighborhood_from_bits(bits, a, b))
-  all.filter(neighborhood => @winner(neighborhood) is none)
-}
+  claim every around in result { @plain_pick(around) is none and has_only(around, a, b) }
+  claim every around: Neighborhood<Class> {
+    if @plain_pick(around) is none and has_only(around, a, b) { result.has(around) }
+  }
 
-fn neighborhood_from_bits<Class: Owned + Key + Copy>(
-  bits: Int,
-  zero: Class,
-  one: Class,
-) -> Neighborhood<Class> {
-  square_of(place => if ((bits >> (8 - place)) & 1) == 0 { copy zero } else { copy one })
+  claim every j in 0..result.size {
+    every i in 0..j { result[i] != result[j] }
+  }
+
+  all_neighborhoods(a, b).filter(neighborhood => @winner(neighborhood) is none)
 }
 
 // The index of the variant that wins, or none. It's kept for each cell, so it's narrow.

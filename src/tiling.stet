@@ -36,6 +36,11 @@ pub fn Tiling.pick(self, x: Int, y: Int) -> read Pick<Outcome>? {
 
 // Returns every cell's pick, in reading order.
 pub fn Tiling.picks(self) -> List<Pick<Outcome>?> {
+  claim result.size == @grid.cells.size
+  claim every index, pick in result {
+    pick == @rules.plain_pick(@grid.neighborhood_at(index, @edges))
+  }
+
   @winners.map(winner => copy @rules.pick_of(winner))
 }
 
