@@ -28,8 +28,6 @@ fn named_classes<Class: Owned + Key + Copy>(patterns: [Pattern<Class>]) -> Set<C
 
   var named = Set<Class>()
   for index, pattern in patterns {
-    invariant every earlier in patterns[..index] { has_all_named(named, earlier) }
-
     for place in 0..9 {
       invariant every earlier in patterns[..index] { has_all_named(named, earlier) }
       invariant every p in 0..place {

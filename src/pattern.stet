@@ -60,10 +60,6 @@ pub fn all_neighborhoods<Class: Owned + Key + Copy>(
       if has_only(around, a, b) and (every p in 0..place { around[p] == a }) { all.has(around) }
     }
 
-    invariant every j in 0..all.size {
-      every i in 0..j { all[i] != all[j] }
-    }
-
     prove every around: Neighborhood<Class> {
       if has_only(around, a, b) and (every p in 0..place { around[p] == a }) {
         all.has(with_class(around, place, a))

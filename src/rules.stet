@@ -52,7 +52,6 @@ pub fn RuleSet.new(rules: [Rule<Class, Outcome>]) -> RuleSet<Class, Outcome> {
     }
 
     invariant every done in 0..index { rules[done].is_covered_by(variants, done) }
-    invariant has_no_repeats(variants)
     invariant every j in 0..variants.size {
       every i in 0..j { variants[i].rule <= variants[j].rule }
     }
@@ -79,12 +78,9 @@ fn Rule.variants(self, index: Size) -> List<Variant<Class, Outcome>> {
   var variants = List<Variant<Class, Outcome>>()
   orientations = @symmetry.orientations()
   for done, orientation in orientations {
-    invariant every variant in variants { variant.rule == index and @gives(variant) }
     invariant every earlier in orientations[..done] {
       any variant in variants { variant.pattern.is_like(@pattern.oriented(earlier)) }
     }
-
-    invariant has_no_repeats(variants)
 
     pattern = @pattern.oriented(orientation)
     if variants.any(earlier => earlier.pattern.is_same_as(pattern)) { continue }

@@ -90,11 +90,7 @@ fn apply_edits<Class: Owned + Key + Copy>(edit grid: Grid<Class>, edits: [Edit<C
   proved require every e in edits { grid.has(e.x, e.y) }
   claim is_edited(grid, old grid, edits)
 
-  for done, e in edits {
-    invariant is_edited(grid, old grid, edits[..done])
-
-    grid.set(e.x, e.y, e.class)
-  }
+  for e in edits { grid.set(e.x, e.y, e.class) }
 }
 
 // Returns the index of each cell that can see an edited one, once and in order. Under every edge
@@ -166,7 +162,6 @@ fn refresh<Class: Owned + Key + Copy, Outcome: Owned + Equal + Copy>(
 
   var changes = List<Change<Outcome>>()
   for done, index in stale {
-    invariant winners.size == grid.cells.size
     invariant every i, winner in winners {
       if stale[..done].has(i) {
         rules.is_winner(winner, grid.neighborhood_at(i, edges))
@@ -176,7 +171,6 @@ fn refresh<Class: Owned + Key + Copy, Outcome: Owned + Equal + Copy>(
     }
 
     invariant every change in changes { stale[..done].has(change.y * grid.width + change.x) }
-    invariant are_changes(changes, rules, grid, old winners, winners)
 
     (x, y) = grid.position_of(index)
     winner = rules.winner(grid.neighborhood(x, y, edges))
