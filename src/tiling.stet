@@ -121,7 +121,8 @@ fn stale_cells<Class: Owned + Key + Copy>(
   stale
 }
 
-// A neighbor that's past a filled edge is given as a cell that's near anyway.
+// Returns the indexes of the edited cell and its neighbors, with repeats at an edge that's filled
+// or extended.
 fn cells_near<Class: Owned + Key + Copy>(
   grid: Grid<Class>,
   edges: Edges<Class>,
@@ -174,8 +175,9 @@ fn refresh<Class: Owned + Key + Copy, Outcome: Owned + Equal + Copy>(
 
     (x, y) = grid.position_of(index)
     winner = rules.winner(grid.neighborhood(x, y, edges))
+    if winner == winners[index] { continue }
 
-    // The picks are compared, and not the winners, since two rules may give the same one.
+    // A different winner isn't enough, since two rules may give the same pick.
     before = rules.pick_of(winners[index])
     after = rules.pick_of(winner)
     if before != after { changes.push(Change { x, y, before, after }) }

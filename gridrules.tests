@@ -1,0 +1,31 @@
+// These use the package as a caller does, with other types than the modules' own tests have.
+
+fn around_water(outcome: Text) -> Rule<Text, Text> {
+  var legend = Legend<Text>()
+  legend['~'] = :one_of(["sea", "lake"])
+  legend['.'] = :none_of(["sea", "lake"])
+  legend['?'] = :anything
+  Rule { pattern: Pattern.parse("?~? ?.? ???", legend), outcome, symmetry: :turn }
+}
+
+test "classes and outcomes can be texts" {
+  grid = Grid<Text>.of_rows([["sea", "sand", "rock"]])
+  var tiling = Tiling.new(RuleSet.new([around_water("shore")]), grid, Edges<Text>.all(:extend))
+  expect tiling.pick(1, 0) == Pick<Text> { outcome: "shore", orientation: Orientation { turns: 3 } }
+  expect tiling.set(2, 0, "lake").map(change => change.after?.orientation.turns) == [1]
+}
+
+test "tilings that share a rule set are edited separately" {
+  rule_set = RuleSet.new([around_water("shore")])
+  sand = Grid<Text>.filled(2, 1, "sand")
+  var edited = Tiling.new(rule_set, sand, Edges<Text>.all(:extend))
+  untouched = Tiling.new(rule_set, sand, Edges<Text>.all(:extend))
+  expect edited.set(0, 0, "sea").size == 1
+  expect untouched.pick(1, 0) is none and sand.at(0, 0) == "sand"
+}
+
+test "a cell that keeps its rule hasn't changed, even if its outcome is NaN" {
+  always = Rule { pattern: Pattern { wants: [Want<Bool>.anything; 9] }, outcome: 0.0 / 0.0 }
+  var tiling = Tiling.new(RuleSet.new([always]), Grid.filled(2, 2, false), Edges<Bool>.all(:wrap))
+  expect tiling.set(0, 0, true).is_empty()
+}
