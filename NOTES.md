@@ -15,3 +15,11 @@
 7. The list of unhandled neighborhoods has every two-class neighborhood that no rule fits, and no other.
 
 ## Other rules that a user would notice
+- If both axes are filled, with different classes, the places past the corners take the class of the top and bottom.
+- If a batch edits one cell twice, the last edit counts. Changes compare the start of the batch with its end, so edits that cancel out list nothing.
+- A cell that gets an equal outcome and orientation from another rule hasn't changed.
+- In deciding whether a pattern is symmetric, the order and repeats of a want's classes don't matter. But requiring one class is never the same as forbidding another, even if there are only two, since the package isn't told what classes exist. That can only lengthen `variants()`, and never changes a pick.
+- Two rules that have the same pattern are both kept.
+- `:one_of([])` fits nothing, and `:none_of([])` fits everything.
+- A grid may have no cells. One that's a single cell wide or high, and wraps that way, is its own neighbor.
+- In a grid's picture a space is a cell, and rows of different lengths are refused.
