@@ -2,9 +2,22 @@
 
 import ./src/grid { Edges, Grid }
 import ./src/orientation { Orientation }
-import ./src/pattern { Neighborhood }
+import ./src/pattern { Neighborhood, Pattern }
 import ./src/rules { Pick, Rule, RuleSet }
 import ./src/tiling { Edit, Tiling }
+
+// A pattern moves as its picture would. A mirror swaps its left and right columns, and then each
+// turn makes the top row the right column, and the left column the top row.
+pub proof fn patterns_move_as_pictures(pattern: Pattern<Int>, orientation: Orientation) {
+  spec w = pattern.wants
+  claim pattern.oriented(Orientation {}).wants == w
+  claim pattern.oriented(Orientation { is_mirrored: true }).wants
+    == [w[2], w[1], w[0], w[5], w[4], w[3], w[8], w[7], w[6]]
+
+  spec o = pattern.oriented(orientation).wants
+  claim pattern.oriented(Orientation { ..orientation, turns: (orientation.turns + 1) % 4 }).wants
+    == [o[6], o[3], o[0], o[7], o[4], o[1], o[8], o[5], o[2]]
+}
 
 spec fn fits_as(rule: Rule<Int, Int>, orientation: Orientation, around: Neighborhood<Int>) -> Bool {
   rule.symmetry.allows(orientation) and rule.pattern.oriented(orientation).fits(around)

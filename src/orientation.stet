@@ -6,7 +6,11 @@ pub type Step = Int where -1 <= it <= 1
 // One of the nine places of a three-by-three square, in reading order.
 pub type Place = Int where 0 <= it < 9
 
-pub fn place_at(dx: Step, dy: Step) -> Place { (dy + 1) * 3 + dx + 1 }
+pub fn place_at(dx: Step, dy: Step) -> Place {
+  claim result % 3 == dx + 1 and result / 3 == dy + 1
+
+  (dy + 1) * 3 + dx + 1
+}
 
 pub fn steps_to(place: Place) -> (Step, Step) {
   claim place_at(result.0, result.1) == place
@@ -38,6 +42,12 @@ pub data Orientation { is_mirrored: Bool = false, turns: QuarterTurns = 0 }
 // Returns where a point ends up, given as its distance right of and below the center.
 pub fn Orientation.move(self, dx: Int, dy: Int) -> (Int, Int) {
   require dx > Int.min_value() and dy > Int.min_value()
+
+  // Each turn takes what was above the center to its right, and what was to its right below it.
+  spec above = -dy
+  spec right = if @is_mirrored { -dx } else { dx }
+  claim result.0 == [right, above, -right, -above][@turns]
+  claim result.1 == [-above, right, above, -right][@turns]
 
   x = if @is_mirrored { -dx } else { dx }
   match @turns {
@@ -79,6 +89,18 @@ table permits(symmetry: Symmetry, is_mirrored: Bool, turns: QuarterTurns) -> Boo
 }
 
 pub fn Symmetry.allows(self, orientation: Orientation) -> Bool {
+  // The point (1, 2) is on no axis or diagonal, so each orientation takes it to a different place.
+  spec moved = orientation.move(1, 2)
+  claim result == match self {
+    :fixed => moved == (1, 2)
+    :half_turn => moved == (1, 2) or moved == (-1, -2)
+    :turn => moved == (1, 2) or moved == (-2, 1) or moved == (-1, -2) or moved == (2, -1)
+    :mirror_left_right => moved.0.abs() == 1 and moved.1 == 2
+    :mirror_top_bottom => moved.0 == 1 and moved.1.abs() == 2
+    :mirror_both => moved.0.abs() == 1 and moved.1.abs() == 2
+    :turn_and_mirror => true
+  }
+
   permits(self, orientation.is_mirrored, orientation.turns)
 }
 

@@ -6,6 +6,8 @@ import ./orientation { Orientation, Place, place_at, square_of, steps_to }
 pub type Want<Class: Owned + Key + Copy> = anything | one_of(List<Class>) | none_of(List<Class>)
 
 pub fn Want.accepts(self, class: Class) -> Bool {
+  claim result == not @is_broken_by(class)
+
   match self {
     :anything => true
     :one_of(classes) => classes.has(class)
@@ -15,13 +17,19 @@ pub fn Want.accepts(self, class: Class) -> Bool {
 
 // Returns the classes that are named, whether they're required or forbidden.
 internal fn Want.named(self) -> [Class] {
+  claim every class: Class { result.has(class) == (@accepts(class) != @accepts_unnamed()) }
+
   match self {
     :anything => []
     :one_of(classes) | :none_of(classes) => classes[..]
   }
 }
 
-internal fn Want.accepts_unnamed(self) -> Bool { self is not :one_of(_) }
+internal fn Want.accepts_unnamed(self) -> Bool {
+  claim result == (self is :anything or self is :none_of(_))
+
+  self is not :one_of(_)
+}
 
 // Compares what two wants mean, so the order of their classes and any repeats don't matter.
 fn Want.is_same_as(self, other: Want<Class>) -> Bool {
@@ -93,6 +101,8 @@ pub spec fn has_only<Class: Owned + Key + Copy>(
 pub data Pattern<Class: Owned + Key + Copy> { wants: [Want<Class>; 9] }
 
 pub fn Pattern.fits(self, neighborhood: Neighborhood<Class>) -> Bool {
+  claim result == every place in 0..9 { not @wants[place].is_broken_by(neighborhood[place]) }
+
   every place in 0..9 { @wants[place].accepts(neighborhood[place]) }
 }
 
@@ -139,12 +149,25 @@ pub fn Pattern.parse(picture: Str, legend: Legend<Class>) -> Pattern<Class> fail
   Pattern { wants }
 }
 
+// The claims above are written in terms of these definitions.
+
+// Whether the class isn't among those that are required, or is among those that are forbidden.
+pub spec fn Want.is_broken_by(self, class: Class) -> Bool {
+  (self is :one_of(required) and required.all(named => named != class))
+    or (self is :none_of(forbidden) and forbidden.any(named => named == class))
+}
+
 // Whether two patterns require or forbid the same classes at each place.
 pub spec fn Pattern.is_like(self, other: Pattern<Class>) -> Bool {
+  // So leaving out a pattern that's like another never loses a match.
+  claim every around: Neighborhood<Class> {
+    if result { @fits(around) == other.fits(around) }
+  }
+
   every place in 0..9 { @wants[place].is_like(other.wants[place]) }
 }
 
 spec fn Want.is_like(self, other: Want<Class>) -> Bool {
-  @accepts_unnamed() == other.accepts_unnamed()
-    and every class: Class { @accepts(class) == other.accepts(class) }
+  (self is :one_of(_)) == (other is :one_of(_))
+    and every class: Class { @is_broken_by(class) == other.is_broken_by(class) }
 }
