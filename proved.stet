@@ -37,29 +37,55 @@ spec fn is_unbeaten(rules: [Rule<Int, Int>], index: Int, around: Neighborhood<In
   }
 }
 
-// The best rule that fits is picked, in an allowed orientation in which it fits. This is in terms
-// of the rules as they were written, so it covers expanding, sorting and matching them.
-pub fn pick_by_rules(rules: [Rule<Int, Int>], around: Neighborhood<Int>) -> Pick<Int>? {
-  claim if result is some(pick) {
+// Whether the rule fits in this orientation, and in none that's preferred to it.
+spec fn fits_best_as(
+  rule: Rule<Int, Int>,
+  orientation: Orientation,
+  around: Neighborhood<Int>,
+) -> Bool {
+  fits_as(rule, orientation, around) and every other: Orientation {
+    if fits_as(rule, other, around) { not other.is_preferred_to(orientation) }
+  }
+}
+
+// Whether this is the best rule that fits, in the best orientation in which it does, or else is
+// none and no rule fits. Just one answer meets this.
+spec fn is_right_pick(
+  answer: Pick<Int>?,
+  rules: [Rule<Int, Int>],
+  around: Neighborhood<Int>,
+) -> Bool {
+  if answer is some(pick) {
     any index, rule in rules {
       rule.outcome == pick.outcome
-        and fits_as(rule, pick.orientation, around)
+        and fits_best_as(rule, pick.orientation, around)
         and is_unbeaten(rules, index, around)
     }
   } else {
     every rule in rules { not fits_somehow(rule, around) }
   }
+}
+
+// This is in terms of the rules as they were written, so it covers expanding, sorting and matching.
+pub fn pick_by_rules(rules: [Rule<Int, Int>], around: Neighborhood<Int>) -> Pick<Int>? {
+  claim is_right_pick(result, rules, around)
 
   rule_set = RuleSet.new(rules)
   spec variants = rule_set.variants()
   prove every index, rule in rules {
-    if fits_somehow(rule, around) {
-      any variant in variants { variant.rule == index and variant.pattern.fits(around) }
+    every orientation: Orientation {
+      if fits_as(rule, orientation, around) {
+        any variant in variants {
+          variant.rule == index
+            and variant.pattern.fits(around)
+            and not orientation.is_preferred_to(variant.pick.orientation)
+        }
+      }
     }
   }
 
   prove if variants.find_where(variant => variant.pattern.fits(around)) is some(first) {
-    fits_as(rules[variants[first].rule], variants[first].pick.orientation, around)
+    fits_best_as(rules[variants[first].rule], variants[first].pick.orientation, around)
       and is_unbeaten(rules, variants[first].rule, around)
   }
 

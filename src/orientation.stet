@@ -104,11 +104,18 @@ pub fn Symmetry.allows(self, orientation: Orientation) -> Bool {
   permits(self, orientation.is_mirrored, orientation.turns)
 }
 
-// Returns the orientations that are allowed, in order of preference: those that aren't mirrored
-// come first, and then those with fewer turns.
+// Returns the orientations that are allowed, in order of preference.
 pub fn Symmetry.orientations(self) -> List<Orientation> {
   claim every orientation: Orientation { result.has(orientation) == @allows(orientation) }
+  claim every j in 0..result.size {
+    every i in 0..j { result[i].is_preferred_to(result[j]) }
+  }
 
   all = List.filled_by(8, i => Orientation { is_mirrored: i >= 4, turns: i % 4 })
   all.filter(orientation => @allows(orientation))
+}
+
+// One that isn't mirrored is preferred, and then one with fewer turns.
+pub spec fn Orientation.is_preferred_to(self, other: Orientation) -> Bool {
+  if @is_mirrored == other.is_mirrored { @turns < other.turns } else { other.is_mirrored }
 }

@@ -41,7 +41,7 @@ pub fn RuleSet.new(rules: [Rule<Class, Outcome>]) -> RuleSet<Class, Outcome> {
   claim every j, later in result.variants() {
     every earlier in result.variants()[..j] {
       earlier.priority > later.priority
-        or earlier.priority == later.priority and earlier.rule <= later.rule
+        or earlier.priority == later.priority and earlier.wins_tie_with(later)
     }
   }
 
@@ -53,7 +53,7 @@ pub fn RuleSet.new(rules: [Rule<Class, Outcome>]) -> RuleSet<Class, Outcome> {
 
     invariant every done in 0..index { rules[done].is_covered_by(variants, done) }
     invariant every j in 0..variants.size {
-      every i in 0..j { variants[i].rule <= variants[j].rule }
+      every i in 0..j { variants[i].wins_tie_with(variants[j]) }
     }
 
     variants.append(rule.variants(index))
@@ -74,13 +74,18 @@ fn Rule.variants(self, index: Size) -> List<Variant<Class, Outcome>> {
   claim every variant in result { variant.rule == index and @gives(variant) }
   claim @is_covered_by(result, index)
   claim has_no_repeats(result)
+  claim every j in 0..result.size {
+    every i in 0..j { result[i].wins_tie_with(result[j]) }
+  }
 
   var variants = List<Variant<Class, Outcome>>()
   orientations = @symmetry.orientations()
   for done, orientation in orientations {
     invariant every earlier in orientations[..done] {
-      any variant in variants { variant.pattern.is_like(@pattern.oriented(earlier)) }
+      any variant in variants { @is_stood_for(earlier, variant) }
     }
+
+    invariant every variant in variants { orientations[..done].has(variant.pick.orientation) }
 
     pattern = @pattern.oriented(orientation)
     if variants.any(earlier => earlier.pattern.is_same_as(pattern)) { continue }
@@ -196,10 +201,26 @@ internal spec fn Rule.is_covered_by(self, variants: [Variant<Class, Outcome>], i
   every orientation: Orientation {
     if @symmetry.allows(orientation) {
       any variant in variants {
-        variant.rule == index and variant.pattern.is_like(@pattern.oriented(orientation))
+        variant.rule == index and @is_stood_for(orientation, variant)
       }
     }
   }
+}
+
+// Whether the variant has the pattern that this orientation gives, in it or in a preferred one.
+spec fn Rule.is_stood_for(
+  self,
+  orientation: Orientation,
+  variant: Variant<Class, Outcome>,
+) -> Bool {
+  variant.pattern.is_like(@pattern.oriented(orientation))
+    and not orientation.is_preferred_to(variant.pick.orientation)
+}
+
+// Between equal priorities the earlier rule wins, and within a rule the preferred orientation does.
+pub spec fn Variant.wins_tie_with(self, other: Variant<Class, Outcome>) -> Bool {
+  @rule < other.rule
+    or @rule == other.rule and @pick.orientation.is_preferred_to(other.pick.orientation)
 }
 
 spec fn has_no_repeats<Class: Owned + Key + Copy, Outcome: Owned + Equal + Copy>(

@@ -49,6 +49,17 @@ test "a turn is preferred to a mirror image" {
   expect orientation_for(end, "... ..# ...") == Orientation { turns: 2 }
 }
 
+test "a rule that fits in several orientations gets the preferred one" {
+  corner = rule_of("#?? ??? ???", 1, :turn_and_mirror)
+  expect orientation_for(corner, "..# ... #.#") == Orientation { turns: 1 }
+
+  // The first also fits when it's only mirrored, and the second when it's mirrored with three
+  // turns.
+  hook = rule_of("##? ??? ???", 1, :turn_and_mirror)
+  expect orientation_for(hook, ".## #.. #..") == Orientation { turns: 3 }
+  expect orientation_for(hook, "#.. #.# ..#") == Orientation { is_mirrored: true, turns: 1 }
+}
+
 test "a symmetric pattern counts once" {
   expect variant_count("?#? ### ?#?", :turn_and_mirror) == 1
   expect variant_count("?#? x#x ?#?", :turn_and_mirror) == 2
