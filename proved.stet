@@ -4,7 +4,7 @@ import ./src/grid { Edges, Grid }
 import ./src/orientation { Orientation }
 import ./src/pattern { Neighborhood, Pattern }
 import ./src/rules { Pick, Rule, RuleSet }
-import ./src/tiling { Edit, Tiling }
+import ./src/tiling { Change, Edit, Tiling }
 
 // A pattern moves as its picture would. A mirror swaps its left and right columns, and then each
 // turn makes the top row the right column, and the left column the top row.
@@ -112,11 +112,26 @@ pub fn updating_matches_starting_over(
 // A caller who redraws only the cells that are listed misses nothing, and redraws nothing in vain.
 pub fn change_is_listed(edit tiling: Tiling<Int, Int>, edits: [Edit<Int>], x: Int, y: Int) -> Bool {
   require tiling.grid.has(x, y)
-  claim if succeeds { result }
+  claim if edits.all(e => (old tiling.grid).has(e.x, e.y)) { succeeds and result } else { fails }
 
   before = copy tiling.pick(x, y)
   changes = tiling.update(edits)
-  after = copy tiling.pick(x, y)
+  tells_of(changes, x, y, before, copy tiling.pick(x, y))
+}
+
+// After a `set`, that cell has the new class, every other keeps its own, and a cell is listed just
+// if its pick changed.
+pub fn set_edits_one_cell(edit tiling: Tiling<Int, Int>, e: Edit<Int>, x: Int, y: Int) -> Bool {
+  require tiling.grid.has(e.x, e.y) and tiling.grid.has(x, y)
+  claim succeeds and result
+
+  class = if x == e.x and y == e.y { e.class } else { copy tiling.grid.at(x, y) }
+  before = copy tiling.pick(x, y)
+  changes = tiling.set(e.x, e.y, e.class)
+  tiling.grid.at(x, y) == class and tells_of(changes, x, y, before, copy tiling.pick(x, y))
+}
+
+fn tells_of(changes: [Change<Int>], x: Int, y: Int, before: Pick<Int>?, after: Pick<Int>?) -> Bool {
   match changes.first_where(change => change.x == x and change.y == y) {
     some(change) => change.before == before and change.after == after and before != after
     none => before == after

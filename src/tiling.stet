@@ -57,6 +57,16 @@ pub data Change<Outcome: Owned + Equal + Copy> {
 // Makes one edit, as `update` does.
 pub fn Tiling.set(edit self, x: Int, y: Int, class: Class) -> List<Change<Outcome>>
     fails GridError {
+  claim if (old @grid).has(x, y) { succeeds } else { fails :outside(x, y) }
+  claim if fails { identical(self, old self) }
+  claim identical(@rules, old @rules) and @edges == old @edges
+  claim @grid.width == old @grid.width and @grid.height == old @grid.height
+  claim if succeeds {
+    @grid.cells == (old @grid.cells).with_item_at(y * @grid.width + x, class)
+  }
+
+  claim if succeeds { are_changes(result, @rules, @grid, old @winners, @winners) }
+
   @update([Edit { x, y, class }])
 }
 
@@ -64,6 +74,10 @@ pub fn Tiling.set(edit self, x: Int, y: Int, class: Class) -> List<Change<Outcom
 // reading order. If an edit is outside the grid, it fails and makes none.
 pub fn Tiling.update(edit self, edits: [Edit<Class>]) -> List<Change<Outcome>> fails GridError {
   claim fails == edits.any(e => not (old @grid).has(e.x, e.y))
+  claim if edits.first_where(e => not (old @grid).has(e.x, e.y)) is some(stray) {
+    fails :outside(stray.x, stray.y)
+  }
+
   claim if fails { identical(self, old self) }
   claim identical(@rules, old @rules) and @edges == old @edges
   claim if succeeds { is_edited(@grid, old @grid, edits) }

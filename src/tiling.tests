@@ -100,6 +100,13 @@ test "an edit outside the grid is refused, along with its batch" {
   expect tiling.grid.cells == "##..".char_list() and turns(tiling) == "13--"
 }
 
+test "a `set` outside the grid is refused, even where its index would be inside" {
+  var tiling = wall_ends("##.\n...", Edges.all(:wrap))
+  (x, y) = each((3, 0), (-1, 1), (0, 2), (Int.max_value(), Int.max_value()))
+  expect tiling.set(x, y, '#') fails :outside(x, y)
+  expect tiling.grid.cells == "##....".char_list()
+}
+
 test "after each batch of edits, the picks and the changes are the model's" (seed: u64) {
   var rng = random.new(seed)
   rules = random_rules(edit rng, rng.below(16))
