@@ -23,6 +23,14 @@ GridError is Shown {
 }
 
 pub fn Grid.new(width: Int, height: Int, take cells: List<Class>) -> Grid<Class> fails GridError {
+  claim if 0 <= width <= Size.largest()
+      and 0 <= height <= Size.largest()
+      and width * height == (old cells).size {
+    succeeds and result.width == width and result.height == height and result.cells == old cells
+  } else {
+    fails :wrong_cell_count
+  }
+
   columns = Size.of(width) else fail :wrong_cell_count
   rows = Size.of(height) else fail :wrong_cell_count
   if columns.checked_mul(rows) != cells.size { fail :wrong_cell_count }
@@ -30,16 +38,32 @@ pub fn Grid.new(width: Int, height: Int, take cells: List<Class>) -> Grid<Class>
 }
 
 pub fn Grid.filled(width: Size, height: Size, class: Class) -> Grid<Class> {
+  claim result.width == width and result.height == height
+  claim every cell in result.cells { cell == class }
+
   Grid { width, height, cells: List.filled(width * height, class) }
 }
 
 pub fn Grid.of_rows(rows: [List<Class>]) -> Grid<Class> fails GridError {
+  claim if rows.find_where(row => row.size != rows[0].size) is some(y) {
+    fails :uneven_row(y)
+  } else {
+    succeeds and result.has_rows(rows)
+  }
+
   width = rows.first()?.size else 0
   if rows.find_where(row => row.size != width) is some(y) { fail :uneven_row(y) }
   Grid.new(width, rows.size, rows.flat_map(row => row))
 }
 
 pub fn parse_grid(picture: Str) -> Grid<Char> fails GridError {
+  spec rows = picture.lines().map(line => line.char_list())
+  claim if rows.find_where(row => row.size != rows[0].size) is some(y) {
+    fails :uneven_row(y)
+  } else {
+    succeeds and result.has_rows(rows)
+  }
+
   Grid.of_rows(picture.lines().map(line => line.char_list()))
 }
 
@@ -48,10 +72,19 @@ pub fn Grid.map<Class: Owned + Key + Copy, Other: Owned + Key + Copy, E>(
   self,
   convert: fn(Class) -> Other fails E,
 ) -> Grid<Other> fails E {
+  claim if succeeds { result.width == @width and result.height == @height }
+  claim if succeeds {
+    every index, class in @cells { result.cells[index] == convert(class) }
+  }
+
   Grid { width: @width, height: @height, cells: @cells.map(convert) }
 }
 
-pub fn Grid.has(self, x: Int, y: Int) -> Bool { 0 <= x < @width and 0 <= y < @height }
+pub fn Grid.has(self, x: Int, y: Int) -> Bool {
+  claim result == not (x < 0 or y < 0 or x >= @width or y >= @height)
+
+  0 <= x < @width and 0 <= y < @height
+}
 
 internal fn Grid.index_of(self, x: Int, y: Int) -> Size {
   require @has(x, y)
@@ -69,6 +102,7 @@ internal fn Grid.position_of(self, index: Size) -> (Size, Size) {
 
 pub fn Grid.at(self, x: Int, y: Int) -> read Class {
   require @has(x, y)
+  claim result == @cells[y * @width + x]
 
   @cells[@index_of(x, y)]
 }
@@ -102,7 +136,11 @@ internal fn Edge.reach(self, at: Int, step: Step, size: Size) -> Reached<Class> 
 // If both are filled, the four places past the corners are filled as the top and bottom are.
 pub data Edges<Class: Owned + Key + Copy> { left_right: Edge<Class>, top_bottom: Edge<Class> }
 
-pub fn Edges.all(edge: Edge<Class>) -> Edges<Class> { Edges { left_right: edge, top_bottom: edge } }
+pub fn Edges.all(edge: Edge<Class>) -> Edges<Class> {
+  claim result.left_right == edge and result.top_bottom == edge
+
+  Edges { left_right: edge, top_bottom: edge }
+}
 
 internal fn Edges.map<Class: Owned + Key + Copy, Other: Owned + Key + Copy>(
   self,
@@ -142,6 +180,13 @@ internal fn Grid.neighborhood_at(self, index: Size, edges: Edges<Class>) -> Neig
 
   (x, y) = @position_of(index)
   @neighborhood(x, y, edges)
+}
+
+// Whether the grid has just these rows, with the first at the top and each read from the left.
+pub spec fn Grid.has_rows(self, rows: [List<Class>]) -> Bool {
+  @height == rows.size and (rows.size > 0 or @width == 0) and every y, row in rows {
+    row.size == @width and every x, class in row { @at(x, y) == class }
+  }
 }
 
 // What the policies put at any position, inside the grid or past its edges.

@@ -11,6 +11,17 @@ test "a picture is read row by row" {
   expect parse_grid("").cells.is_empty()
 }
 
+test "cells are given in reading order, or as rows" {
+  grid = each(Grid<Int>.new(3, 2, [1, 2, 3, 4, 5, 6]), Grid<Int>.of_rows([[1, 2, 3], [4, 5, 6]]))
+  expect (grid.width, grid.height) == (3, 2)
+  expect grid.at(2, 0) == 3 and grid.at(0, 1) == 4
+}
+
+test "rows with no cells make a grid with none" {
+  grid = Grid<Int>.of_rows([[], []])
+  expect (grid.width, grid.height) == (0, 2)
+}
+
 test "rows of different lengths are refused" {
   expect parse_grid("ab\nab\na") fails :uneven_row(2)
   expect "{GridError.uneven_row(2)}" == "row 2 isn't as long as row 0"
