@@ -138,6 +138,20 @@ pub type Legend<Class: Owned + Key + Copy> = Map<Char, Want<Class>>
 
 // Reads a picture such as "?#? .## ?.?", whose three rows are separated by spaces or line breaks.
 pub fn Pattern.parse(picture: Str, legend: Legend<Class>) -> Pattern<Class> fails PatternError {
+  spec drawn = picture.words().list().map(row => row.char_list())
+  spec is_square = drawn.size == 3 and drawn.all(row => row.size == 3)
+  claim (fails :not_three_by_three) == not is_square
+  claim succeeds == (is_square and drawn.all(row => row.all(symbol => legend.has(symbol))))
+  claim if fails :unknown_symbol(symbol) {
+    not legend.has(symbol) and drawn.any(row => row.has(symbol))
+  }
+
+  claim if succeeds {
+    every y, row in drawn {
+      every x, symbol in row { legend.get(symbol) == result.wants[y * 3 + x] }
+    }
+  }
+
   rows = picture.words().map(row => row.char_list())
   if rows.size != 3 or rows.any(row => row.size != 3) { fail :not_three_by_three }
 
