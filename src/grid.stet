@@ -10,7 +10,7 @@ pub type Grid<Class: Owned + Key + Copy> {
   pub readonly cells: List<Class>,
 } where cells.size == width * height
 
-pub type GridError = wrong_cell_count | uneven_row(Int) | outside(Int, Int)
+pub type GridError = wrong_cell_count | uneven_row(Int) | outside(Int, Int) | too_many_cells
 
 GridError is Shown {
   fn text(self) -> Text {
@@ -18,6 +18,7 @@ GridError is Shown {
       :wrong_cell_count => "the number of cells isn't the width times the height"
       :uneven_row(y) => "row {y} isn't as long as row 0"
       :outside(x, y) => "({x}, {y}) is outside the grid"
+      :too_many_cells => "the width times the height is more than a list can hold"
     }
   }
 }
@@ -37,11 +38,16 @@ pub fn Grid.new(width: Int, height: Int, take cells: List<Class>) -> Grid<Class>
   Grid { width: columns, height: rows, cells }
 }
 
-pub fn Grid.filled(width: Size, height: Size, class: Class) -> Grid<Class> {
-  claim result.width == width and result.height == height
-  claim every cell in result.cells { cell == class }
+pub fn Grid.filled(width: Size, height: Size, class: Class) -> Grid<Class> fails GridError {
+  claim if width * height <= Size.max_items() { succeeds } else { fails :too_many_cells }
+  claim if succeeds { result.width == width and result.height == height }
+  claim if succeeds {
+    every cell in result.cells { cell == class }
+  }
 
-  Grid { width, height, cells: List.filled(width * height, class) }
+  count = width.checked_mul(height) else fail :too_many_cells
+  if count > Size.max_items() { fail :too_many_cells }
+  Grid { width, height, cells: List.filled(count, class) }
 }
 
 pub fn Grid.of_rows(rows: [List<Class>]) -> Grid<Class> fails GridError {

@@ -32,6 +32,16 @@ test "a size that doesn't match the cells is refused" {
   expect Grid<Int>.new(width, height, [1, 2, 3, 4]) fails :wrong_cell_count
 }
 
+test "a filled grid with more cells than a list can hold is refused" {
+  (width, height) = each((1 << 40, 1 << 40), (1 << 24, (1 << 24) + 1), (Size.largest(), 1))
+  expect Grid<Int>.filled(width, height, 0) fails :too_many_cells
+  expect "{GridError.too_many_cells}" == "the width times the height is more than a list can hold"
+}
+
+test "a filled grid with no cells may have a side of any length" {
+  expect Grid<Int>.filled(0, Size.largest(), 0).height == Size.largest()
+}
+
 test "a cell can be set, and a grid converted" {
   var grid = Grid<Int>.filled(3, 2, 0)
   grid.set(1, 1, 5)
