@@ -34,7 +34,11 @@ pub type Edge<Class: Owned + Key + Copy> = grid.Edge<Class>
 pub type Edges<Class: Owned + Key + Copy> = grid.Edges<Class>
 
 // Reads a picture that has a line for each row, and a character for each cell. Spaces are cells.
-pub fn parse_grid(picture: Str) -> Grid<Char> fails GridError { grid.parse_grid(picture) }
+pub fn parse_grid(picture: Str) -> Grid<Char> fails GridError {
+  claim same as grid.parse_grid
+
+  grid.parse_grid(picture)
+}
 
 pub type Tiling<Class: Owned + Key + Copy, Outcome: Owned + Equal + Copy> =
   tiling.Tiling<Class, Outcome>

@@ -1,9 +1,14 @@
 // Laws about several calls. This file is only here for its proofs, and users can't import it.
 
+// This covers the whole package. It isn't in gridrules.stet, because each user would then have to
+// repeat the proofs for their own types, and `stet add` refuses the package.
+must not panic
+
+import ./gridrules
 import ./src/grid { Edges, Grid }
 import ./src/orientation { Orientation }
 import ./src/pattern { Neighborhood, Pattern }
-import ./src/rules { Pick, Rule, RuleSet }
+import ./src/rules { Pick, Rule, RuleSet, max_rules }
 import ./src/tiling { Change, Edit, Tiling }
 
 // A pattern moves as its picture would. A mirror swaps its left and right columns, and then each
@@ -68,6 +73,7 @@ spec fn is_right_pick(
 
 // This is in terms of the rules as they were written, so it covers expanding, sorting and matching.
 pub fn pick_by_rules(rules: [Rule<Int, Int>], around: Neighborhood<Int>) -> Pick<Int>? {
+  require rules.size <= max_rules
   claim is_right_pick(result, rules, around)
 
   rule_set = RuleSet.new(rules)

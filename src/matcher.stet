@@ -10,9 +10,14 @@ pub type Code = u32
 // that place.
 type Block = [List<u64>; 9]
 
+// A pattern's index has to fit in a u32.
+pub const max_patterns = 1 << 32
+
 pub type Matcher<Class: Owned + Key + Copy> { named: Set<Class>, blocks: List<Block> }
+  where blocks.size <= max_patterns / 64
 
 pub fn Matcher.new(patterns: [Pattern<Class>]) -> Matcher<Class> {
+  require patterns.size <= max_patterns
   claim result.is_for(patterns)
 
   named = named_classes(patterns)
@@ -121,6 +126,7 @@ pub fn Matcher.code_of(self, class: Class) -> Code { code_in(@named, class) }
 
 // Returns the index of the first pattern that fits the neighborhood that has these codes.
 pub fn Matcher.first_fit(self, codes: [Code; 9]) -> u32? {
+  proved require @has_masks_for(codes)
   claim if result is some(n) { n < @blocks.size * 64 and @has_bits(n, codes) }
   claim every n in 0..@blocks.size * 64 {
     if @has_bits(n, codes) { result is some(first) and first <= n }
@@ -194,6 +200,12 @@ spec fn are_masks_for<Class: Owned + Key + Copy>(
   }
 }
 
+pub spec fn Matcher.has_masks_for(self, codes: [Code; 9]) -> Bool {
+  every block in @blocks {
+    every place in 0..9 { codes[place] < block[place].size }
+  }
+}
+
 // Whether pattern n's bit is set for the code at every place.
 spec fn Matcher.has_bits(self, n: Int, codes: [Code; 9]) -> Bool {
   0 <= n < @blocks.size * 64 and every place in 0..9 {
@@ -210,6 +222,7 @@ pub proof fn Matcher.bits_say_what_fits(
 ) {
   require @is_for(patterns)
   require every place in 0..9 { codes[place] == @code_of(neighborhood[place]) }
+  claim @has_masks_for(codes)
   claim every n in 0..@blocks.size * 64 {
     @has_bits(n, codes) == (n < patterns.size and patterns[n].fits(neighborhood))
   }

@@ -107,6 +107,7 @@ pub fn Symmetry.allows(self, orientation: Orientation) -> Bool {
 // Returns the orientations that are allowed, in order of preference.
 pub fn Symmetry.orientations(self) -> List<Orientation> {
   claim every orientation: Orientation { result.has(orientation) == @allows(orientation) }
+  claim result.size <= 8
   claim every j in 0..result.size {
     every i in 0..j { result[i].is_preferred_to(result[j]) }
   }

@@ -1,7 +1,7 @@
 // Rules, the variants that their symmetries give, and the choice among those that fit.
 
 import ./grid { Edges, Grid }
-import ./matcher { Matcher }
+import ./matcher { Matcher, max_patterns }
 import ./orientation { Orientation, Symmetry, square_of }
 import ./pattern { Neighborhood, Pattern, all_neighborhoods, has_only }
 
@@ -31,7 +31,11 @@ pub type RuleSet<Class: Owned + Key + Copy, Outcome: Owned + Equal + Copy> {
 }
   claim @matcher.is_for(@variants.map(variant => variant.pattern))
 
+// A rule has up to eight variants.
+pub const max_rules = max_patterns / 8
+
 pub fn RuleSet.new(rules: [Rule<Class, Outcome>]) -> RuleSet<Class, Outcome> {
+  require rules.size <= max_rules
   claim every variant in result.variants() {
     variant.rule < rules.size and rules[variant.rule].gives(variant)
   }
@@ -47,6 +51,7 @@ pub fn RuleSet.new(rules: [Rule<Class, Outcome>]) -> RuleSet<Class, Outcome> {
 
   var variants = List<Variant<Class, Outcome>>()
   for index, rule in rules {
+    invariant variants.size <= 8 * index
     invariant every variant in variants {
       variant.rule < index and rules[variant.rule].gives(variant)
     }
@@ -72,6 +77,7 @@ pub fn RuleSet.variants(self) -> [Variant<Class, Outcome>] { @variants.value[..]
 // that gives it.
 fn Rule.variants(self, index: Size) -> List<Variant<Class, Outcome>> {
   claim every variant in result { variant.rule == index and @gives(variant) }
+  claim result.size <= 8
   claim @is_covered_by(result, index)
   claim has_no_repeats(result)
   claim every j in 0..result.size {
@@ -150,6 +156,8 @@ internal fn RuleSet.winners(self, grid: Grid<Class>, edges: Edges<Class>) -> Lis
 }
 
 internal fn RuleSet.pick_of(self, winner: Winner) -> read Pick<Outcome>? {
+  proved require @has_variant_for(winner)
+
   @variants[try winner].pick
 }
 
@@ -160,6 +168,10 @@ pub spec fn RuleSet.plain_pick(self, neighborhood: Neighborhood<Class>) -> Pick<
 
 internal spec fn RuleSet.plain_pick_of(self, winner: Winner) -> Pick<Outcome>? {
   (try @variants.get(try winner)).pick
+}
+
+internal spec fn RuleSet.has_variant_for(self, winner: Winner) -> Bool {
+  if winner is some(index) { index < @variants.size } else { true }
 }
 
 // Whether this is the first variant that fits, or else is none and no variant does.

@@ -168,6 +168,7 @@ fn refresh<Class: Owned + Key + Copy, Outcome: Owned + Equal + Copy>(
     every i in 0..j { stale[i] < stale[j] }
   }
 
+  proved require every winner in winners { rules.has_variant_for(winner) }
   proved require every index, winner in winners {
     stale.has(index) or rules.is_winner(winner, grid.neighborhood_at(index, edges))
   }
