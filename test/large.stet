@@ -1,7 +1,8 @@
 // Tiles a grid of four million cells with hundreds of variants, edits it, and checks that the
-// result is what processing the edited grid gives. It also prints how long each part took.
+// result is what processing the edited grid gives, and agrees with the unhandled neighborhoods. It
+// also prints how long each part took.
 
-import gridrules { Edges, Edit, Grid, Pattern, Rule, RuleSet, Tiling, Want }
+import gridrules { Edges, Edit, Grid, Neighborhood, Pattern, Rule, RuleSet, Tiling, Want }
 import random
 
 const side = 2048
@@ -19,6 +20,23 @@ fn random_rule(edit rng: random.Rng, outcome: Int) -> Rule<Int, Int> {
 
 fn random_edit(edit rng: random.Rng) -> Edit<Int> {
   Edit { x: rng.below(side), y: rng.below(side), class: rng.below(class_count) }
+}
+
+// Whether the cells of a two-class grid that get no pick are just those whose neighborhoods are
+// listed. The grid is large enough to have each neighborhood.
+fn holes_are_unhandled(edit rng: random.Rng, rules: RuleSet<Int, Int>, a: Int, b: Int) -> Bool {
+  cells = List.filled_by(128 * 128, _ => if rng.below(2) == 0 { a } else { b })
+  tiling = Tiling.new(rules, Grid.new(128, 128, cells), Edges<Int>.all(:wrap))
+  var holes = Set<Neighborhood<Int>>()
+  for y in 0..128 {
+    for x in 0..128 {
+      if tiling.pick(x, y) is none { holes.add(tiling.grid.neighborhood(x, y, tiling.edges)) }
+    }
+  }
+
+  unhandled = rules.unhandled(a, b)
+  Console.print("{unhandled.size} neighborhoods of {a} and {b} are unhandled")
+  unhandled.size == holes.size and Set.of(unhandled) == holes
 }
 
 fn timed<T, E>(what: Str, work: fn() -> T fails E) -> T fails E {
@@ -49,5 +67,11 @@ fn main() -> u8 {
 
   expected = Tiling.new(rules, tiling.grid, edges).picks()
   Console.print("{expected.count(pick => pick is none)} of {expected.size} cells have no pick")
-  if tiling.picks() == expected and screen == expected { 0 } else { 1 }
+  if tiling.picks() != expected or screen != expected { return 1 }
+
+  for class in 1..class_count {
+    if not holes_are_unhandled(edit rng, rules, 0, class) { return 1 }
+  }
+
+  0
 }
