@@ -133,6 +133,7 @@ pub fn Matcher.first_fit(self, codes: [Code; 9]) -> u32? {
   }
 
   for index, block in @blocks {
+    // Nothing in an earlier block fits, so this block's lowest bit is the first fit of all.
     invariant every n in 0..index * 64 { not @has_bits(n, codes) }
 
     fitting = common_bits(square_of(place => block[place][codes[place]]))

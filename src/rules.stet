@@ -51,6 +51,7 @@ pub fn RuleSet.new(rules: [Rule<Class, Outcome>]) -> RuleSet<Class, Outcome> {
 
   var variants = List<Variant<Class, Outcome>>()
   for index, rule in rules {
+    // This keeps the variants within the matcher's limit.
     invariant variants.size <= 8 * index
     invariant every variant in variants {
       variant.rule < index and rules[variant.rule].gives(variant)

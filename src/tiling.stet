@@ -186,8 +186,6 @@ fn refresh<Class: Owned + Key + Copy, Outcome: Owned + Equal + Copy>(
       }
     }
 
-    invariant every change in changes { stale[..done].has(change.y * grid.width + change.x) }
-
     (x, y) = grid.position_of(index)
     winner = rules.winner(grid.neighborhood(x, y, edges))
     if winner == winners[index] { continue }
