@@ -7,12 +7,14 @@
 
 ## Rules that must always hold
 1. A cell gets the outcome of the highest-priority rule that fits it, and gets none only if no rule fits.
-2. A pattern is turned or mirrored in all the ways that I allowed and in no others, and the orientation that I'm given is the one that fits.
+2. A pattern is turned or mirrored in all the ways that I allowed and in no others, and the orientation that I'm given is one that fits. If several do, I'm given one that isn't mirrored if possible, and then the one with the fewest turns.
 3. A symmetric pattern counts once, however many turns reproduce it.
 4. A cell's outcome depends only on the input cells around it and on my edge policy, so scanning order never matters.
 5. After any edits, I have the same outcomes as if I had processed the whole grid again.
 6. After edits, I'm told of every cell whose outcome or orientation changed, once, and of no other.
 7. The list of unhandled neighborhoods has every two-class neighborhood that no rule fits, and no other.
+8. Each cell and want that I supply lands where I put it, and an edit changes the class of no other cell.
+9. Nothing panics unless I break a requirement that README.md names.
 
 ## Other rules that a user would notice
 - If both axes are filled, with different classes, the places past the corners take the class of the top and bottom.
@@ -22,4 +24,5 @@
 - Two rules that have the same pattern are both kept.
 - `:one_of([])` fits nothing, and `:none_of([])` fits everything.
 - A grid may have no cells. One that's a single cell wide or high, and wraps that way, is its own neighbor.
+- `Grid.new` refuses a side that's negative or over 2^56 with `:wrong_cell_count`, even if the other side is 0.
 - In a grid's picture a space is a cell, and rows of different lengths are refused.

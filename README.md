@@ -62,19 +62,39 @@ Classes and outcomes are your own types, such as variants, numbers or texts. A c
 
 **Cost.** With 400 variants, four million cells take about 0.3 s, and an edit about 3 µs. Both grow with the number of variants. A rule set's lookup tables take nine bits for each pair of a variant and a named class.
 
-## What's proved
-- A neighborhood gets the outcome of the highest-priority rule that fits it, or of the earliest in a tie, in an allowed orientation in which that rule fits. It gets none only if no rule fits in any allowed orientation.
-- A rule has a variant for each pattern that its symmetry gives, and no two of them are the same pattern.
-- Each cell of a tiling has what the rules give its neighborhood in the input grid, under the edge policy. So scanning order doesn't matter.
-- After any edits, every cell has what processing the whole grid again would give it.
-- An update lists just the cells whose outcome or orientation changed, once each, in reading order. It fails only if an edit is outside the grid, and then changes nothing.
-- `unhandled` lists just the neighborhoods of its two classes that no rule fits, once each. If it lists none, every cell of a grid of those classes gets an outcome, provided that no edge is filled with a third class.
+## What can panic
+These are checked at run time:
+- A position that's given to a tiling's `pick`, or to a grid's `at`, `neighborhood` or `set`, has to be inside the grid. Ask `grid.has(x, y)` if you aren't sure. A tiling's `set` and `update` fail with `:outside` instead.
+- The sides that are given to `Grid.filled` have to be `Size`s, from 0 to 2^56. If they make more than 2^48 cells, it fails with `:too_many_cells`. A smaller grid can still be too large for your memory.
+- `orientation.move` can't be given `Int.min_value()`, which has no negative.
+- `RuleSet.new` takes at most 2^29 rules.
 
-The proofs are checked with Int as the class and the outcome, and are about calls that return.
+`stet add` also says that the package has "8 unproved guards that could panic". Its quick check doesn't use the package's claims, which prove that none of the eight can fail.
+
+## What's proved
+- A neighborhood gets the outcome of the highest-priority rule that fits it, or of the earliest in a tie. It gets none only if no rule fits in any allowed orientation.
+- Its orientation is an allowed one in which that rule fits. If there are several, it's one that isn't mirrored if possible, and then the one with the fewest turns.
+- A pattern fits just when each place has one of the classes that it requires, or none of those that it forbids, or is ignored.
+- A pattern is mirrored left to right and then turned clockwise, `orientation.move` does the same to a point, and each symmetry allows just the moves that its name says.
+- A rule has a variant for each pattern that its symmetry gives, and no two of them are the same pattern.
+- `Pattern.parse` puts each symbol's want in that symbol's place. It fails just when the picture isn't three by three, or has a symbol that the legend doesn't.
+- `Grid.new`, `Grid.of_rows`, `Grid.filled` and `parse_grid` put each cell in its place. They fail just when the sides don't match the cells, the rows are uneven, or a size is out of range.
+- Each cell of a tiling has what the rules give its neighborhood in the input grid, under the edge policy. So scanning order doesn't matter.
+- A tiling's `set` gives that cell its class, and `update` gives each cell the class of its last edit. Other cells keep theirs.
+- After any edits, every cell has what processing the whole grid again would give it.
+- `set` and `update` list just the cells whose outcome or orientation changed, once each, in reading order. They fail just when an edit is outside the grid, and then name the first such edit and change nothing.
+- `unhandled` lists just the neighborhoods of its two classes that no rule fits, once each. If it lists none, every cell of a grid of those classes gets an outcome, provided that no edge is filled with a third class.
+- Nothing panics, apart from what's listed under "What can panic".
+
+## Where the proofs stop
+- They're checked with Int as the class and the outcome, except that `Grid.of_rows` and `parse_grid` are checked with Char. The code is the same for your types, but the proofs rely on each value being equal to itself, which NaN isn't.
+- They take the claims of Stet's standard library as given, including how it splits a picture into lines, words and characters.
+- They're about calls that return, and say nothing about time or memory.
+- `grid.map` is proved to keep each cell in its place only for the functions that this project passes to it.
 
 ## What's only tested
-- That turns go clockwise, that each symmetry allows what its name says, and which orientation wins when one rule fits in several.
-- That a want requires, forbids or ignores what it names. The proofs take that, and the meaning of a turn, as definitions.
-- Reading pictures, making and converting grids, the order of the unhandled list, and that a tiling's `set` is an update with one edit.
+- Other types of class and outcome, such as texts, Bools and floats.
+- The order of the unhandled list, and the wording of errors.
+- The example above, which test/readme.sh runs in a project of its own.
 
-The tests also compare the package with a separate plain version on random rules, grids and edits. It's checked at run time that a position given to `pick`, `at`, `neighborhood` or a grid's `set` is inside the grid. One that isn't panics, so ask `grid.has(x, y)` if you aren't sure.
+The tests also compare the package with a separate plain version on random rules, grids and edits, and test/large.stet edits a grid of four million cells.
