@@ -66,7 +66,7 @@ Classes and outcomes are your own types, such as variants, numbers or texts. A c
 These are checked at run time:
 - A position that's given to a tiling's `pick`, or to a grid's `at`, `neighborhood` or `set`, has to be inside the grid. Ask `grid.has(x, y)` if you aren't sure. A tiling's `set` and `update` fail with `:outside` instead.
 - The sides that are given to `Grid.filled` have to be `Size`s, from 0 to 2^56. If they make more than 2^48 cells, it fails with `:too_many_cells`. A smaller grid can still be too large for your memory.
-- `orientation.move` can't be given `Int.min_value()`, which has no negative.
+- An orientation's `turns` has to be from 0 to 3, and `orientation.move` can't be given `Int.min_value()`, which has no negative.
 - `RuleSet.new` takes at most 2^29 rules.
 
 `stet add` also says that the package has "8 unproved guards that could panic". Its quick check doesn't use the package's claims, which prove that none of the eight can fail.

@@ -9,7 +9,10 @@ trap 'rm -rf "$project"' EXIT
 cd "$project"
 
 stet new . tool empty
-stet add "$package" local/gridrules
+stet add "$package" local/gridrules > added.txt
+guards=$(grep -o '[0-9]* unproved guards that could panic' added.txt)
+grep -qF "\"$guards\"" "$package/README.md" || { echo "README.md should say: $guards"; exit 1; }
+
 sed -n '/^```stet$/,/^```$/p' "$package/README.md" | sed '/^```/d' > src/main.stet
 stet run > printed.txt
 
