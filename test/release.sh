@@ -1,5 +1,7 @@
 #!/bin/sh
-# Adds the package to a new project, as a user does, and releases a program that has Bool classes.
+# Adds the package to a new project, as a user does, and releases a program that makes every call in
+# README.md's table. The release must have nothing to prove. Whatever it did prove would be searched
+# for again with each user's own types, and for some of them the search would be slow or give up.
 set -eu
 
 package=$PWD
@@ -10,19 +12,56 @@ cd "$project"
 stet new . tool empty
 stet add "$package" local/gridrules
 
-cat > src/main.stet <<END
-import local/gridrules { Edges, Grid, Legend, Pattern, Rule, RuleSet, Tiling }
+# Takes the type of class, two classes, the type of outcome and an outcome.
+release_with() {
+  cat > src/main.stet <<END
+import local/gridrules { Edges, Edit, Grid, Legend, Pattern, Rule, RuleSet, Tiling }
+
+type Class = $1
+type Outcome = $4
+
+const wall: Class = $2
+const floor: Class = $3
+const outcome: Outcome = $5
 
 fn main() {
-  var legend = Legend<Bool>()
-  legend['#'] = :one_of([true])
+  var legend = Legend<Class>()
+  legend['#'] = :one_of([wall])
   legend['?'] = :anything
   pattern = Pattern.parse("?#? ??? ???", legend)
-  rules = RuleSet<Bool, Int>.new([Rule { pattern, outcome: 1, symmetry: :turn }])
-  var tiling = Tiling.new(rules, Grid.filled(3, 3, false), Edges<Bool>.all(:extend))
-  Console.print("{tiling.set(1, 1, true).size} changed")
+  rules = RuleSet<Class, Outcome>.new([Rule { pattern, outcome, symmetry: :turn }])
+  Console.print("{rules.variants().size} variants, {rules.unhandled(floor, wall).size} unhandled")
+
+  for grid in [
+    Grid<Class>.new(3, 1, [floor, floor, floor]),
+    Grid<Class>.of_rows([[floor, floor, floor]]),
+    Grid<Class>.filled(3, 1, floor),
+    gridrules.parse_grid("...").map(_ => floor),
+  ] {
+    var tiling = Tiling.new(rules, grid, Edges<Class>.all(:fill(floor)))
+    gained = tiling.set(1, 0, wall).size
+    agrees = tiling.pick(0, 0) == rules.pick(tiling.grid.neighborhood(0, 0, tiling.edges))
+    lost = tiling.update([Edit { x: 1, y: 0, class: floor }]).size
+    Console.print("{gained} {agrees} {lost} {tiling.picks().count(pick => pick is none)}")
+  }
 }
 END
 
-stet release
-test "$(out/main)" = "4 changed"
+  stet release > released.txt 2>&1 || { cat released.txt; exit 1; }
+  if grep '^Proved' released.txt; then
+    echo "A user with $1 classes and $4 outcomes shouldn't have to prove anything."
+    exit 1
+  fi
+
+  out/main > printed.txt
+  diff - printed.txt <<END
+4 variants, 32 unhandled
+2 true 2 3
+2 true 2 3
+2 true 2 3
+2 true 2 3
+END
+}
+
+release_with Text '"wall"' '"floor"' F64 0.5
+release_with Bool true false Int 1
