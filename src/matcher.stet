@@ -125,7 +125,8 @@ fn code_in<Class: Owned + Key + Copy>(named: Set<Class>, class: Class) -> Code {
 pub fn Matcher.code_of(self, class: Class) -> Code { code_in(@named, class) }
 
 // Returns the index of the first pattern that fits the neighborhood that has these codes.
-pub fn Matcher.first_fit(self, codes: [Code; 9]) -> u32? {
+// If this were `pub`, each user's release would have to prove its requirement for their own types.
+internal fn Matcher.first_fit(self, codes: [Code; 9]) -> u32? {
   proved require @has_masks_for(codes)
   claim if result is some(n) { n < @blocks.size * 64 and @has_bits(n, codes) }
   claim every n in 0..@blocks.size * 64 {
