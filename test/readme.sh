@@ -1,15 +1,7 @@
 #!/bin/sh
-# Adds the package to a new project, as a user does, and runs README.md's example there.
-# `stet add` makes checks of its own, so it can refuse a package that `stet prove` passes.
-set -eu
+# Runs README.md's example as a user does, and checks what it says that `stet add` prints.
+. test/new_project.sh
 
-package=$PWD
-project=$(mktemp -d)
-trap 'rm -rf "$project"' EXIT
-cd "$project"
-
-stet new . tool empty
-stet add "$package" local/gridrules > added.txt
 guards=$(grep -o '[0-9]* unproved guards that could panic' added.txt)
 grep -qF "\"$guards\"" "$package/README.md" || { echo "README.md should say: $guards"; exit 1; }
 

@@ -1,16 +1,8 @@
 #!/bin/sh
-# Adds the package to a new project, as a user does, and releases a program that makes every call in
-# README.md's table. The release must have nothing to prove. Whatever it did prove would be searched
-# for again with each user's own types, and for some of them the search would be slow or give up.
-set -eu
-
-package=$PWD
-project=$(mktemp -d)
-trap 'rm -rf "$project"' EXIT
-cd "$project"
-
-stet new . tool empty
-stet add "$package" local/gridrules
+# Releases a user's program that makes every call in README.md's table. The release must have
+# nothing to prove. Whatever it did prove would be searched for again with each user's own types,
+# and for some of them the search would be slow or give up.
+. test/new_project.sh
 
 # Takes the type of class, two classes, the type of outcome and an outcome.
 release_with() {
