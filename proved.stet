@@ -7,7 +7,7 @@ must not panic
 import ./gridrules
 import ./src/grid { Edges, Grid }
 import ./src/orientation { Orientation }
-import ./src/pattern { Neighborhood, Pattern }
+import ./src/pattern { Legend, Neighborhood, Pattern }
 import ./src/rules { Pick, Rule, RuleSet, max_rules }
 import ./src/tiling { Change, Edit, Tiling }
 
@@ -159,4 +159,25 @@ pub fn no_gaps_means_no_holes(
 
   rules.unhandled(a, b).size > 0
     or Tiling.new(rules, grid, edges).picks().all(pick => pick is not none)
+}
+
+// A user whose claim rests on one of ours proves it again for their own types, and a search that
+// succeeds for one type may give up for another. So each call's claims are proved for three.
+pub fn make_every_call_with_three_types(picture: Str) {
+  make_every_call(picture, Int(0), Int(1))
+  make_every_call(picture, false, true)
+  make_every_call<Text>(picture, "floor", "wall")
+}
+
+fn make_every_call<T: Owned + Key + Copy>(picture: Str, a: T, b: T) {
+  pattern = Pattern.parse(picture, Legend<T>())
+  rules = RuleSet<T, T>.new([Rule { pattern, outcome: a }])
+  edges = Edges<T>.all(:wrap)
+  _ = rules.pick(Grid<T>.filled(1, 1, a).neighborhood(0, 0, edges))
+  _ = rules.unhandled(a, b)
+
+  var tiling = Tiling.new(rules, Grid<T>.of_rows([[a, b]]), edges)
+  _ = tiling.set(0, 0, b)
+  _ = tiling.pick(0, 0)
+  _ = tiling.picks()
 }
