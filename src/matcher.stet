@@ -228,4 +228,12 @@ pub proof fn Matcher.bits_say_what_fits(
   claim every n in 0..@blocks.size * 64 {
     @has_bits(n, codes) == (n < patterns.size and patterns[n].fits(neighborhood))
   }
+
+  // Without this step the search is long, and for Bool classes it may give up.
+  prove every n in 0..@blocks.size * 64 {
+    every place in 0..9 {
+      has_bit(@blocks[n / 64][place][codes[place]], n % 64)
+        == (n < patterns.size and patterns[n].wants[place].accepts(neighborhood[place]))
+    }
+  }
 }
