@@ -1,5 +1,19 @@
 #!/bin/sh
-# Looks the package up with `stet doc`, as a user does.
+# Checks that a user's `stet doc` shows each type that they can import, with each of its methods.
 . test/new_project.sh
 
-stet doc gridrules.Tiling.update | grep 'pub fn Tiling.update('
+stet doc local/gridrules > doc.txt
+types=$(sed -n 's/^pub type \([A-Za-z]*\).*/\1/p' "$package/gridrules.stet")
+test -n "$types"
+
+# The aliases in gridrules.stet don't count, so this looks only at what's shown from src/.
+sed -n '/gridrules\/src\//,$p' doc.txt > shown.txt
+for type in $types; do
+  grep -ohE "^pub ((type|data) $type[< ]|fn $type\.[a-z_]+[<(])" "$package"/src/*.stet
+done > declared.txt
+
+status=0
+while IFS= read -r name; do
+  grep -qF "$name" shown.txt || { echo "stet doc doesn't show: ${name%?}"; status=1; }
+done < declared.txt
+exit $status
