@@ -8,6 +8,8 @@ import ./src/pattern
 import ./src/rules
 import ./src/tiling
 
+// `stet doc` only follows an alias that's on one line, so some of these shorten Outcome to Out.
+
 pub type QuarterTurns = orientation.QuarterTurns
 pub type Orientation = orientation.Orientation
 pub type Symmetry = orientation.Symmetry
@@ -19,13 +21,8 @@ pub type Pattern<Class: Owned + Key + Copy> = pattern.Pattern<Class>
 pub type PatternError = pattern.PatternError
 
 pub type Rule<Class: Owned + Key + Copy, Outcome: Owned + Equal + Copy> = rules.Rule<Class, Outcome>
-
-pub type RuleSet<Class: Owned + Key + Copy, Outcome: Owned + Equal + Copy> =
-  rules.RuleSet<Class, Outcome>
-
-pub type Variant<Class: Owned + Key + Copy, Outcome: Owned + Equal + Copy> =
-  rules.Variant<Class, Outcome>
-
+pub type RuleSet<Class: Owned + Key + Copy, Out: Owned + Equal + Copy> = rules.RuleSet<Class, Out>
+pub type Variant<Class: Owned + Key + Copy, Out: Owned + Equal + Copy> = rules.Variant<Class, Out>
 pub type Pick<Outcome: Owned + Equal + Copy> = rules.Pick<Outcome>
 
 pub type Grid<Class: Owned + Key + Copy> = grid.Grid<Class>
@@ -40,8 +37,6 @@ pub fn parse_grid(picture: Str) -> Grid<Char> fails GridError {
   grid.parse_grid(picture)
 }
 
-pub type Tiling<Class: Owned + Key + Copy, Outcome: Owned + Equal + Copy> =
-  tiling.Tiling<Class, Outcome>
-
+pub type Tiling<Class: Owned + Key + Copy, Out: Owned + Equal + Copy> = tiling.Tiling<Class, Out>
 pub type Edit<Class: Owned + Key + Copy> = tiling.Edit<Class>
 pub type Change<Outcome: Owned + Equal + Copy> = tiling.Change<Outcome>
