@@ -29,3 +29,8 @@ test "a cell that keeps its rule hasn't changed, even if its outcome is NaN" {
   var tiling = Tiling.new(RuleSet.new([always]), Grid.filled(2, 2, false), Edges<Bool>.all(:wrap))
   expect tiling.set(0, 0, true).is_empty()
 }
+
+test "unless it says otherwise, a rule isn't turned or mirrored, and has priority 0" {
+  plain = Rule { pattern: around_water("shore").pattern, outcome: 1 }
+  expect plain.symmetry == :fixed and plain.priority == 0
+}
