@@ -38,7 +38,7 @@ fn main() {
 demo/main.stet draws a floor plan with box-drawing characters. Run it with `stet run demo/main.stet`.
 
 ## Using it
-Classes and outcomes are your own types, such as variants, numbers or texts. A class can be anything that a Map's key can. x grows to the right and y downward, from (0, 0).
+Classes and outcomes are your own types, such as variants, numbers or texts. A class can be anything that a Map's key can, so not a float. x grows to the right and y downward, from (0, 0).
 
 | Call | What it does |
 |-|-|
@@ -52,7 +52,7 @@ Classes and outcomes are your own types, such as variants, numbers or texts. A c
 | `tiling.pick(x, y)`, `tiling.picks()` | Return one cell's outcome and orientation, or every cell's. A cell that no rule fits has none. |
 | `tiling.set(x, y, class)`, `tiling.update(edits)` | Edit cells, and list those whose outcome or orientation changed, with the old and the new. |
 
-**Priority.** Of the rules that fit, the highest `priority` wins, and then the one that's listed first. If that rule fits in several orientations, one that isn't mirrored wins, and then the one with the fewest turns.
+**Priority.** Of the rules that fit, the highest `priority` (0 by default) wins, and then the one that's listed first. If that rule fits in several orientations, one that isn't mirrored wins, and then the one with the fewest turns.
 
 **Symmetry** is `:fixed` (the default), `:half_turn`, `:turn`, `:mirror_left_right`, `:mirror_top_bottom`, `:mirror_both` or `:turn_and_mirror`.
 
@@ -60,7 +60,7 @@ Classes and outcomes are your own types, such as variants, numbers or texts. A c
 
 **Edges.** Past an edge, a pattern sees a class of your choice (`:fill(class)`), the nearest cell (`:extend`) or the opposite side (`:wrap`). The axes can differ, so a chart that's knitted in the round has `Edges<Stitch> { left_right: :wrap, top_bottom: :extend }`.
 
-**Cost.** With 400 variants, four million cells take about 0.3 s, and an edit about 3 µs. Both grow with the number of variants. A rule set's lookup tables take nine bits for each pair of a variant and a named class.
+**Cost.** With 400 variants, four million cells take about 0.3 s, and an edit about 3 µs. Both grow with the number of variants. A rule set's lookup tables take nine bits for each pair of a variant and a named class, so 16,000 rules that turn and each name a class of their own take over a gigabyte.
 
 ## What can panic
 These are checked at run time:
@@ -69,7 +69,7 @@ These are checked at run time:
 - An orientation's `turns` has to be from 0 to 3, and `orientation.move` can't be given `Int.min_value()`, which has no negative.
 - `RuleSet.new` takes at most 2^29 rules.
 
-`stet add` also says that the package has "8 unproved guards that could panic". Its quick check doesn't use the package's claims, which prove that none of the eight can fail.
+`stet add` also says that the package has "8 unproved guards that could panic". Its quick check doesn't use the package's claims, which prove that none of the eight can fail. Nor does a `must not panic` line in your program, so it refuses most calls of a rule set or a tiling. `must only panic explicitly` allows them.
 
 ## What's proved
 - A neighborhood gets the outcome of the highest-priority rule that fits it, or of the earliest in a tie. It gets none only if no rule fits in any allowed orientation.
@@ -87,14 +87,15 @@ These are checked at run time:
 - Nothing panics, apart from what's listed under "What can panic".
 
 ## Where the proofs stop
-- They're checked with Int as the class and the outcome, except that `Grid.of_rows` and `parse_grid` are checked with Char. The code is the same for your types, but the proofs rely on each value being equal to itself, which NaN isn't.
+- They're checked with Int as the class and the outcome, and with Char for `parse_grid`. Each call's own claims are also checked with Bool and Text, but the laws about several calls, in proved.stet, aren't. The code is the same for your types, but the proofs rely on each value being equal to itself, which NaN isn't.
+- Your release repeats none of them, unless a claim of yours rests on one. Then it's proved again for your types, which can take a minute.
 - They take the claims of Stet's standard library as given, including how it splits a picture into lines, words and characters.
 - They're about calls that return, and say nothing about time or memory.
 - `grid.map` is proved to keep each cell in its place only for the functions that this project passes to it.
 
 ## What's only tested
-- Other types of class and outcome, such as texts, Bools and floats.
-- The order of the unhandled list, and the wording of errors.
-- The example above, which test/readme.sh runs in a project of its own.
+- Other types of class and outcome, such as float outcomes.
+- A rule's default symmetry and priority, the order of the unhandled list, and the wording of errors.
+- That another project can run the example above, release a program, prove a claim about a tiling and look up each method. Scripts in test/ try those.
 
 The tests also compare the package with a separate plain version on random rules, grids and edits, and test/large.stet edits a grid of four million cells.
