@@ -1,13 +1,8 @@
 # Notes
 
 ## Open questions about the spec
-- **Ties.** The spec doesn't say what happens when two matching rules have the same priority. The rule that was listed first wins, and that isn't an error.
-- **"The cells that changed"** is read as the cells whose outcome or orientation changed, since the caller already knows which classes it edited.
-- **"Two-class grids"** is read as including what lies past the edges. Filling the edges with a third class makes a three-class grid, which the list of unhandled neighborhoods doesn't cover. So the list can be empty while every border cell gets no outcome. The alternative is for `unhandled` to take the edges, and list their neighborhoods too.
-- **"A symmetric pattern"** is one whose wants are the same in each place. Requiring one class is never the same as forbidding another, even if there are only two, since the package isn't told what classes exist. So a cross of Bools that's written partly with `:one_of([true])` and partly with `:none_of([false])` counts twice. That can only lengthen `variants()`, and never changes a pick. The alternative is for `RuleSet.new` to be given all the classes.
 - **A picture's cell is one Unicode code point.** So an emoji with a variation selector, or a letter with a combining accent, is two cells. If each row has as many of them, `parse_grid` gives a wider grid and no error. The alternatives are to refuse those, or to read each as one Text.
 - **`:mirror_both` prefers a half turn to a mirror,** as every symmetry prefers not to mirror. So a left-hand wall whose pattern is the same above and below is turned upside down to make a right-hand one. `:mirror_left_right` keeps it upright. The alternative is for `:mirror_both` to try its two single mirrors first.
-- **Must a caller be able to say `must not panic`?** One that does is refused, as README.md says. Allowing it would mean restating the facts behind eight guards as `where` and `require` conditions, which may have to be tested at run time.
 
 ## Rules that must always hold
 1. A cell gets the outcome of the highest-priority rule that fits it, and gets none only if no rule fits.
@@ -26,6 +21,7 @@
 - If a batch edits one cell twice, the last edit counts. Changes compare the start of the batch with its end, so edits that cancel out list nothing.
 - A cell that gets an equal outcome and orientation from another rule hasn't changed. That goes by `==`, so going from 0.0 to -0.0, or to the same Set in another order, isn't listed, and going from one rule's NaN to another's is.
 - In deciding whether a pattern is symmetric, the order and repeats of a want's classes don't matter.
+- Requiring one class is never the same as forbidding another, even if there are only two. So a cross of Bools that's written partly with `:one_of([true])` and partly with `:none_of([false])` counts twice. That can only lengthen `variants()`, and never changes a pick.
 - Two rules that have the same pattern are both kept.
 - `:one_of([])` fits nothing, and `:none_of([])` fits everything.
 - A grid may have no cells. One that's a single cell wide or high, and wraps that way, is its own neighbor.
