@@ -15,6 +15,10 @@ fn variant_count(picture: Str, symmetry: Symmetry) -> Int {
   RuleSet.new([rule_of(picture, 0, symmetry)]).variants().size
 }
 
+fn variant_orientations(rule: Rule<Char, Int>) -> List<Orientation> {
+  RuleSet.new([rule]).variants().map(variant => variant.pick.orientation)
+}
+
 test "the highest priority wins, wherever it's listed" {
   low = rule_of("??? ??? ???", 1, priority: Int.min_value())
   high = rule_of("??? ?#? ???", 2, priority: Int.max_value())
@@ -58,6 +62,29 @@ test "a rule that fits in several orientations gets the preferred one" {
   hook = rule_of("##? ??? ???", 1, :turn_and_mirror)
   expect orientation_for(hook, ".## #.. #..") == Orientation { turns: 3 }
   expect orientation_for(hook, "#.. #.# ..#") == Orientation { is_mirrored: true, turns: 1 }
+}
+
+const left_right = Orientation { is_mirrored: true }
+const top_bottom = Orientation { is_mirrored: true, turns: 2 }
+const half_turn = Orientation { turns: 2 }
+
+test "with both mirrors, left to right is preferred, then top to bottom, and last the half turn" {
+  corner = rule_of(".?? ?#? ???", 1, :mirror_both)
+  expect orientation_for(corner, "##. ### ##.") == left_right
+  expect orientation_for(corner, "##. ### .##") == left_right
+  expect orientation_for(corner, "### ### .#.") == top_bottom
+  expect orientation_for(corner, "### ### ##.") == half_turn
+}
+
+test "with both mirrors, the variants are listed in that order" {
+  expect variant_orientations(rule_of("?.? .## ?#?", 1, :mirror_both))
+    == [Orientation {}, left_right, top_bottom, half_turn]
+}
+
+test "with both mirrors, a symmetric pattern keeps the first orientation that gives it" {
+  top = rule_of("?.? ?#? ?#?", 1, :mirror_both)
+  expect variant_orientations(top) == [Orientation {}, top_bottom]
+  expect orientation_for(top, ".#. .#. ...") == top_bottom
 }
 
 test "a symmetric pattern counts once" {

@@ -1,7 +1,7 @@
 import random
 import ./grid { parse_grid }
 import ./model
-import ./orientation { Orientation }
+import ./orientation { Orientation, Symmetry }
 import ./rules { Rule }
 import ./samples { random_class, random_edges, random_grid, random_rules, rule_of }
 
@@ -28,6 +28,19 @@ test "the edge policy decides whether a wall ends at the edge" {
   expect turns(wall_ends("....\n##.#\n....", Edges.all(:extend))) == "---- -3-1 ----"
   expect turns(wall_ends("....\n##.#\n....", Edges.all(:wrap))) == "---- -3-1 ----"
   expect turns(wall_ends("....\n##..\n....", Edges.all(:wrap))) == "---- 13-- ----"
+}
+
+test "a wall's other end is mirrored where its symmetry prefers that, and else is turned" {
+  (symmetry, orientation) = each(
+    (Symmetry.mirror_both, Orientation { is_mirrored: true }),
+    (Symmetry.half_turn, Orientation { turns: 2 }),
+    (Symmetry.turn_and_mirror, Orientation { turns: 2 }),
+  )
+
+  rules = RuleSet.new([rule_of("??? .## ???", 1, symmetry)])
+  tiling = Tiling.new(rules, parse_grid(".###."), Edges<Char>.all(:extend))
+  expect tiling.picks().map(pick => pick?.orientation)
+    == [none, Orientation {}, none, orientation, none]
 }
 
 test "an outcome doesn't feed the next cell's rule, even if it's a class" {
