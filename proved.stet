@@ -49,7 +49,7 @@ spec fn fits_best_as(
   around: Neighborhood<Int>,
 ) -> Bool {
   fits_as(rule, orientation, around) and every other: Orientation {
-    if fits_as(rule, other, around) { not other.is_preferred_to(orientation) }
+    if fits_as(rule, other, around) { not rule.symmetry.prefers(other, orientation) }
   }
 }
 
@@ -84,7 +84,7 @@ pub fn pick_by_rules(rules: [Rule<Int, Int>], around: Neighborhood<Int>) -> Pick
         any variant in variants {
           variant.rule == index
             and variant.pattern.fits(around)
-            and not orientation.is_preferred_to(variant.pick.orientation)
+            and not rule.symmetry.prefers(orientation, variant.pick.orientation)
         }
       }
     }
@@ -96,6 +96,17 @@ pub fn pick_by_rules(rules: [Rule<Int, Int>], around: Neighborhood<Int>) -> Pick
   }
 
   copy rule_set.pick(around)
+}
+
+// With both mirrors, a tile is only put upside down if its rule fits in no way that's upright.
+pub fn mirrored_tile_stays_upright(rule: Rule<Int, Int>, around: Neighborhood<Int>) -> Pick<Int>? {
+  require rule.symmetry is :mirror_both
+  claim if rule.pattern.fits(around)
+      or rule.pattern.oriented(Orientation { is_mirrored: true }).fits(around) {
+    result is some(pick) and pick.orientation.move(0, -1) == (0, -1)
+  }
+
+  pick_by_rules([rule], around)
 }
 
 // After any batches of edits, each cell has what processing the whole grid again would give it.

@@ -14,7 +14,7 @@ fn moves(symmetry: Symmetry) -> List<(Bool, Int)> {
     :turn => [(false, 0), (false, 1), (false, 2), (false, 3)]
     :mirror_left_right => [(false, 0), (true, 0)]
     :mirror_top_bottom => [(false, 0), (true, 2)]
-    :mirror_both => [(false, 0), (false, 2), (true, 0), (true, 2)]
+    :mirror_both => [(false, 0), (true, 0), (true, 2), (false, 2)]
     :turn_and_mirror => moves(:turn) + [(true, 0), (true, 1), (true, 2), (true, 3)]
   }
 }

@@ -109,14 +109,22 @@ pub fn Symmetry.orientations(self) -> List<Orientation> {
   claim every orientation: Orientation { result.has(orientation) == @allows(orientation) }
   claim result.size <= 8
   claim every j in 0..result.size {
-    every i in 0..j { result[i].is_preferred_to(result[j]) }
+    every i in 0..j { @prefers(result[i], result[j]) }
   }
 
   all = List.filled_by(8, i => Orientation { is_mirrored: i >= 4, turns: i % 4 })
   all.filter(orientation => @allows(orientation))
 }
 
-// One that isn't mirrored is preferred, and then one with fewer turns.
-pub spec fn Orientation.is_preferred_to(self, other: Orientation) -> Bool {
-  if @is_mirrored == other.is_mirrored { @turns < other.turns } else { other.is_mirrored }
+// Whether `a` comes before `b`. With both mirrors, one that keeps the top at the top is preferred,
+// and then one that keeps the left on the left. Otherwise it's one that isn't mirrored, and then
+// one with fewer turns.
+pub spec fn Symmetry.prefers(self, a: Orientation, b: Orientation) -> Bool {
+  if self is :mirror_both {
+    (a_x, a_y) = a.move(1, 1)
+    (b_x, b_y) = b.move(1, 1)
+    return if a_y == b_y { a_x > b_x } else { a_y > b_y }
+  }
+
+  if a.is_mirrored == b.is_mirrored { a.turns < b.turns } else { b.is_mirrored }
 }

@@ -22,5 +22,5 @@ test "the smaller symmetries allow what their names say" {
   expect pictures(:half_turn) == ["abc def ghi", "ihg fed cba"]
   expect pictures(:mirror_left_right) == ["abc def ghi", "cba fed ihg"]
   expect pictures(:mirror_top_bottom) == ["abc def ghi", "ghi def abc"]
-  expect pictures(:mirror_both) == ["abc def ghi", "ihg fed cba", "cba fed ihg", "ghi def abc"]
+  expect pictures(:mirror_both) == ["abc def ghi", "cba fed ihg", "ghi def abc", "ihg fed cba"]
 }

@@ -45,7 +45,8 @@ pub fn RuleSet.new(rules: [Rule<Class, Outcome>]) -> RuleSet<Class, Outcome> {
   claim every j, later in result.variants() {
     every earlier in result.variants()[..j] {
       earlier.priority > later.priority
-        or earlier.priority == later.priority and earlier.wins_tie_with(later)
+        or earlier.priority == later.priority
+          and earlier.wins_tie_with(later, rules[later.rule].symmetry)
     }
   }
 
@@ -59,7 +60,9 @@ pub fn RuleSet.new(rules: [Rule<Class, Outcome>]) -> RuleSet<Class, Outcome> {
 
     invariant every done in 0..index { rules[done].is_covered_by(variants, done) }
     invariant every j in 0..variants.size {
-      every i in 0..j { variants[i].wins_tie_with(variants[j]) }
+      every i in 0..j {
+        variants[i].wins_tie_with(variants[j], rules[variants[j].rule].symmetry)
+      }
     }
 
     variants.append(rule.variants(index))
@@ -82,7 +85,7 @@ fn Rule.variants(self, index: Size) -> List<Variant<Class, Outcome>> {
   claim @is_covered_by(result, index)
   claim has_no_repeats(result)
   claim every j in 0..result.size {
-    every i in 0..j { result[i].wins_tie_with(result[j]) }
+    every i in 0..j { result[i].wins_tie_with(result[j], @symmetry) }
   }
 
   var variants = List<Variant<Class, Outcome>>()
@@ -227,13 +230,18 @@ spec fn Rule.is_stood_for(
   variant: Variant<Class, Outcome>,
 ) -> Bool {
   variant.pattern.is_like(@pattern.oriented(orientation))
-    and not orientation.is_preferred_to(variant.pick.orientation)
+    and not @symmetry.prefers(orientation, variant.pick.orientation)
 }
 
-// Between equal priorities the earlier rule wins, and within a rule the preferred orientation does.
-pub spec fn Variant.wins_tie_with(self, other: Variant<Class, Outcome>) -> Bool {
+// Between equal priorities the earlier rule wins, and within a rule the orientation that its
+// symmetry prefers does.
+pub spec fn Variant.wins_tie_with(
+  self,
+  other: Variant<Class, Outcome>,
+  symmetry: Symmetry,
+) -> Bool {
   @rule < other.rule
-    or @rule == other.rule and @pick.orientation.is_preferred_to(other.pick.orientation)
+    or @rule == other.rule and symmetry.prefers(@pick.orientation, other.pick.orientation)
 }
 
 spec fn has_no_repeats<Class: Owned + Key + Copy, Outcome: Owned + Equal + Copy>(
