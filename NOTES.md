@@ -2,11 +2,10 @@
 
 ## Open questions about the spec
 - **A picture's cell is one Unicode code point.** So an emoji with a variation selector, or a letter with a combining accent, is two cells. If each row has as many of them, `parse_grid` gives a wider grid and no error. The alternatives are to refuse those, or to read each as one Text.
-- **`:mirror_both` prefers a half turn to a mirror,** as every symmetry prefers not to mirror. So a left-hand wall whose pattern is the same above and below is turned upside down to make a right-hand one. `:mirror_left_right` keeps it upright. The alternative is for `:mirror_both` to try its two single mirrors first.
 
 ## Rules that must always hold
 1. A cell gets the outcome of the highest-priority rule that fits it, and gets none only if no rule fits.
-2. A pattern is turned or mirrored in all the ways that I allowed and in no others, and the orientation that I'm given is one that fits. If several do, I'm given one that isn't mirrored if possible, and then the one with the fewest turns.
+2. A pattern is turned or mirrored in all the ways that I allowed and in no others, and the orientation that I'm given is one that fits. If several do, I'm given the first in the order that README.md gives for that symmetry.
 3. A symmetric pattern counts once, however many turns reproduce it.
 4. A cell's outcome depends only on the input cells around it and on my edge policy, so scanning order never matters.
 5. After any edits, I have the same outcomes as if I had processed the whole grid again.

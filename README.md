@@ -52,9 +52,9 @@ Classes and outcomes are your own types, such as variants, numbers or texts. A c
 | `tiling.pick(x, y)`, `tiling.picks()` | Return one cell's outcome and orientation, or every cell's. A cell that no rule fits has none. |
 | `tiling.set(x, y, class)`, `tiling.update(edits)` | Edit cells, and list those whose outcome or orientation changed, with the old and the new. |
 
-**Priority.** Of the rules that fit, the highest `priority` (0 by default) wins, and then the one that's listed first. If that rule fits in several orientations, one that isn't mirrored wins, and then the one with the fewest turns.
+**Priority.** Of the rules that fit, the highest `priority` (0 by default) wins, and then the one that's listed first. If that rule fits in several orientations, the first in its symmetry's order wins.
 
-**Symmetry** is `:fixed` (the default), `:half_turn`, `:turn`, `:mirror_left_right`, `:mirror_top_bottom`, `:mirror_both` or `:turn_and_mirror`.
+**Symmetry** is `:fixed` (the default), `:half_turn`, `:turn`, `:mirror_left_right`, `:mirror_top_bottom`, `:mirror_both` or `:turn_and_mirror`. The order for `:mirror_both` is as written, mirrored left to right, mirrored top to bottom, and last the half turn, so a tile stays upright if it can. For the others, an orientation that isn't mirrored comes first, and then the one with the fewest turns. `variants()` lists a rule's orientations in that order, and a symmetric pattern keeps the first that gives it.
 
 **Orientation** says what to do to your tile: swap its left and right if `is_mirrored`, and then give it `turns` quarter turns clockwise. So a top-to-bottom mirror image is mirrored with two turns. `orientation.move(dx, dy)` does that to a point.
 
@@ -73,10 +73,10 @@ These are checked at run time:
 
 ## What's proved
 - A neighborhood gets the outcome of the highest-priority rule that fits it, or of the earliest in a tie. It gets none only if no rule fits in any allowed orientation.
-- Its orientation is an allowed one in which that rule fits. If there are several, it's one that isn't mirrored if possible, and then the one with the fewest turns.
+- Its orientation is an allowed one in which that rule fits. If there are several, it's the first in the order that's given under "Symmetry". So `:mirror_both` puts a tile upside down only if its rule fits in no upright way.
 - A pattern fits just when each place has one of the classes that it requires, or none of those that it forbids, or is ignored.
 - A pattern is mirrored left to right and then turned clockwise, `orientation.move` does the same to a point, and each symmetry allows just the moves that its name says.
-- A rule has a variant for each pattern that its symmetry gives, and no two of them are the same pattern.
+- A rule has a variant for each pattern that its symmetry gives, and no two of them are the same pattern. They're listed in the symmetry's order, each in the first orientation that gives its pattern.
 - `Pattern.parse` puts each symbol's want in that symbol's place. It fails just when the picture isn't three by three, or has a symbol that the legend doesn't.
 - `Grid.new`, `Grid.of_rows`, `Grid.filled` and `parse_grid` put each cell in its place. They fail just when the sides don't match the cells, the rows are uneven, or a size is out of range.
 - Each cell of a tiling has what the rules give its neighborhood in the input grid, under the edge policy. So scanning order doesn't matter.

@@ -112,6 +112,16 @@ pub fn Symmetry.orientations(self) -> List<Orientation> {
     every i in 0..j { @prefers(result[i], result[j]) }
   }
 
+  // A half turn is both mirrors at once, so it comes after each of them.
+  if self is :mirror_both {
+    return [
+      Orientation {},
+      Orientation { is_mirrored: true },
+      Orientation { is_mirrored: true, turns: 2 },
+      Orientation { turns: 2 },
+    ]
+  }
+
   all = List.filled_by(8, i => Orientation { is_mirrored: i >= 4, turns: i % 4 })
   all.filter(orientation => @allows(orientation))
 }
