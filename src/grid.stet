@@ -10,7 +10,12 @@ pub type Grid<Class: Owned + Key + Copy> {
   pub readonly cells: List<Class>,
 } where cells.size == width * height
 
-pub type GridError = wrong_cell_count | uneven_row(Int) | outside(Int, Int) | too_many_cells
+pub type GridError =
+  | wrong_cell_count
+  | uneven_row(Int)
+  | outside(Int, Int)
+  | too_many_cells
+  | compound_character(Int, Int)
 
 GridError is Shown {
   fn text(self) -> Text {
@@ -19,6 +24,8 @@ GridError is Shown {
       :uneven_row(y) => "row {y} isn't as long as row 0"
       :outside(x, y) => "({x}, {y}) is outside the grid"
       :too_many_cells => "the width times the height is more than a list can hold"
+      :compound_character(x, y) =>
+        "the character at column {x} of row {y} has more than one code point"
     }
   }
 }

@@ -27,6 +27,30 @@ test "rows of different lengths are refused" {
   expect "{GridError.uneven_row(2)}" == "row 2 isn't as long as row 0"
 }
 
+test "emoji with variation selectors are refused, and without them are cells" {
+  picture = "\u{2b1c}\u{fe0f}\u{2b1b}\u{fe0f}\n\u{2b1b}\u{fe0f}\u{2b1c}\u{fe0f}"
+  expect parse_grid(picture) fails :compound_character(0, 0)
+
+  grid = parse_grid("\u{2b1c}\u{2b1b}\n\u{2b1b}\u{2b1c}")
+  expect (grid.width, grid.height) == (2, 2)
+}
+
+test "a compound character is reported ahead of an earlier row that's uneven" {
+  expect parse_grid("abc\nab\nae\u{301}c") fails :compound_character(1, 2)
+  expect parse_grid("abc\nab\na\u{e9}c") fails :uneven_row(1)
+  expect "{GridError.compound_character(1, 2)}"
+    == "the character at column 1 of row 2 has more than one code point"
+}
+
+test "a flag is refused, at a column that counts characters and not bytes" {
+  expect parse_grid("\u{1f332}\u{1f30a}\u{1f1eb}\u{1f1f7}") fails :compound_character(2, 0)
+}
+
+test "CR LF is a line break, and not a compound character" {
+  grid = parse_grid("ab\r\ncd\r\n")
+  expect (grid.width, grid.height) == (2, 2) and grid.cells == "abcd".char_list()
+}
+
 test "a size that doesn't match the cells is refused" {
   (width, height) = each((2, 3), (-2, -2), (0, 4), (1 << 40, 1 << 40), (Int.max_value(), 1))
   expect Grid<Int>.new(width, height, [1, 2, 3, 4]) fails :wrong_cell_count
