@@ -1,6 +1,6 @@
 import random
 import ./model
-import ./samples { neighborhood_of, random_edges, random_grid }
+import ./samples { neighborhood_of, random_edges, random_grid, random_picture }
 
 fn letters() -> Grid<Char> { parse_grid("abcd\nefgh\nijkl") }
 
@@ -49,6 +49,19 @@ test "a flag is refused, at a column that counts characters and not bytes" {
 test "CR LF is a line break, and not a compound character" {
   grid = parse_grid("ab\r\ncd\r\n")
   expect (grid.width, grid.height) == (2, 2) and grid.cells == "abcd".char_list()
+}
+
+test "each character that's seen is one cell, or the model's refusal is given" (seed: u64) {
+  var rng = random.new(seed)
+  picture = random_picture(edit rng)
+  rows = model.picture_rows(picture) catch refusal {
+    expect parse_grid(picture) fails (refusal)
+    return
+  }
+
+  grid = parse_grid(picture)
+  expect (grid.width, grid.height) == (rows.first()?.size else 0, rows.size)
+  expect grid.cells.map(cell => "{cell}") == rows.flat_map(row => row)
 }
 
 test "a size that doesn't match the cells is refused" {

@@ -1,7 +1,8 @@
 // A slow, plain version of the package, written from the spec. It uses the package's data types,
 // but calls none of its code.
 
-import ./grid { Edge, Edges }
+import unicode
+import ./grid { Edge, Edges, GridError }
 import ./orientation { Orientation, Symmetry }
 import ./pattern { Want }
 import ./rules { Pick, Rule }
@@ -48,6 +49,27 @@ pub fn pick(rules: [Rule<Char, Int>], around: [Char]) -> Pick<Int>? {
   }
 
   best
+}
+
+// Returns the characters that a person sees in each row of a picture, or why it's refused.
+pub fn picture_rows(picture: Str) -> List<List<Text>> fails GridError {
+  var rows = List<List<Text>>(), row = List<Text>()
+  for seen in unicode.graphemes(picture.trim_prefix("\u{feff}")) {
+    if seen == "\n" or seen == "\r\n" {
+      rows.push(replace(edit row, []))
+    } else if seen.char_count() > 1 {
+      fail :compound_character(row.size, rows.size)
+    } else {
+      row.push(seen)
+    }
+  }
+
+  if not row.is_empty() { rows.push(row) }
+  for y, other in rows {
+    if other.size != rows[0].size { fail :uneven_row(y) }
+  }
+
+  rows
 }
 
 // Adds an item at each end of a row, or a row at each end of a grid.

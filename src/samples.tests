@@ -60,6 +60,31 @@ pub fn random_grid(edit rng: random.Rng) -> Grid<Char> {
   Grid.new(width, height, List.filled_by(width * height, _ => random_class(edit rng)))
 }
 
+// None of these joins another of them: letters, controls, a byte order mark, a Devanagari
+// consonant, Hangul syllables, emoji, and two from past the first two planes.
+const plain_chars = "a é\r\t\u{feff}\u{915}\u{ac00}\u{ac01}\u{2b1c}\u{1f44d}\u{20000}\u{f0000}"
+
+// One for each way of joining: an accent, a prefix, a spacing mark, a virama, the three kinds of
+// jamo, a joiner, a variation selector, half a flag, a skin tone and a tag.
+const joining_chars = "\u{301}\u{600}\u{903}\u{94d}\u{1100}\u{1161}\u{11a8}"
+  + "\u{200d}\u{fe0f}\u{1f1eb}\u{1f3fd}\u{e0067}"
+
+// Most rows have the same number of code points, so that reading each as a cell would give a grid.
+pub fn random_picture(edit rng: random.Rng) -> Text {
+  var picture = ""
+  width = rng.below(5)
+  for _ in 0..rng.below(5) {
+    for _ in 0..if rng.below(8) == 0 { rng.below(5) } else { width } {
+      chars = (if rng.below(6) == 0 { joining_chars } else { plain_chars }).char_list()
+      picture.push_char(chars[rng.below(chars.size)])
+    }
+
+    picture.add(if rng.below(2) == 0 { "\n" } else { "\r\n" })
+  }
+
+  if rng.below(2) == 0 { picture } else { picture.trim_suffix("\n") }
+}
+
 fn random_edge(edit rng: random.Rng) -> Edge<Char> {
   match rng.below(3) {
     0 => :fill(random_class(edit rng))
