@@ -1,7 +1,7 @@
 # Notes
 
 ## Open questions about the spec
-- **A picture's cell is one Unicode code point.** So an emoji with a variation selector, or a letter with a combining accent, is two cells. If each row has as many of them, `parse_grid` gives a wider grid and no error. The alternatives are to refuse those, or to read each as one Text.
+None.
 
 ## Rules that must always hold
 1. A cell gets the outcome of the highest-priority rule that fits it, and gets none only if no rule fits.
@@ -14,6 +14,7 @@
 8. Each cell and want that I supply lands where I put it, and an edit changes the class of no other cell.
 9. Nothing panics unless I break a requirement that README.md names.
 10. I can release my program whatever types I use for classes and outcomes, without proving any of the package's claims unless a claim of mine rests on them.
+11. If a picture is accepted, each character that I see in it is exactly one cell, in its place.
 
 ## Other rules that a user would notice
 - If both axes are filled, with different classes, the places past the corners take the class of the top and bottom.
@@ -26,3 +27,4 @@
 - A grid may have no cells. One that's a single cell wide or high, and wraps that way, is its own neighbor.
 - `Grid.new` refuses a side that's negative or over 2^56 with `:wrong_cell_count`, even if the other side is 0.
 - In a grid's picture a space is a cell, and rows of different lengths are refused.
+- A code point that has nothing to join, such as an accent at the start of a row or half a flag, is a character of its own, and so is a cell. So is an invisible one that joins nothing, such as a zero-width space.

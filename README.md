@@ -60,6 +60,10 @@ Classes and outcomes are your own types, such as variants, numbers or texts. A c
 
 **Edges.** Past an edge, a pattern sees a class of your choice (`:fill(class)`), the nearest cell (`:extend`) or the opposite side (`:wrap`). The axes can differ, so a chart that's knitted in the round has `Edges<Stitch> { left_right: :wrap, top_bottom: :extend }`.
 
+**Pictures.** In `parse_grid`, a cell is one Unicode code point. Some characters that a person sees as one (graphemes) are made of several, such as a flag, a letter with a combining accent, or an emoji with a variation selector or a skin tone. A picture that has one fails with `:compound_character(x, y)`, which gives the column and row of the first in reading order, counted from 0. That's reported ahead of any `:uneven_row`.
+
+To use such characters, make each cell a Text, as in `Grid<Text>.of_rows([["🇫🇷", "🌊"], ["🌊", "👍🏽"]])`. To get those rows from a picture, `import unicode` and write `picture.lines().map(line => unicode.graphemes(line).map(c => "{c}"))`.
+
 **Cost.** With 400 variants, four million cells take about 0.3 s, and an edit about 3 µs. Both grow with the number of variants. A rule set's lookup tables take nine bits for each pair of a variant and a named class, so 16,000 rules that turn and each name a class of their own take over a gigabyte.
 
 ## What can panic
@@ -78,7 +82,7 @@ These are checked at run time:
 - A pattern is mirrored left to right and then turned clockwise, `orientation.move` does the same to a point, and each symmetry allows just the moves that its name says.
 - A rule has a variant for each pattern that its symmetry gives, and no two of them are the same pattern. They're listed in the symmetry's order, each in the first orientation that gives its pattern.
 - `Pattern.parse` puts each symbol's want in that symbol's place. It fails just when the picture isn't three by three, or has a symbol that the legend doesn't.
-- `Grid.new`, `Grid.of_rows`, `Grid.filled` and `parse_grid` put each cell in its place. They fail just when the sides don't match the cells, the rows are uneven, or a size is out of range.
+- `Grid.new`, `Grid.of_rows`, `Grid.filled` and `parse_grid` put each cell in its place. They fail just when the sides don't match the cells, the rows are uneven, a size is out of range, or a compound character is found in a picture. The first one that's found is reported ahead of any uneven row. Finding them is only tested.
 - Each cell of a tiling has what the rules give its neighborhood in the input grid, under the edge policy. So scanning order doesn't matter.
 - A tiling's `set` gives that cell its class, and `update` gives each cell the class of its last edit. Other cells keep theirs.
 - After any edits, every cell has what processing the whole grid again would give it.
@@ -95,6 +99,7 @@ These are checked at run time:
 
 ## What's only tested
 - Other types of class and outcome, such as float outcomes.
+- That `parse_grid` finds every compound character, so that each character that you see in an accepted picture is one cell. It's compared with Stet's `unicode.graphemes` on random pictures, and test/code_points.stet tries every code point beside each kind of neighbor.
 - A rule's default symmetry and priority, the order of the unhandled list, and the wording of errors.
 - That another project can run the example above, release a program, prove a claim about a tiling and look up each method. Scripts in test/ try those.
 

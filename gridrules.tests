@@ -1,5 +1,7 @@
 // These use the package as a caller does, with other types than the modules' own tests have.
 
+import unicode
+
 fn around_water(outcome: Text) -> Rule<Text, Text> {
   var legend = Legend<Text>()
   legend['~'] = :one_of(["sea", "lake"])
@@ -13,6 +15,15 @@ test "classes and outcomes can be texts" {
   var tiling = Tiling.new(RuleSet.new([around_water("shore")]), grid, Edges<Text>.all(:extend))
   expect tiling.pick(1, 0) == Pick<Text> { outcome: "shore", orientation: Orientation { turns: 3 } }
   expect tiling.set(2, 0, "lake").map(change => change.after?.orientation.turns) == [1]
+}
+
+test "characters that `parse_grid` refuses can be cells that are texts, as README.md says" {
+  picture = "\u{1f1eb}\u{1f1f7}e\u{301}\n\u{2b1c}\u{fe0f}."
+  expect parse_grid(picture) fails :compound_character(0, 0)
+
+  grid = Grid<Text>.of_rows(picture.lines().map(line => unicode.graphemes(line).map(c => "{c}")))
+  expect grid.width == 2
+  expect grid.cells == ["\u{1f1eb}\u{1f1f7}", "e\u{301}", "\u{2b1c}\u{fe0f}", "."]
 }
 
 test "tilings that share a rule set are edited separately" {

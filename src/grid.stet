@@ -1,5 +1,6 @@
 // A rectangle of cells, and the policies for what lies past its edges.
 
+import ./characters { compound_column }
 import ./orientation { Step, square_of, steps_to }
 import ./pattern { Neighborhood }
 
@@ -70,14 +71,22 @@ pub fn Grid.of_rows(rows: [List<Class>]) -> Grid<Class> fails GridError {
 }
 
 pub fn parse_grid(picture: Str) -> Grid<Char> fails GridError {
-  spec rows = picture.lines().map(line => line.char_list())
-  claim if rows.find_where(row => row.size != rows[0].size) is some(y) {
+  spec drawn = picture.lines()
+  spec rows = drawn.map(line => line.char_list())
+  claim if drawn.find_where(line => compound_column(line) is not none) is some(y) {
+    compound_column(drawn[y]) is some(x) and fails :compound_character(x, y)
+  } else if rows.find_where(row => row.size != rows[0].size) is some(y) {
     fails :uneven_row(y)
   } else {
     succeeds and result.has_rows(rows)
   }
 
-  Grid.of_rows(picture.lines().map(line => line.char_list()))
+  lines = picture.lines()
+  for y, line in lines {
+    if compound_column(line) is some(x) { fail :compound_character(x, y) }
+  }
+
+  Grid.of_rows(lines.map(line => line.char_list()))
 }
 
 // Returns a grid of the same shape, as when tiles or characters are sorted into classes.
