@@ -72,21 +72,25 @@ pub fn Grid.of_rows(rows: [List<Class>]) -> Grid<Class> fails GridError {
 
 pub fn parse_grid(picture: Str) -> Grid<Char> fails GridError {
   spec drawn = picture.lines()
-  spec rows = drawn.map(line => line.char_list())
-  claim if drawn.find_where(line => compound_column(line) is not none) is some(y) {
-    compound_column(drawn[y]) is some(x) and fails :compound_character(x, y)
-  } else if rows.find_where(row => row.size != rows[0].size) is some(y) {
+  spec cells = drawn.map(line => line.char_list())
+  claim if drawn.find_where(line => compound_column(line, line.char_list()) is not none)
+      is some(y) {
+    compound_column(drawn[y], cells[y]) is some(x) and fails :compound_character(x, y)
+  } else if cells.find_where(row => row.size != cells[0].size) is some(y) {
     fails :uneven_row(y)
   } else {
-    succeeds and result.has_rows(rows)
+    succeeds and result.has_rows(cells)
   }
+
+  claim if fails :compound_character(_, y) { not drawn[y].is_ascii() }
 
   lines = picture.lines()
+  rows = lines.map(line => line.char_list())
   for y, line in lines {
-    if compound_column(line) is some(x) { fail :compound_character(x, y) }
+    if compound_column(line, rows[y]) is some(x) { fail :compound_character(x, y) }
   }
 
-  Grid.of_rows(lines.map(line => line.char_list()))
+  Grid.of_rows(rows)
 }
 
 // Returns a grid of the same shape, as when tiles or characters are sorted into classes.

@@ -1,6 +1,6 @@
 // Tiles a grid of four million cells with hundreds of variants, edits it, and checks that the
 // result is what processing the edited grid gives, and agrees with the unhandled neighborhoods. It
-// also prints how long each part took.
+// also reads a picture of that size, and prints how long each part took.
 
 import gridrules { Edges, Edit, Grid, Neighborhood, Pattern, Rule, RuleSet, Tiling, Want }
 import random
@@ -46,7 +46,22 @@ fn timed<T, E>(what: Str, work: fn() -> T fails E) -> T fails E {
   answer
 }
 
+// Whether a picture is read whole, and is refused once its very last character has an accent.
+fn large_picture_is_read() -> Bool {
+  picture = List.filled(side, "#é┼🌲".repeat(side / 4)).join("\n")
+  grid = timed("the picture", () => gridrules.parse_grid(picture))
+  if grid.width != side or grid.height != side { return false }
+
+  _ = gridrules.parse_grid("{picture}\u{301}") catch refusal {
+    return refusal == :compound_character(side - 1, side - 1)
+  }
+
+  false
+}
+
 fn main() -> u8 {
+  if not large_picture_is_read() { return 1 }
+
   var rng = random.new(1)
   rules = RuleSet.new(List.filled_by(50, outcome => random_rule(edit rng, outcome)))
   grid = Grid.new(side, side, List.filled_by(side * side, _ => rng.below(class_count)))
