@@ -99,7 +99,7 @@ These are checked at run time:
 
 ## What's only tested
 - Other types of class and outcome, such as float outcomes.
-- That `parse_grid` finds every compound character, so that each character that you see in an accepted picture is one cell. It's compared with Stet's `unicode.graphemes` on random pictures, and test/code_points.stet tries every code point beside each kind of neighbor.
+- That `parse_grid` finds every compound character, so that each character that you see in an accepted picture is one cell. It's compared with Stet's `unicode.graphemes` on random pictures, and on every code point beside each kind of neighbor.
 - A rule's default symmetry and priority, the order of the unhandled list, and the wording of errors.
 - That another project can run the example above, release a program, prove a claim about a tiling and look up each method. Scripts in test/ try those.
 
