@@ -60,11 +60,11 @@ Classes and outcomes are your own types, such as variants, numbers or texts. A c
 
 **Edges.** Past an edge, a pattern sees a class of your choice (`:fill(class)`), the nearest cell (`:extend`) or the opposite side (`:wrap`). The axes can differ, so a chart that's knitted in the round has `Edges<Stitch> { left_right: :wrap, top_bottom: :extend }`.
 
-**Pictures.** In `parse_grid`, a cell is one Unicode code point. Some characters that a person sees as one (graphemes) are made of several, such as a flag, a letter with a combining accent, or an emoji with a variation selector or a skin tone. A picture that has one fails with `:compound_character(x, y)`, which gives the column and row of the first in reading order, counted from 0. That's reported ahead of any `:uneven_row`.
+**Pictures.** In `parse_grid`, a cell is one Unicode code point. A compound character is one that a person sees as one (a grapheme) but that's made of several, such as a flag, a letter with a combining accent, or an emoji with a variation selector or a skin tone. A picture that has one fails with `:compound_character(x, y)`, which gives the column and row of the first in reading order, counted from 0. That's reported ahead of any `:uneven_row`.
 
 To use such characters, make each cell a Text, as in `Grid<Text>.of_rows([["🇫🇷", "🌊"], ["🌊", "👍🏽"]])`. To get those rows from a picture, `import unicode` and write `picture.lines().map(line => unicode.graphemes(line).map(c => "{c}"))`.
 
-**Cost.** With 400 variants, four million cells take about 0.3 s, and an edit about 3 µs. Both grow with the number of variants. A rule set's lookup tables take nine bits for each pair of a variant and a named class, so 16,000 rules that turn and each name a class of their own take over a gigabyte. `parse_grid` reads four million cells in 5 to 20 ms. A row with a code point that could join another but doesn't, such as half a flag, takes about four times as long as others.
+**Cost.** With 400 variants, four million cells take about 0.3 s, and an edit about 3 µs. Both grow with the number of variants. A rule set's lookup tables take nine bits for each pair of a variant and a named class, so 16,000 rules that turn and each name a class of their own take over a gigabyte. `parse_grid` reads four million cells in 5 to 20 ms. A row with a code point that could join another but doesn't, such as half a flag, takes about four times as long as others. Its Unicode tables add about 160 KB to a program, and `stet release` then writes a licenses.txt to ship with it.
 
 ## What can panic
 These are checked at run time:
@@ -82,7 +82,7 @@ These are checked at run time:
 - A pattern is mirrored left to right and then turned clockwise, `orientation.move` does the same to a point, and each symmetry allows just the moves that its name says.
 - A rule has a variant for each pattern that its symmetry gives, and no two of them are the same pattern. They're listed in the symmetry's order, each in the first orientation that gives its pattern.
 - `Pattern.parse` puts each symbol's want in that symbol's place. It fails just when the picture isn't three by three, or has a symbol that the legend doesn't.
-- `Grid.new`, `Grid.of_rows`, `Grid.filled` and `parse_grid` put each cell in its place. They fail just when the sides don't match the cells, the rows are uneven, a size is out of range, or a compound character is found in a picture. The first one that's found is reported ahead of any uneven row. None is ever found in a row of ASCII. Otherwise, finding them is only tested.
+- `Grid.new`, `Grid.of_rows`, `Grid.filled` and `parse_grid` put each cell in its place. They fail just when the sides don't match the cells, the rows are uneven, a size is out of range, or a compound character is found in a picture. The first row in which one is found is reported, ahead of any uneven row, and is never a row of ASCII. Finding them in a row is only tested.
 - Each cell of a tiling has what the rules give its neighborhood in the input grid, under the edge policy. So scanning order doesn't matter.
 - A tiling's `set` gives that cell its class, and `update` gives each cell the class of its last edit. Other cells keep theirs.
 - After any edits, every cell has what processing the whole grid again would give it.

@@ -46,6 +46,11 @@ test "a flag is refused, at a column that counts characters and not bytes" {
   expect parse_grid("\u{1f332}\u{1f30a}\u{1f1eb}\u{1f1f7}") fails :compound_character(2, 0)
 }
 
+test "a code point that joins nothing is a cell, even if it's an accent or is invisible" {
+  expect parse_grid("\u{301}a\n\u{1f1eb}\u{200b}").cells
+    == ['\u{301}', 'a', '\u{1f1eb}', '\u{200b}']
+}
+
 test "CR LF is a line break, and not a compound character" {
   grid = parse_grid("ab\r\ncd\r\n")
   expect (grid.width, grid.height) == (2, 2) and grid.cells == "abcd".char_list()
