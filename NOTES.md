@@ -15,6 +15,10 @@ None.
 9. Nothing panics unless I break a requirement that README.md names.
 10. I can release my program whatever types I use for classes and outcomes, without proving any of the package's claims unless a claim of mine rests on them.
 11. If a picture is accepted, each character that I see in it is exactly one cell, in its place.
+12. A check agrees with the picks. A neighborhood of my classes fits a gap just when no rule fits it, and every count is exact. So adding the gaps as rules leaves no cell without an outcome, in any grid whose cells and filled edges use only my classes.
+13. Each gap is as wide as it can be, and none is spare.
+14. Deleting all the idle rules changes no pick among my classes.
+15. If there are no ties, listing my rules in any other order changes no pick among my classes.
 
 ## Other rules that a user would notice
 - If both axes are filled, with different classes, the places past the corners take the class of the top and bottom.
@@ -28,3 +32,7 @@ None.
 - `Grid.new` refuses a side that's negative or over 2^56 with `:wrong_cell_count`, even if the other side is 0.
 - In a grid's picture a space is a cell, and rows of different lengths are refused.
 - A code point that has nothing to join, such as an accent at the start of a row or half a flag, is a character of its own, and so is a cell. So is an invisible one that joins nothing, such as a zero-width space.
+- A check counts a repeated class once, in its first position, and that's so for its limit of 64 too. The same rules and classes always give the same report.
+- A check of a single class ignores every place of its gap, since each takes all the classes.
+- Ties compare outcomes by `==`, as edits do. So 0.0 and -0.0 don't tie, and two rules that both give NaN do.
+- An idle rule can also be the later rule of a tie, and a rule never ties with itself.
