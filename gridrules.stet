@@ -5,6 +5,7 @@ pub module
 import ./src/grid
 import ./src/orientation
 import ./src/pattern
+import ./src/report
 import ./src/rules
 import ./src/tiling
 
@@ -24,6 +25,9 @@ pub type Rule<Class: Owned + Key + Copy, Outcome: Owned + Equal + Copy> = rules.
 pub type RuleSet<Class: Owned + Key + Copy, Out: Owned + Equal + Copy> = rules.RuleSet<Class, Out>
 pub type Variant<Class: Owned + Key + Copy, Out: Owned + Equal + Copy> = rules.Variant<Class, Out>
 pub type Pick<Outcome: Owned + Equal + Copy> = rules.Pick<Outcome>
+
+pub type Report<Class: Owned + Key + Copy> = report.Report<Class>
+pub type CheckError = report.CheckError
 
 pub type Grid<Class: Owned + Key + Copy> = grid.Grid<Class>
 pub type GridError = grid.GridError

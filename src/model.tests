@@ -107,12 +107,39 @@ pub fn picks(
   neighborhoods(cells, width, edges).map(around => pick(rules, around))
 }
 
-pub fn unhandled(rules: [Rule<Char, Int>], a: Char, b: Char) -> List<List<Char>> {
-  classes = Set.of([a, b]).keys()
+// Returns each neighborhood of these classes once, in dictionary order.
+pub fn made_of(listed: [Char]) -> List<List<Char>> {
+  var classes = List<Char>()
+  for class in listed { classes.push_unique(class) }
+
   var all: List<List<Char>> = [[]]
   for _ in 0..9 {
     all = all.flat_map(start => classes.map(class => start + [class]))
   }
 
-  all.filter(around => pick(rules, around) is none)
+  all
+}
+
+pub fn unhandled(rules: [Rule<Char, Int>], a: Char, b: Char) -> List<List<Char>> {
+  made_of([a, b]).filter(around => pick(rules, around) is none)
+}
+
+// What becomes of one neighborhood: what each rule would give it alone, and which rule wins.
+pub data Contest { around: List<Char>, alone: List<Pick<Int>?>, winner: Int? }
+
+pub fn contests(rules: [Rule<Char, Int>], classes: [Char]) -> List<Contest> {
+  made_of(classes).map(around => {
+    alone = List.filled_by(rules.size, index => pick(rules[index..index + 1], around))
+    var winner: Int? = none
+    for index, rule in rules {
+      is_beaten = winner is some(best) and rules[best].priority >= rule.priority
+      if alone[index] is not none and not is_beaten { winner = index }
+    }
+
+    Contest { around, alone, winner }
+  })
+}
+
+pub fn wins(rules: [Rule<Char, Int>], all: [Contest]) -> List<Int> {
+  List.filled_by(rules.size, index => all.count(contest => contest.winner == index))
 }

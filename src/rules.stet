@@ -4,6 +4,7 @@ import ./grid { Edges, Grid }
 import ./matcher { Matcher, max_patterns }
 import ./orientation { Orientation, Symmetry, square_of }
 import ./pattern { Neighborhood, Pattern, all_neighborhoods, has_only }
+import ./report { CheckError, Report, report_on }
 
 // Of the rules that fit a cell, the one with the highest priority wins, and then the earliest.
 pub data Rule<Class: Owned + Key + Copy, Outcome: Owned + Equal + Copy> {
@@ -28,6 +29,7 @@ pub data Variant<Class: Owned + Key + Copy, Outcome: Owned + Equal + Copy> {
 pub type RuleSet<Class: Owned + Key + Copy, Outcome: Owned + Equal + Copy> {
   variants: Frozen<List<Variant<Class, Outcome>>>,
   matcher: Frozen<Matcher<Class>>,
+  internal readonly rule_count: Size,
 }
   claim @matcher.is_for(@variants.map(variant => variant.pattern))
 
@@ -71,7 +73,7 @@ pub fn RuleSet.new(rules: [Rule<Class, Outcome>]) -> RuleSet<Class, Outcome> {
   // The sort is stable, which is what settles ties.
   variants.sort_with((a, b) => a.priority > b.priority)
   matcher = Matcher.new(variants.map(variant => variant.pattern))
-  RuleSet { variants: Frozen.of(variants), matcher: Frozen.of(matcher) }
+  RuleSet { variants: Frozen.of(variants), matcher: Frozen.of(matcher), rule_count: rules.size }
 }
 
 // Returns what the rules were expanded to, in order of precedence.
@@ -128,6 +130,12 @@ pub fn RuleSet.unhandled(self, a: Class, b: Class) -> List<Neighborhood<Class>> 
   }
 
   all_neighborhoods(a, b).filter(neighborhood => @winner(neighborhood) is none)
+}
+
+// Checks the rules against every neighborhood that's made of these classes. A repeated class counts
+// once, and there have to be from 1 to 64 different ones.
+pub fn RuleSet.check(self, classes: [Class]) -> Report<Class> fails CheckError {
+  report_on(self, classes)
 }
 
 // The index of the variant that wins, or none. It's kept for each cell, so it's narrow.
