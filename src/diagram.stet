@@ -2,7 +2,7 @@
 // class at one place, and has a child for each answer. Equal nodes are stored once, so the work
 // depends on how intricate a set is, and not on how many neighborhoods it has.
 
-import ./cube { ClassCount, Cube }
+import ./cube { ClassCount, Cube, Point }
 import ./orientation { Place }
 
 // The order in which the places are asked for. Rules mostly go by the center, and then by the
@@ -22,16 +22,23 @@ pub const nothing: Region = 0
 // The last layer has nothing left to ask, so this is its only other node.
 const found: Region = 1
 
-// Maps each node's children to the number of ways to fill in the places that are left.
-type Layer = Map<List<Region>, Int>
+// How many ways a node has to fill in the places that are left, and the first in dictionary order.
+// That has class 0 at the places that were already asked for.
+data Summary { count: Int, first: Point? }
 
-pub type Diagram { class_count: ClassCount, layers: [Layer; 9] }
+const empty_summary = Summary { count: 0, first: none }
+
+// Each node is looked up by its children.
+type Layer = Map<List<Region>, Summary>
+
+pub type Diagram { pub readonly class_count: ClassCount, layers: [Layer; 9] }
 
 // A region's neighborhoods that fit a cube, and those that don't.
 pub data Parts { inside: Region, outside: Region }
 
 pub fn Diagram.new(class_count: ClassCount) -> Diagram {
-  Diagram { class_count, layers: [Map.of_pairs([(List.filled(class_count, nothing), 0)]); 9] }
+  layer = Map.of_pairs([(List.filled(class_count, nothing), empty_summary)])
+  Diagram { class_count, layers: [layer; 9] }
 }
 
 // Returns the region that has every neighborhood.
@@ -42,10 +49,14 @@ pub fn Diagram.everything(edit self) -> Region {
 }
 
 // Returns how many neighborhoods a region has.
-pub fn Diagram.count(self, region: Region) -> Int { @count_at(0, region) }
+pub fn Diagram.count(self, region: Region) -> Int { @summary(0, region).count }
 
-fn Diagram.count_at(self, depth: Depth, node: Region) -> Int {
-  if depth == 9 { Int(node == found) } else { @layers[depth].value_at(node) }
+// Returns a region's first neighborhood in dictionary order, or none if it's empty.
+pub fn Diagram.first(self, region: Region) -> Point? { @summary(0, region).first }
+
+fn Diagram.summary(self, depth: Depth, node: Region) -> Summary {
+  if depth < 9 { return @layers[depth].value_at(node) }
+  if node == found { Summary { count: 1, first: [0; 9] } } else { empty_summary }
 }
 
 pub fn Diagram.split(edit self, region: Region, cube: Cube) -> Parts {
@@ -81,6 +92,16 @@ fn Diagram.split_at(
 
 // Returns the node that has these children, and adds it if it's new.
 fn Diagram.node_of(edit self, depth: Place, children: [Region]) -> Region {
-  count = children.sum(child => @count_at(depth + 1, child))
-  @layers[depth].position_or_insert(children, count)
+  if @layers[depth].position(children) is some(node) { return node }
+
+  var whole = empty_summary
+  for class, child in children {
+    part = @summary(depth + 1, child)
+    var point = part.first else continue
+    point[places[depth]] = u8(class)
+    if not (whole.first is some(earliest) and earliest < point) { whole.first = point }
+    whole.count += part.count
+  }
+
+  @layers[depth].position_or_insert(children, whole)
 }

@@ -1,5 +1,6 @@
 import random
 import ./cube { cube_of }
+import ./orientation { square_of }
 import ./pattern { all_neighborhoods }
 import ./samples { pattern_of, random_rules }
 
@@ -31,5 +32,7 @@ test "a region is split as a plain list is" (seed: u64) {
     region = parts.outside
     listed.retain(around => not rule.pattern.fits(around))
     expect diagram.count(region) == listed.size
+    expect diagram.first(region).map(point => square_of(place => ['#', '.'][point[place]]))
+      == listed.first()
   }
 }

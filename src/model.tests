@@ -35,6 +35,11 @@ fn is_met(want: Want<Char>, class: Char) -> Bool {
   }
 }
 
+// Returns the places whose wants aren't met.
+pub fn misfits(wants: [Want<Char>], around: [Char]) -> List<Int> {
+  List.filled_by(9, place => place).filter(place => not is_met(wants[place], around[place]))
+}
+
 pub fn pick(rules: [Rule<Char, Int>], around: [Char]) -> Pick<Int>? {
   var best: Pick<Int>? = none, best_priority = 0
   for rule in rules {
@@ -107,11 +112,15 @@ pub fn picks(
   neighborhoods(cells, width, edges).map(around => pick(rules, around))
 }
 
-// Returns each neighborhood of these classes once, in dictionary order.
-pub fn made_of(listed: [Char]) -> List<List<Char>> {
+pub fn different(listed: [Char]) -> List<Char> {
   var classes = List<Char>()
   for class in listed { classes.push_unique(class) }
+  classes
+}
 
+// Returns each neighborhood of these classes once, in dictionary order.
+pub fn made_of(listed: [Char]) -> List<List<Char>> {
+  classes = different(listed)
   var all: List<List<Char>> = [[]]
   for _ in 0..9 {
     all = all.flat_map(start => classes.map(class => start + [class]))

@@ -1,13 +1,18 @@
 // Checks a rule set against every neighborhood that's made of some classes.
 
-import ./cube { Cube, ClassCount, cube_of, max_classes }
+import ./cube { Cube, cube_of, max_classes, pattern_for }
 import ./diagram { Diagram, Region }
+import ./gaps { gaps_in }
+import ./pattern { Pattern }
 import ./rules { RuleSet }
 
 // What a check found. It only covers the neighborhoods that are made of the classes it was given.
 pub data Report<Class: Owned + Key + Copy> {
   // How many neighborhoods no rule fits.
   unhandled_count: Int,
+  // Patterns that together fit just those. Each is as wide as it can be, none is spare, and those
+  // that fit the most come first.
+  gaps: List<Pattern<Class>>,
   // How many neighborhoods each rule wins, in the order that the rules were listed.
   wins: List<Int>,
 }
@@ -39,7 +44,11 @@ internal fn report_on<Class: Owned + Key + Copy, Outcome: Owned + Equal + Copy>(
   var wins = List.filled(rules.rule_count, 0)
   for index, variant in variants { wins[variant.rule] += diagram.count(won[index]) }
 
-  Report { unhandled_count: diagram.count(unhandled), wins }
+  Report {
+    unhandled_count: diagram.count(unhandled),
+    gaps: gaps_in(edit diagram, unhandled, cubes).map(gap => pattern_for(gap, classes)),
+    wins,
+  }
 }
 
 // The neighborhoods that each variant wins, and those that are left.

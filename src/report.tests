@@ -1,10 +1,17 @@
 import random
 import ./model
+import ./pattern { Want }
 import ./rules { Rule }
-import ./samples { random_class, random_rules, rule_of, tile_set }
+import ./samples { pattern_of, random_class, random_rules, rule_of, tile_set }
 
 fn report_for(rules: [Rule<Char, Int>], classes: Str) -> Report<Char> {
   RuleSet.new(rules).check(classes.char_list())
+}
+
+// Whether the gaps are just these, in any order.
+fn has_gaps(report: Report<Char>, pictures: [Str]) -> Bool {
+  report.gaps.size == pictures.size
+    and pictures.all(picture => report.gaps.has(pattern_of(picture)))
 }
 
 fn different_classes(count: Int) -> Text {
@@ -20,7 +27,7 @@ test "with no rules, everything is unhandled, and a repeated class counts once" 
   )
 
   report = report_for([], classes)
-  expect report.unhandled_count == count
+  expect report.unhandled_count == count and has_gaps(report, ["??? ??? ???"])
   expect report.wins == []
 }
 
@@ -32,11 +39,29 @@ test "a check of no classes, or of more than 64, is refused" {
 test "one rule leaves two gaps" {
   report = report_for([rule_of("?#? ?#? ???", 0)], "#.")
   expect report.wins == [128] and report.unhandled_count == 384
+  expect has_gaps(report, ["?.? ??? ???", "??? ?.? ???"])
 }
 
 test "a rule that may turn wins in any orientation" {
   report = report_for([rule_of("?#? ?#? ???", 0, :turn)], "#.")
   expect report.wins == [240] and report.unhandled_count == 272
+  expect report.gaps == [pattern_of("??? ?.? ???"), pattern_of("?.? .?. ?.?")]
+}
+
+test "a gap requires its classes in the order that they were first listed" {
+  [gap] = report_for([rule_of("??? ?#? ???", 0)], "~#.~z").gaps else panic("one gap")
+  expect gap.wants[4] == :one_of(['~', '.', 'z'])
+}
+
+test "the first and last of 64 classes can each be a gap, or be left out of one" {
+  classes = different_classes(64).char_list()
+  class = classes[each(0, 63)]
+  others = classes.filter(other => other != class)
+  (handled, missed) = each((List.filled(1, class), others), (others, List.filled(1, class)))
+  var rule = rule_of("??? ??? ???", 0), gap = pattern_of("??? ??? ???")
+  rule.pattern.wants[8] = :one_of(handled)
+  gap.wants[8] = :one_of(missed)
+  expect RuleSet.new([rule]).check(classes).gaps == [gap]
 }
 
 fn layered_rules() -> List<Rule<Char, Int>> {
@@ -50,12 +75,12 @@ fn layered_rules() -> List<Rule<Char, Int>> {
 
 test "two rules hide a third together, and one for a class that isn't listed is hidden by none" {
   report = report_for(layered_rules(), "#.")
-  expect report.wins == [128, 128, 0, 0]
+  expect report.wins == [128, 128, 0, 0] and has_gaps(report, ["??? ?.? ???"])
 }
 
 test "with a third class, those rules aren't idle" {
   report = report_for(layered_rules(), "#.~")
-  expect report.wins == [2187, 2187, 2187, 6561]
+  expect report.wins == [2187, 2187, 2187, 6561] and has_gaps(report, ["??? ?.? ???"])
 }
 
 fn shore_rules(priority: Int) -> List<Rule<Char, Int>> {
@@ -65,11 +90,13 @@ fn shore_rules(priority: Int) -> List<Rule<Char, Int>> {
 test "rules are numbered as they were listed, whatever their priorities" {
   report = report_for(shore_rules(1), "~.")
   expect report.wins == [256, 16, 240] and report.unhandled_count == 0
+  expect report.gaps == []
 }
 
 test "a class that no rule names can be listed" {
   report = report_for(shore_rules(1), "~.#")
   expect report.wins == [6561, 1296, 5265] and report.unhandled_count == 6561
+  expect has_gaps(report, ["??? ?#? ???"])
 }
 
 test "a rule that loses only because it's listed later is a tie" {
@@ -94,7 +121,7 @@ test "there's no tie where a rule of higher priority wins" {
 test "a whole 47-tile set has nothing wrong" {
   report = report_for(tile_set('#') + [rule_of("??? ?x? ???", 0)], "#.")
   expect report.wins == [16, 64, 32, 32, 32, 16, 16, 16, 16, 1, 4, 4, 2, 4, 1, 256]
-  expect report.unhandled_count == 0
+  expect report.unhandled_count == 0 and report.gaps == []
 }
 
 test "a 47-tile set that lacks a rule has a gap for each of its turns" {
@@ -102,6 +129,7 @@ test "a 47-tile set that lacks a rule has a gap for each of its turns" {
   rules.remove(1)
   report = report_for(rules, "#.")
   expect report.unhandled_count == 64
+  expect has_gaps(report, ["?#? .#. ?.?", "?.? .## ?.?", "?.? .#. ?#?", "?.? ##. ?.?"])
 }
 
 test "a rule that one of twelve terrains lacks is found" {
@@ -109,13 +137,53 @@ test "a rule that one of twelve terrains lacks is found" {
   var rules = terrains.char_list().flat_map(tile_set)
   rules.remove(11 * 15 + 1)
   report = report_for(rules, terrains)
-  expect report.unhandled_count == 110_398_464
+  expect report.unhandled_count == 110_398_464 and report.gaps.size == 4
+  for joined in [1, 3, 5, 7] {
+    var wants = [Want<Char>.anything; 9]
+    for side in [1, 3, 5, 7] { wants[side] = :one_of(terrains[..11].char_list()) }
+    wants[joined] = :one_of(['l'])
+    wants[4] = :one_of(['l'])
+    expect report.gaps.has(Pattern { wants })
+  }
+
+  rules.append(report.gaps.map(pattern => Rule { pattern, outcome: 0 }))
+  expect report_for(rules, terrains).unhandled_count == 0
+}
+
+// Several lists of gaps may do, so this tests each thing that's asked of them.
+fn expect_right_gaps(gaps: [Pattern<Char>], contests: [model.Contest], listed: [Char]) {
+  classes = model.different(listed)
+  var sizes = List.filled(gaps.size, 0), is_needed = List.filled(gaps.size, false)
+  var blocked = Set<(Int, Int, Char)>()
+  for contest in contests {
+    var fitting = List<Int>()
+    for index, gap in gaps {
+      match model.misfits(gap.wants, contest.around)[..] {
+        [] => fitting.push(index)
+        [place] if contest.winner is not none => blocked.add((index, place, contest.around[place]))
+        else => {}
+      }
+    }
+
+    expect fitting.is_empty() == (contest.winner is not none)
+    for index in fitting { sizes[index] += 1 }
+    if fitting is [only] { is_needed[only] = true }
+  }
+
+  expect not is_needed.has(false) and sizes.reversed().is_sorted()
+  for index, gap in gaps {
+    for place, want in gap.wants {
+      widest = classes.filter(class => not blocked.has((index, place, class)))
+      expect want == if widest == classes { :anything } else { :one_of(widest) }
+    }
+  }
 }
 
 fn expect_as_model(rules: [Rule<Char, Int>], classes: [Char]) {
   report = RuleSet.new(rules).check(classes)
   contests = model.contests(rules, classes)
   expect report.unhandled_count == contests.count(contest => contest.winner is none)
+  expect_right_gaps(report.gaps, contests, classes)
   expect report.wins == model.wins(rules, contests)
 }
 
