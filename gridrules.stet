@@ -27,6 +27,7 @@ pub type Variant<Class: Owned + Key + Copy, Out: Owned + Equal + Copy> = rules.V
 pub type Pick<Outcome: Owned + Equal + Copy> = rules.Pick<Outcome>
 
 pub type Report<Class: Owned + Key + Copy> = report.Report<Class>
+pub type IdleRule = report.IdleRule
 pub type CheckError = report.CheckError
 
 pub type Grid<Class: Owned + Key + Copy> = grid.Grid<Class>

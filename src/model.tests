@@ -5,6 +5,7 @@ import unicode
 import ./grid { Edge, Edges, GridError }
 import ./orientation { Orientation, Symmetry }
 import ./pattern { Want }
+import ./report { IdleRule }
 import ./rules { Pick, Rule }
 
 // Returns the mirrorings and turns that a symmetry allows, with the preferred ones first.
@@ -151,4 +152,14 @@ pub fn contests(rules: [Rule<Char, Int>], classes: [Char]) -> List<Contest> {
 
 pub fn wins(rules: [Rule<Char, Int>], all: [Contest]) -> List<Int> {
   List.filled_by(rules.size, index => all.count(contest => contest.winner == index))
+}
+
+pub fn idle_rules(rules: [Rule<Char, Int>], all: [Contest]) -> List<IdleRule> {
+  numbers = List.filled_by(rules.size, index => Size(index))
+  numbers.filter(rule => all.all(contest => contest.winner != rule)).map(rule => IdleRule {
+    rule,
+    hidden_by: numbers.filter(other => {
+      all.any(contest => contest.winner == other and contest.alone[rule] is not none)
+    }),
+  })
 }

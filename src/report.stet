@@ -1,10 +1,11 @@
 // Checks a rule set against every neighborhood that's made of some classes.
 
-import ./cube { Cube, cube_of, max_classes, pattern_for }
-import ./diagram { Diagram, Region }
+import ./cube { max_classes, pattern_for }
+import ./diagram { Diagram }
 import ./gaps { gaps_in }
 import ./pattern { Pattern }
 import ./rules { RuleSet }
+import ./shares { Share, Shares, hides, share_out }
 
 // What a check found. It only covers the neighborhoods that are made of the classes it was given.
 pub data Report<Class: Owned + Key + Copy> {
@@ -15,7 +16,11 @@ pub data Report<Class: Owned + Key + Copy> {
   gaps: List<Pattern<Class>>,
   // How many neighborhoods each rule wins, in the order that the rules were listed.
   wins: List<Int>,
+  idle_rules: List<IdleRule>,
 }
+
+// A rule that wins no neighborhood, and the rules that win those that it fits, in order.
+pub data IdleRule { rule: Size, hidden_by: List<Size> }
 
 pub type CheckError = no_classes | too_many_classes
 
@@ -36,32 +41,34 @@ internal fn report_on<Class: Owned + Key + Copy, Outcome: Owned + Equal + Copy>(
   if classes.is_empty() { fail :no_classes }
   if classes.size > max_classes { fail :too_many_classes }
 
-  variants = rules.variants()
-  cubes = variants.map(variant => cube_of(variant.pattern, classes))
   var diagram = Diagram.new(classes.size)
-  Shares { won, unhandled } = share_out(edit diagram, cubes)
-
-  var wins = List.filled(rules.rule_count, 0)
-  for index, variant in variants { wins[variant.rule] += diagram.count(won[index]) }
-
+  Shares { by_rule, unhandled } = share_out(edit diagram, rules, classes)
+  handled = by_rule.flat_map(shares => shares.map(share => share.cube))
+  wins = by_rule.map(shares => shares.sum(share => diagram.count(share.won)))
   Report {
     unhandled_count: diagram.count(unhandled),
-    gaps: gaps_in(edit diagram, unhandled, cubes).map(gap => pattern_for(gap, classes)),
+    gaps: gaps_in(edit diagram, unhandled, handled).map(gap => pattern_for(gap, classes)),
     wins,
+    idle_rules: idle_rules(edit diagram, by_rule, wins),
   }
 }
 
-// The neighborhoods that each variant wins, and those that are left.
-data Shares { won: List<Region>, unhandled: Region }
+fn idle_rules<Outcome: Owned + Equal + Copy>(
+  edit diagram: Diagram,
+  by_rule: [List<Share<Outcome>>],
+  wins: [Int],
+) -> List<IdleRule> {
+  var idle = List<IdleRule>()
+  for rule, losers in by_rule {
+    if wins[rule] > 0 { continue }
 
-// Gives each neighborhood to the first cube that it fits.
-fn share_out(edit diagram: Diagram, cubes: [Cube]) -> Shares {
-  var won = List<Region>(), unhandled = diagram.everything()
-  for cube in cubes {
-    parts = diagram.split(unhandled, cube)
-    won.push(parts.inside)
-    unhandled = parts.outside
+    var hidden_by = List<Size>()
+    for other, winners in by_rule {
+      if wins[other] > 0 and hides(edit diagram, winners, losers) { hidden_by.push(other) }
+    }
+
+    idle.push(IdleRule { rule, hidden_by })
   }
 
-  Shares { won, unhandled }
+  idle
 }

@@ -1,7 +1,7 @@
 import random
 import ./model
-import ./pattern { Want }
-import ./rules { Rule }
+import ./pattern { Want, all_neighborhoods }
+import ./rules { Pick, Rule }
 import ./samples { pattern_of, random_class, random_rules, rule_of, tile_set }
 
 fn report_for(rules: [Rule<Char, Int>], classes: Str) -> Report<Char> {
@@ -76,11 +76,14 @@ fn layered_rules() -> List<Rule<Char, Int>> {
 test "two rules hide a third together, and one for a class that isn't listed is hidden by none" {
   report = report_for(layered_rules(), "#.")
   expect report.wins == [128, 128, 0, 0] and has_gaps(report, ["??? ?.? ???"])
+  expect report.idle_rules
+    == [IdleRule { rule: 2, hidden_by: [0, 1] }, IdleRule { rule: 3, hidden_by: [] }]
 }
 
 test "with a third class, those rules aren't idle" {
   report = report_for(layered_rules(), "#.~")
   expect report.wins == [2187, 2187, 2187, 6561] and has_gaps(report, ["??? ?.? ???"])
+  expect report.idle_rules == []
 }
 
 fn shore_rules(priority: Int) -> List<Rule<Char, Int>> {
@@ -90,7 +93,7 @@ fn shore_rules(priority: Int) -> List<Rule<Char, Int>> {
 test "rules are numbered as they were listed, whatever their priorities" {
   report = report_for(shore_rules(1), "~.")
   expect report.wins == [256, 16, 240] and report.unhandled_count == 0
-  expect report.gaps == []
+  expect report.gaps == [] and report.idle_rules == []
 }
 
 test "a class that no rule names can be listed" {
@@ -102,6 +105,7 @@ test "a class that no rule names can be listed" {
 test "a rule that loses only because it's listed later is a tie" {
   report = report_for(shore_rules(0), "~.")
   expect report.wins == [256, 256, 0]
+  expect report.idle_rules == [IdleRule { rule: 2, hidden_by: [1] }]
 }
 
 fn wall_rules() -> List<Rule<Char, Int>> {
@@ -116,12 +120,14 @@ test "rules that have the same outcome tie if they give it different orientation
 test "there's no tie where a rule of higher priority wins" {
   report = report_for(wall_rules() + [rule_of("?.? ?#? ???", 2, priority: 1)], "#.")
   expect report.wins == [128, 0, 128]
+  expect report.idle_rules == [IdleRule { rule: 1, hidden_by: [0, 2] }]
 }
 
 test "a whole 47-tile set has nothing wrong" {
   report = report_for(tile_set('#') + [rule_of("??? ?x? ???", 0)], "#.")
   expect report.wins == [16, 64, 32, 32, 32, 16, 16, 16, 16, 1, 4, 4, 2, 4, 1, 256]
   expect report.unhandled_count == 0 and report.gaps == []
+  expect report.idle_rules == []
 }
 
 test "a 47-tile set that lacks a rule has a gap for each of its turns" {
@@ -138,6 +144,7 @@ test "a rule that one of twelve terrains lacks is found" {
   rules.remove(11 * 15 + 1)
   report = report_for(rules, terrains)
   expect report.unhandled_count == 110_398_464 and report.gaps.size == 4
+  expect report.idle_rules == []
   for joined in [1, 3, 5, 7] {
     var wants = [Want<Char>.anything; 9]
     for side in [1, 3, 5, 7] { wants[side] = :one_of(terrains[..11].char_list()) }
@@ -185,6 +192,7 @@ fn expect_as_model(rules: [Rule<Char, Int>], classes: [Char]) {
   expect report.unhandled_count == contests.count(contest => contest.winner is none)
   expect_right_gaps(report.gaps, contests, classes)
   expect report.wins == model.wins(rules, contests)
+  expect report.idle_rules == model.idle_rules(rules, contests)
 }
 
 test "a check of one or two classes finds what the model does" (seed: u64) {
@@ -198,4 +206,17 @@ test "a check of three classes finds what the model does" {
   var classes = "#.~z".char_list()
   rng.shuffle(edit classes)
   expect_as_model(random_rules(edit rng, 2 + rng.below(5)), classes[..3])
+}
+
+test "deleting the idle rules changes no pick" (seed: u64) {
+  var rng = random.new(seed)
+  rules = random_rules(edit rng, rng.below(20))
+  var busy = copy rules
+  for idle in reverse report_for(rules, "#z").idle_rules { busy.remove(idle.rule) }
+  expect picks_of_two_classes(busy) == picks_of_two_classes(rules)
+}
+
+fn picks_of_two_classes(rules: [Rule<Char, Int>]) -> List<Pick<Int>?> {
+  rule_set = RuleSet.new(rules)
+  all_neighborhoods('#', 'z').map(around => copy rule_set.pick(around))
 }

@@ -1,0 +1,48 @@
+// Shares the neighborhoods out among a rule set's variants, and finds where they compete.
+
+import ./cube { Cube, cube_of }
+import ./diagram { Diagram, Region, nothing }
+import ./rules { RuleSet }
+
+// A variant, with the neighborhoods that it fits and those that it wins.
+pub data Share<Outcome: Owned + Equal + Copy> { cube: Cube, won: Region }
+
+// Each rule's variants are in the order that they're tried.
+pub data Shares<Outcome: Owned + Equal + Copy> {
+  by_rule: List<List<Share<Outcome>>>,
+  unhandled: Region,
+}
+
+// Gives each neighborhood to the first variant that it fits, as a pick does.
+pub fn share_out<Class: Owned + Key + Copy, Outcome: Owned + Equal + Copy>(
+  edit diagram: Diagram,
+  rules: RuleSet<Class, Outcome>,
+  classes: [Class],
+) -> Shares<Outcome> {
+  var by_rule = List.filled(rules.rule_count, List<Share<Outcome>>())
+  var unhandled = diagram.everything()
+  for variant in rules.variants() {
+    cube = cube_of(variant.pattern, classes)
+    parts = diagram.split(unhandled, cube)
+    by_rule[variant.rule].push(Share { cube, won: parts.inside })
+    unhandled = parts.outside
+  }
+
+  Shares { by_rule, unhandled }
+}
+
+// Whether one rule wins a neighborhood that another fits. Each is given as its shares.
+pub fn hides<Outcome: Owned + Equal + Copy>(
+  edit diagram: Diagram,
+  winners: [Share<Outcome>],
+  losers: [Share<Outcome>],
+) -> Bool {
+  for winner in winners {
+    for loser in losers {
+      if not winner.cube.meets(loser.cube) { continue }
+      if diagram.split(winner.won, loser.cube).inside != nothing { return true }
+    }
+  }
+
+  false
+}
