@@ -28,6 +28,7 @@ pub type Pick<Outcome: Owned + Equal + Copy> = rules.Pick<Outcome>
 
 pub type Report<Class: Owned + Key + Copy> = report.Report<Class>
 pub type IdleRule = report.IdleRule
+pub type Tie<Class: Owned + Key + Copy> = report.Tie<Class>
 pub type CheckError = report.CheckError
 
 pub type Grid<Class: Owned + Key + Copy> = grid.Grid<Class>

@@ -13,6 +13,11 @@ pub type ClassIndex = u8 where it < max_classes
 // A neighborhood. Comparing two with `<` gives their dictionary order.
 pub type Point = [ClassIndex; 9]
 
+// Returns whichever comes first in dictionary order, or none if both are.
+pub fn earlier_of(a: Point?, b: Point?) -> Point? {
+  if a is some(one) and b is some(other) and other < one { b } else { a else b }
+}
+
 // A pattern. Bit k of a place's mask is set if it takes class k.
 pub data Cube { masks: [u64; 9] }
 

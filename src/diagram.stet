@@ -2,7 +2,7 @@
 // class at one place, and has a child for each answer. Equal nodes are stored once, so the work
 // depends on how intricate a set is, and not on how many neighborhoods it has.
 
-import ./cube { ClassCount, Cube, Point }
+import ./cube { ClassCount, Cube, Point, earlier_of }
 import ./orientation { Place }
 
 // The order in which the places are asked for. Rules mostly go by the center, and then by the
@@ -99,7 +99,7 @@ fn Diagram.node_of(edit self, depth: Place, children: [Region]) -> Region {
     part = @summary(depth + 1, child)
     var point = part.first else continue
     point[places[depth]] = u8(class)
-    if not (whole.first is some(earliest) and earliest < point) { whole.first = point }
+    whole.first = earlier_of(whole.first, point)
     whole.count += part.count
   }
 

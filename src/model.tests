@@ -1,11 +1,12 @@
 // A slow, plain version of the package, written from the spec. It uses the package's data types,
 // but calls none of its code.
 
+import arrays
 import unicode
 import ./grid { Edge, Edges, GridError }
 import ./orientation { Orientation, Symmetry }
 import ./pattern { Want }
-import ./report { IdleRule }
+import ./report { IdleRule, Tie }
 import ./rules { Pick, Rule }
 
 // Returns the mirrorings and turns that a symmetry allows, with the preferred ones first.
@@ -162,4 +163,26 @@ pub fn idle_rules(rules: [Rule<Char, Int>], all: [Contest]) -> List<IdleRule> {
       all.any(contest => contest.winner == other and contest.alone[rule] is not none)
     }),
   })
+}
+
+pub fn ties(rules: [Rule<Char, Int>], all: [Contest]) -> List<Tie<Char>> {
+  var found = List<Tie<Char>>()
+  for earlier in 0..rules.size {
+    for later in earlier + 1..rules.size {
+      if rules[earlier].priority != rules[later].priority { continue }
+      first = all.first_where(contest => {
+        contest.winner == earlier
+          and contest.alone[later] is not none
+          and contest.alone[later] != contest.alone[earlier]
+      }) else continue
+
+      found.push(Tie {
+        earlier,
+        later,
+        example: arrays.map(arranged(false, 0), p => first.around[p]),
+      })
+    }
+  }
+
+  found
 }

@@ -3,9 +3,10 @@
 import ./cube { max_classes, pattern_for }
 import ./diagram { Diagram }
 import ./gaps { gaps_in }
-import ./pattern { Pattern }
+import ./orientation { square_of }
+import ./pattern { Neighborhood, Pattern }
 import ./rules { RuleSet }
-import ./shares { Share, Shares, hides, share_out }
+import ./shares { Share, Shares, first_tie, hides, share_out }
 
 // What a check found. It only covers the neighborhoods that are made of the classes it was given.
 pub data Report<Class: Owned + Key + Copy> {
@@ -17,10 +18,16 @@ pub data Report<Class: Owned + Key + Copy> {
   // How many neighborhoods each rule wins, in the order that the rules were listed.
   wins: List<Int>,
   idle_rules: List<IdleRule>,
+  // In order of the earlier rule, and then of the later.
+  ties: List<Tie<Class>>,
 }
 
 // A rule that wins no neighborhood, and the rules that win those that it fits, in order.
 pub data IdleRule { rule: Size, hidden_by: List<Size> }
+
+// Two rules of equal priority, of which the earlier wins a neighborhood that the later alone would
+// give another outcome or orientation. The example is the first such one in dictionary order.
+pub data Tie<Class: Owned + Key + Copy> { earlier: Size, later: Size, example: Neighborhood<Class> }
 
 pub type CheckError = no_classes | too_many_classes
 
@@ -50,6 +57,7 @@ internal fn report_on<Class: Owned + Key + Copy, Outcome: Owned + Equal + Copy>(
     gaps: gaps_in(edit diagram, unhandled, handled).map(gap => pattern_for(gap, classes)),
     wins,
     idle_rules: idle_rules(edit diagram, by_rule, wins),
+    ties: ties(edit diagram, by_rule, wins, classes),
   }
 }
 
@@ -71,4 +79,22 @@ fn idle_rules<Outcome: Owned + Equal + Copy>(
   }
 
   idle
+}
+
+fn ties<Class: Owned + Key + Copy, Outcome: Owned + Equal + Copy>(
+  edit diagram: Diagram,
+  by_rule: [List<Share<Outcome>>],
+  wins: [Int],
+  classes: [Class],
+) -> List<Tie<Class>> {
+  var found = List<Tie<Class>>()
+  for earlier, winners in by_rule {
+    if wins[earlier] == 0 { continue }
+    for later in earlier + 1..by_rule.size {
+      point = first_tie(edit diagram, winners, by_rule[later]) else continue
+      found.push(Tie { earlier, later, example: square_of(place => copy classes[point[place]]) })
+    }
+  }
+
+  found
 }

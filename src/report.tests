@@ -2,7 +2,7 @@ import random
 import ./model
 import ./pattern { Want, all_neighborhoods }
 import ./rules { Pick, Rule }
-import ./samples { pattern_of, random_class, random_rules, rule_of, tile_set }
+import ./samples { neighborhood_of, pattern_of, random_class, random_rules, rule_of, tile_set }
 
 fn report_for(rules: [Rule<Char, Int>], classes: Str) -> Report<Char> {
   RuleSet.new(rules).check(classes.char_list())
@@ -12,6 +12,10 @@ fn report_for(rules: [Rule<Char, Int>], classes: Str) -> Report<Char> {
 fn has_gaps(report: Report<Char>, pictures: [Str]) -> Bool {
   report.gaps.size == pictures.size
     and pictures.all(picture => report.gaps.has(pattern_of(picture)))
+}
+
+fn tie(earlier: Size, later: Size, example: Str) -> Tie<Char> {
+  Tie { earlier, later, example: neighborhood_of(example) }
 }
 
 fn different_classes(count: Int) -> Text {
@@ -78,12 +82,13 @@ test "two rules hide a third together, and one for a class that isn't listed is 
   expect report.wins == [128, 128, 0, 0] and has_gaps(report, ["??? ?.? ???"])
   expect report.idle_rules
     == [IdleRule { rule: 2, hidden_by: [0, 1] }, IdleRule { rule: 3, hidden_by: [] }]
+  expect report.ties == []
 }
 
 test "with a third class, those rules aren't idle" {
   report = report_for(layered_rules(), "#.~")
   expect report.wins == [2187, 2187, 2187, 6561] and has_gaps(report, ["??? ?.? ???"])
-  expect report.idle_rules == []
+  expect report.idle_rules == [] and report.ties == []
 }
 
 fn shore_rules(priority: Int) -> List<Rule<Char, Int>> {
@@ -93,7 +98,7 @@ fn shore_rules(priority: Int) -> List<Rule<Char, Int>> {
 test "rules are numbered as they were listed, whatever their priorities" {
   report = report_for(shore_rules(1), "~.")
   expect report.wins == [256, 16, 240] and report.unhandled_count == 0
-  expect report.gaps == [] and report.idle_rules == []
+  expect report.gaps == [] and report.idle_rules == [] and report.ties == []
 }
 
 test "a class that no rule names can be listed" {
@@ -106,6 +111,11 @@ test "a rule that loses only because it's listed later is a tie" {
   report = report_for(shore_rules(0), "~.")
   expect report.wins == [256, 256, 0]
   expect report.idle_rules == [IdleRule { rule: 2, hidden_by: [1] }]
+  expect report.ties == [tie(1, 2, "~~~ ~.~ ~~~")]
+}
+
+test "a tie's example is the first by the order of the classes" {
+  expect report_for(shore_rules(0), ".~").ties == [tie(1, 2, "... ... .~.")]
 }
 
 fn wall_rules() -> List<Rule<Char, Int>> {
@@ -115,19 +125,32 @@ fn wall_rules() -> List<Rule<Char, Int>> {
 test "rules that have the same outcome tie if they give it different orientations" {
   report = report_for(wall_rules(), "#.")
   expect report.wins == [240, 0]
+  expect report.ties == [tie(0, 1, "#.# ### ###")]
+}
+
+test "rules don't tie where the later one also fits in another orientation, but wouldn't take it" {
+  rules = [rule_of("?#? ?#? ???", 0), rule_of("?#? ?#? ???", 0, :turn)]
+  expect report_for(rules, "#.").ties == []
+}
+
+test "ties compare outcomes by `==`" {
+  (a, b, count) = each((0.0, -0.0, 0), (0.0 / 0.0, 0.0 / 0.0, 1))
+  rules = [a, b].map(outcome => Rule { pattern: pattern_of("??? ??? ???"), outcome })
+  expect RuleSet.new(rules).check(['#']).ties.size == count
 }
 
 test "there's no tie where a rule of higher priority wins" {
   report = report_for(wall_rules() + [rule_of("?.? ?#? ???", 2, priority: 1)], "#.")
   expect report.wins == [128, 0, 128]
   expect report.idle_rules == [IdleRule { rule: 1, hidden_by: [0, 2] }]
+  expect report.ties == []
 }
 
 test "a whole 47-tile set has nothing wrong" {
   report = report_for(tile_set('#') + [rule_of("??? ?x? ???", 0)], "#.")
   expect report.wins == [16, 64, 32, 32, 32, 16, 16, 16, 16, 1, 4, 4, 2, 4, 1, 256]
   expect report.unhandled_count == 0 and report.gaps == []
-  expect report.idle_rules == []
+  expect report.idle_rules == [] and report.ties == []
 }
 
 test "a 47-tile set that lacks a rule has a gap for each of its turns" {
@@ -144,7 +167,7 @@ test "a rule that one of twelve terrains lacks is found" {
   rules.remove(11 * 15 + 1)
   report = report_for(rules, terrains)
   expect report.unhandled_count == 110_398_464 and report.gaps.size == 4
-  expect report.idle_rules == []
+  expect report.idle_rules == [] and report.ties == []
   for joined in [1, 3, 5, 7] {
     var wants = [Want<Char>.anything; 9]
     for side in [1, 3, 5, 7] { wants[side] = :one_of(terrains[..11].char_list()) }
@@ -193,6 +216,7 @@ fn expect_as_model(rules: [Rule<Char, Int>], classes: [Char]) {
   expect_right_gaps(report.gaps, contests, classes)
   expect report.wins == model.wins(rules, contests)
   expect report.idle_rules == model.idle_rules(rules, contests)
+  expect report.ties == model.ties(rules, contests)
 }
 
 test "a check of one or two classes finds what the model does" (seed: u64) {
@@ -214,6 +238,17 @@ test "deleting the idle rules changes no pick" (seed: u64) {
   var busy = copy rules
   for idle in reverse report_for(rules, "#z").idle_rules { busy.remove(idle.rule) }
   expect picks_of_two_classes(busy) == picks_of_two_classes(rules)
+}
+
+test "if there are no ties, the order of the rules changes no pick" (seed: u64) {
+  var rng = random.new(seed)
+  var rules = random_rules(edit rng, rng.below(20))
+  while report_for(rules, "#z").ties.first() is some(first) { rules.remove(first.later) }
+
+  picks = picks_of_two_classes(rules)
+  expect picks_of_two_classes(rules.reversed()) == picks
+  rng.shuffle(edit rules)
+  expect picks_of_two_classes(rules) == picks
 }
 
 fn picks_of_two_classes(rules: [Rule<Char, Int>]) -> List<Pick<Int>?> {
