@@ -13,6 +13,16 @@ pub type ClassIndex = u8 where it < max_classes
 // A neighborhood. Comparing two with `<` gives their dictionary order.
 pub type Point = [ClassIndex; 9]
 
+pub fn with_class(point: Point, place: Place, class: ClassIndex) -> Point {
+  claim every other in 0..9 {
+    result[other] == if other == place { class } else { point[other] }
+  }
+
+  var changed = point
+  changed[place] = class
+  changed
+}
+
 // Returns whichever comes first in dictionary order, or none if both are.
 pub fn earlier_of(a: Point?, b: Point?) -> Point? {
   if a is some(one) and b is some(other) and other < one { b } else { a else b }
@@ -23,63 +33,155 @@ pub data Cube { masks: [u64; 9] }
 
 pub fn Cube.takes(self, place: Place, class: Int) -> Bool {
   require 0 <= class < max_classes
+  claim result == has_bit(@masks[place], class)
 
   (@masks[place] >> class) & 1 == 1
 }
 
 pub fn Cube.fits(self, point: Point) -> Bool {
+  claim result == every place in 0..9 { has_bit(@masks[place], point[place]) }
+
   every place in 0..9 { @takes(place, point[place]) }
 }
 
 // Returns how many neighborhoods the cube fits.
 pub fn Cube.count(self) -> Int {
+  claim result >= 0
+
   var count = 1
-  for mask in @masks { count *= mask.count_ones() }
+  for place, mask in @masks {
+    invariant 0 <= count <= 1 << (6 * place)
+
+    count *= mask.count_ones()
+  }
+
   count
 }
 
 // Whether some neighborhood fits both.
 pub fn Cube.meets(self, other: Cube) -> Bool {
+  claim result == any point: Point { @fits(point) and other.fits(point) }
+
+  proof when_cubes_meet(self, other)
   every place in 0..9 { @masks[place] & other.masks[place] != 0 }
 }
 
 // Returns the cube that fits only this neighborhood.
-pub fn cube_at(point: Point) -> Cube { Cube { masks: square_of(place => u64(1) << point[place]) } }
+pub fn cube_at(point: Point) -> Cube {
+  claim every other: Point { result.fits(other) == (other == point) }
 
-// Returns the mask that takes every class.
-pub fn full_mask(class_count: ClassCount) -> u64 { u64.max_value() >> (max_classes - class_count) }
+  Cube { masks: square_of(place => only_bit(point[place])) }
+}
+
+fn only_bit(class: ClassIndex) -> u64 {
+  claim every k in 0..64 { has_bit(result, k) == (k == class) }
+
+  u64(1) << class
+}
+
+// Returns the mask that takes every class but those that are in `left_out`.
+pub fn all_but(left_out: u64, class_count: ClassCount) -> u64 {
+  claim every k in 0..64 {
+    has_bit(result, k) == (k < class_count and not has_bit(left_out, k))
+  }
+
+  ~left_out & (u64.max_value() >> (max_classes - class_count))
+}
+
+pub fn neighborhood_for<Class: Owned + Key + Copy>(
+  point: Point,
+  classes: [Class],
+) -> Neighborhood<Class> {
+  require is_made_of(point, classes.size)
+  claim every place in 0..9 { result[place] == classes[point[place]] }
+
+  square_of(place => copy classes[point[place]])
+}
+
+pub fn is_made_of(point: Point, class_count: Int) -> Bool {
+  every place in 0..9 { point[place] < class_count }
+}
 
 pub fn cube_of<Class: Owned + Key + Copy>(pattern: Pattern<Class>, classes: [Class]) -> Cube {
   require classes.size <= max_classes
+  claim result.stands_for(pattern, classes)
 
   Cube { masks: square_of(place => mask_of(pattern.wants[place], classes)) }
 }
 
 fn mask_of<Class: Owned + Key + Copy>(want: Want<Class>, classes: [Class]) -> u64 {
   require classes.size <= max_classes
+  claim every k in 0..64 {
+    has_bit(result, k) == (k < classes.size and want.accepts(classes[k]))
+  }
 
   var mask: u64 = 0
+  proof zero_has_no_bits()
   for k, class in classes {
-    if want.accepts(class) { mask |= u64(1) << k }
+    invariant every j in 0..64 { has_bit(mask, j) == (j < k and want.accepts(classes[j])) }
+
+    if want.accepts(class) { mask |= only_bit(u8(k)) }
   }
 
   mask
 }
 
 // A place that takes every class is ignored, and any other requires the classes that it takes.
-pub fn pattern_for<Class: Owned + Key + Copy>(cube: Cube, classes: [Class]) -> Pattern<Class> {
-  require classes.size <= max_classes
+internal fn pattern_for<Class: Owned + Key + Copy>(cube: Cube, classes: [Class]) -> Pattern<Class> {
+  proved require classes.size <= max_classes and classes.all_distinct(class => class)
+  claim every place in 0..9 {
+    every k, class in classes { result.wants[place].accepts(class) == cube.takes(place, k) }
+  }
 
   Pattern { wants: square_of(place => want_for(cube, place, classes)) }
 }
 
 fn want_for<Class: Owned + Key + Copy>(cube: Cube, place: Place, classes: [Class]) -> Want<Class> {
-  require classes.size <= max_classes
+  proved require classes.size <= max_classes and classes.all_distinct(class => class)
+  claim every k, class in classes { result.accepts(class) == cube.takes(place, k) }
 
   var taken = List<Class>()
   for k, class in classes {
+    invariant every j, other in classes { taken.has(other) == (j < k and cube.takes(place, j)) }
+    invariant taken.size <= k and (taken.size < k or every j in 0..k { cube.takes(place, j) })
+
     if cube.takes(place, k) { taken.push(class) }
   }
 
   if taken.size == classes.size { :anything } else { :one_of(taken) }
+}
+
+pub spec fn Cube.fits_apart_from(self, ignored: Place, point: Point) -> Bool {
+  every place in 0..9 { place == ignored or has_bit(@masks[place], point[place]) }
+}
+
+// Whether the cube fits just the neighborhoods of these classes that the pattern does.
+pub spec fn Cube.stands_for<Class: Owned + Key + Copy>(
+  self,
+  pattern: Pattern<Class>,
+  classes: [Class],
+) -> Bool {
+  every point: Point {
+    @fits(point)
+      == (is_made_of(point, classes.size) and pattern.fits(neighborhood_for(point, classes)))
+  }
+}
+
+proof fn when_cubes_meet(a: Cube, b: Cube) {
+  claim (every place in 0..9 { a.masks[place] & b.masks[place] != 0 })
+    == any point: Point { a.fits(point) and b.fits(point) }
+
+  spec common = square_of(place => common_class(a.masks[place], b.masks[place]))
+  prove if every place in 0..9 { a.masks[place] & b.masks[place] != 0 } {
+    a.fits(common) and b.fits(common)
+  }
+}
+
+spec fn common_class(a: u64, b: u64) -> ClassIndex {
+  claim if a & b != 0 { has_bit(a, result) and has_bit(b, result) }
+  claim every k in 0..64 {
+    if has_bit(a, k) and has_bit(b, k) { a & b != 0 }
+  }
+
+  if a & b == 0 { 0 } else { u8((a & b).trailing_zeros()) }
 }

@@ -8,16 +8,17 @@ test "every neighborhood is counted, up to the most classes" {
   class_count = each(1, 2, 12, 64)
   var diagram = Diagram.new(class_count)
   everything = diagram.everything()
-  expect diagram.count(everything) == class_count.pow(9)
-  expect diagram.count(nothing) == 0
+  expect everything.count == class_count.pow(9)
+  expect everything.first == [0; 9]
 }
 
-test "a part that has no neighborhoods is `nothing`, and the other is the region itself" {
+test "a region that's all on one side of a cube is kept whole, in the same node" {
   var diagram = Diagram.new(2)
   wall = cube_of(pattern_of("??? ?#? ???"), ['#', '.'])
   Parts { inside, outside } = diagram.split(diagram.everything(), wall)
-  expect diagram.split(inside, wall) == Parts { inside, outside: nothing }
-  expect diagram.split(outside, wall) == Parts { inside: nothing, outside }
+  (walls, floors) = (diagram.split(inside, wall), diagram.split(outside, wall))
+  expect walls.inside.node == inside.node and walls.outside.node == nothing
+  expect floors.inside.node == nothing and floors.outside.node == outside.node
 }
 
 test "a region is split as a plain list is" (seed: u64) {
@@ -27,12 +28,11 @@ test "a region is split as a plain list is" (seed: u64) {
   var listed = all_neighborhoods('#', '.')
   for rule in random_rules(edit rng, 4) {
     parts = diagram.split(region, cube_of(rule.pattern, ['#', '.']))
-    expect diagram.count(parts.inside) == listed.count(around => rule.pattern.fits(around))
+    expect parts.inside.count == listed.count(around => rule.pattern.fits(around))
 
     region = parts.outside
     listed.retain(around => not rule.pattern.fits(around))
-    expect diagram.count(region) == listed.size
-    expect diagram.first(region).map(point => square_of(place => ['#', '.'][point[place]]))
-      == listed.first()
+    expect region.count == listed.size
+    expect region.first.map(point => square_of(place => ['#', '.'][point[place]])) == listed.first()
   }
 }

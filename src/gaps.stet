@@ -1,6 +1,6 @@
 // Describes the unhandled neighborhoods by patterns that are as wide as they can be.
 
-import ./cube { ClassCount, Cube, Point, cube_at, full_mask }
+import ./cube { ClassCount, Cube, Point, all_but, cube_at, is_made_of, with_class }
 import ./diagram { Diagram, Region, places }
 import ./orientation { Place }
 
@@ -8,9 +8,38 @@ import ./orientation { Place }
 data Candidate { cube: Cube, fresh: Region }
 
 // `unhandled` has the neighborhoods that fit none of the cubes in `handled`.
-pub fn gaps_in(edit diagram: Diagram, unhandled: Region, handled: [Cube]) -> List<Cube> {
+internal fn gaps_in(edit diagram: Diagram, unhandled: Region, handled: [Cube]) -> List<Cube> {
+  spec class_count = old diagram.class_count
+  proved require diagram.holds(unhandled)
+  proved require every point: Point {
+    unhandled.points.has(point) == is_unhandled(point, handled, diagram.class_count)
+  }
+
+  claim diagram.keeps(old diagram)
+  claim every point in unhandled.points { is_covered(point, result) }
+  claim every gap in result { is_widest_gap(gap, handled, class_count) }
+  claim every gap in result {
+    any point: Point { gap.fits(point) and times_covered(point, result) == 1 }
+  }
+
   var candidates = List<Candidate>(), left = unhandled
-  while diagram.first(left) is some(point) {
+  while left.first is some(point) {
+    decreases left.count
+    invariant diagram.keeps(old diagram) and diagram.holds(left) and are_fresh(candidates)
+    invariant every candidate in candidates {
+      diagram.holds(candidate.fresh) and is_widest_gap(candidate.cube, handled, class_count)
+    }
+
+    invariant every other: Point {
+      left.points.has(other)
+        == (unhandled.points.has(other)
+          and every candidate in candidates { not candidate.cube.fits(other) })
+    }
+
+    invariant every other in unhandled.points {
+      left.points.has(other) or any candidate in candidates { candidate.fresh.points.has(other) }
+    }
+
     cube = widened(point, handled, diagram.class_count)
     parts = diagram.split(left, cube)
     candidates.push(Candidate { cube, fresh: parts.inside })
@@ -18,7 +47,9 @@ pub fn gaps_in(edit diagram: Diagram, unhandled: Region, handled: [Cube]) -> Lis
   }
 
   var gaps = without_spares(edit diagram, candidates)
+  spec unsorted = gaps
   gaps.sort_by_int(gap => -gap.count())
+  proof order_does_not_matter(gaps, unsorted)
   gaps
 }
 
@@ -26,9 +57,17 @@ pub fn gaps_in(edit diagram: Diagram, unhandled: Region, handled: [Cube]) -> Lis
 // another, so one pass is enough. The center is last, which keeps a terrain's gaps few: if it took
 // other terrains first, each combination of them could need a gap of its own.
 fn widened(point: Point, handled: [Cube], class_count: ClassCount) -> Cube {
+  proved require is_unhandled(point, handled, class_count)
+  claim result.fits(point) and is_widest_gap(result, handled, class_count)
+
   var gap = cube_at(point)
-  for place in reverse places {
-    gap.masks[place] = full_mask(class_count) & ~blocked_at(place, gap, handled)
+  for depth, place in reverse places {
+    invariant gap.fits(point) and is_gap(gap, handled, class_count)
+    invariant every d in depth..9 { is_widest_at(places[d], gap, handled, class_count) }
+
+    spec narrow = gap
+    gap.masks[place] = all_but(blocked_at(place, gap, handled), class_count)
+    proof widening_is_safe(narrow, gap, place, point, handled, class_count)
   }
 
   gap
@@ -36,9 +75,20 @@ fn widened(point: Point, handled: [Cube], class_count: ClassCount) -> Cube {
 
 // Returns the classes that would make the gap meet a handled cube, if this place took them.
 fn blocked_at(place: Place, gap: Cube, handled: [Cube]) -> u64 {
+  claim every class in 0..64 {
+    has_bit(result, class) == is_blocked(class, place, gap, handled)
+  }
+
   var opened = gap, blocked: u64 = 0
   opened.masks[place] = u64.max_value()
-  for cube in handled {
+  proof zero_has_no_bits()
+  for done, cube in handled {
+    invariant every class in 0..64 {
+      has_bit(blocked, class)
+        == any earlier in handled[..done] { blocks(earlier, class, place, gap) }
+    }
+
+    proof what_a_cube_blocks(cube, place, gap, opened)
     if cube.meets(opened) { blocked |= cube.masks[place] }
   }
 
@@ -48,22 +98,223 @@ fn blocked_at(place: Place, gap: Cube, handled: [Cube]) -> u64 {
 // Works back from the last candidate, and drops each one whose fresh neighborhoods all fit later
 // ones that were kept.
 fn without_spares(edit diagram: Diagram, candidates: [Candidate]) -> List<Cube> {
-  var kept = List<Cube>()
-  for candidate in reverse candidates {
-    if uncovered(edit diagram, candidate.fresh, kept) is not none { kept.push(candidate.cube) }
+  proved require are_fresh(candidates)
+  proved require every candidate in candidates { diagram.holds(candidate.fresh) }
+  claim diagram.keeps(old diagram)
+  claim every gap in result {
+    any candidate in candidates { candidate.cube == gap }
   }
 
+  claim every candidate in candidates {
+    every point in candidate.fresh.points { is_covered(point, result) }
+  }
+
+  claim every gap in result {
+    any point: Point { gap.fits(point) and times_covered(point, result) == 1 }
+  }
+
+  var kept = List<Cube>()
+  for index, candidate in reverse candidates {
+    invariant diagram.keeps(old diagram)
+    invariant every gap in kept {
+      any later in candidates { later.cube == gap }
+    }
+
+    invariant every i in index..candidates.size {
+      every point in candidates[i].fresh.points { is_covered(point, kept) }
+    }
+
+    invariant every gap in kept {
+      any point: Point {
+        gap.fits(point)
+          and times_covered(point, kept) == 1
+          and every i in 0..index { not candidates[i].cube.fits(point) }
+      }
+    }
+
+    spec before = kept
+    if uncovered(edit diagram, candidate.fresh, kept) is some(_point) {
+      kept.push(candidate.cube)
+      proof one_more_cover(before, candidate.cube)
+      prove candidate.cube.fits(_point) and times_covered(_point, kept) == 1
+    }
+  }
+
+  spec backward = kept
   kept.reverse()
+  proof order_does_not_matter(kept, backward)
   kept
 }
 
 // Returns a neighborhood of the region that fits none of the cubes, if there is one. A cube is only
 // taken out of the region when it's in the way, since most never are.
 fn uncovered(edit diagram: Diagram, region: Region, cubes: [Cube]) -> Point? {
+  proved require diagram.holds(region)
+  claim diagram.keeps(old diagram)
+  claim if result is some(point) {
+    region.points.has(point) and not is_covered(point, cubes)
+  } else {
+    every point in region.points { is_covered(point, cubes) }
+  }
+
   var left = region
   loop {
-    point = try diagram.first(left)
+    decreases left.count
+    invariant diagram.keeps(old diagram) and diagram.holds(left)
+    invariant every other in left.points { region.points.has(other) }
+    invariant every other in region.points { left.points.has(other) or is_covered(other, cubes) }
+
+    point = try left.first
     cover = cubes.first_where(cube => cube.fits(point)) else return point
     left = diagram.split(left, cover).outside
   }
+}
+
+// The claims above are written in terms of these definitions.
+
+pub spec fn is_covered(point: Point, cubes: [Cube]) -> Bool {
+  any cube in cubes { cube.fits(point) }
+}
+
+pub spec fn times_covered(point: Point, cubes: [Cube]) -> Int {
+  opaque
+
+  cubes.count(cube => cube.fits(point))
+}
+
+pub spec fn is_unhandled(point: Point, handled: [Cube], class_count: Int) -> Bool {
+  is_made_of(point, class_count) and not is_covered(point, handled)
+}
+
+pub spec fn is_gap(gap: Cube, handled: [Cube], class_count: Int) -> Bool {
+  every point: Point {
+    if gap.fits(point) { is_unhandled(point, handled, class_count) }
+  }
+}
+
+pub spec fn is_widest_gap(gap: Cube, handled: [Cube], class_count: ClassCount) -> Bool {
+  is_gap(gap, handled, class_count)
+    and every place in 0..9 { is_widest_at(place, gap, handled, class_count) }
+}
+
+pub spec fn is_widest_at(
+  place: Place,
+  gap: Cube,
+  handled: [Cube],
+  class_count: ClassCount,
+) -> Bool {
+  every class in 0..class_count {
+    gap.takes(place, class) or is_blocked(class, place, gap, handled)
+  }
+}
+
+pub spec fn is_blocked(class: Int, place: Place, gap: Cube, handled: [Cube]) -> Bool {
+  any cube in handled { blocks(cube, class, place, gap) }
+}
+
+// Whether the cube fits a neighborhood that the gap would, if this place took that class.
+pub spec fn blocks(cube: Cube, class: Int, place: Place, gap: Cube) -> Bool {
+  opaque
+
+  any point: Point {
+    cube.fits(point) and point[place] == class and gap.fits_apart_from(place, point)
+  }
+}
+
+spec fn are_fresh(candidates: [Candidate]) -> Bool {
+  every j, candidate in candidates {
+    every point in candidate.fresh.points {
+      candidate.cube.fits(point) and every i in 0..j { not candidates[i].cube.fits(point) }
+    }
+  }
+}
+
+proof fn what_a_cube_blocks(cube: Cube, place: Place, gap: Cube, opened: Cube) {
+  require every p in 0..9 {
+    opened.masks[p] == if p == place { u64.max_value() } else { gap.masks[p] }
+  }
+
+  claim every class in 0..64 {
+    blocks(cube, class, place, gap) == (cube.meets(opened) and has_bit(cube.masks[place], class))
+  }
+
+  prove every k in 0..64 { has_bit(u64.max_value(), k) }
+  prove every point: Point { opened.fits(point) == gap.fits_apart_from(place, point) }
+  prove every point: Point {
+    every class in 0..64 {
+      if cube.fits(point) and opened.fits(point) and has_bit(cube.masks[place], class) {
+        blocks(cube, class, place, gap)
+      }
+    }
+  } by {
+    spec moved = with_class(point, place, u8(class))
+    prove cube.fits(moved) and gap.fits_apart_from(place, moved)
+  }
+}
+
+proof fn widening_is_safe(
+  narrow: Cube,
+  wide: Cube,
+  place: Place,
+  start: Point,
+  handled: [Cube],
+  class_count: ClassCount,
+) {
+  require narrow.fits(start) and is_gap(narrow, handled, class_count)
+  require every p in 0..9 { p == place or wide.masks[p] == narrow.masks[p] }
+  require every class in 0..64 {
+    has_bit(wide.masks[place], class)
+      == (class < class_count and not is_blocked(class, place, narrow, handled))
+  }
+
+  claim wide.fits(start) and is_gap(wide, handled, class_count)
+  claim every p in 0..9 {
+    if p == place or is_widest_at(p, narrow, handled, class_count) {
+      is_widest_at(p, wide, handled, class_count)
+    }
+  }
+
+  prove every class in 0..64 {
+    if has_bit(narrow.masks[place], class) { has_bit(wide.masks[place], class) }
+  } by {
+    prove narrow.fits(with_class(start, place, u8(class)))
+    prove every cube in handled { not blocks(cube, class, place, narrow) }
+  }
+
+  prove every p in 0..9 {
+    every point: Point {
+      if narrow.fits_apart_from(p, point) { wide.fits_apart_from(p, point) }
+    }
+  }
+
+  prove every p in 0..9 {
+    every class in 0..64 {
+      every cube in handled {
+        if blocks(cube, class, p, narrow) { blocks(cube, class, p, wide) }
+      }
+    }
+  }
+
+  prove every point: Point {
+    if wide.fits(point) { is_unhandled(point, handled, class_count) }
+  } by {
+    prove narrow.fits(with_class(point, place, start[place]))
+    prove is_made_of(point, class_count)
+    prove narrow.fits_apart_from(place, point)
+    prove every cube in handled { not blocks(cube, point[place], place, narrow) }
+  }
+}
+
+proof fn one_more_cover(cubes: [Cube], cube: Cube) {
+  claim every point: Point {
+    times_covered(point, cubes + [cube]) == times_covered(point, cubes) + Int(cube.fits(point))
+  }
+
+  claim every point: Point { is_covered(point, cubes) or times_covered(point, cubes) == 0 }
+}
+
+proof fn order_does_not_matter(a: [Cube], b: [Cube]) {
+  require is_permutation(a, b)
+  claim every point: Point { times_covered(point, a) == times_covered(point, b) }
+  claim every point: Point { is_covered(point, a) == is_covered(point, b) }
 }

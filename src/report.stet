@@ -51,9 +51,9 @@ internal fn report_on<Class: Owned + Key + Copy, Outcome: Owned + Equal + Copy>(
   var diagram = Diagram.new(classes.size)
   Shares { by_rule, unhandled } = share_out(edit diagram, rules, classes)
   handled = by_rule.flat_map(shares => shares.map(share => share.cube))
-  wins = by_rule.map(shares => shares.sum(share => diagram.count(share.won)))
+  wins = by_rule.map(shares => shares.sum(share => share.won.count))
   Report {
-    unhandled_count: diagram.count(unhandled),
+    unhandled_count: unhandled.count,
     gaps: gaps_in(edit diagram, unhandled, handled).map(gap => pattern_for(gap, classes)),
     wins,
     idle_rules: idle_rules(edit diagram, by_rule, wins),

@@ -1,7 +1,7 @@
 // Shares the neighborhoods out among a rule set's variants, and finds where they compete.
 
 import ./cube { Cube, Point, cube_of, earlier_of }
-import ./diagram { Diagram, Region, nothing }
+import ./diagram { Diagram, Region }
 import ./rules { Pick, RuleSet }
 
 // A variant, with the neighborhoods that it fits and those that it wins.
@@ -46,7 +46,7 @@ pub fn hides<Outcome: Owned + Equal + Copy>(
   for winner in winners {
     for loser in losers {
       if not winner.cube.meets(loser.cube) { continue }
-      if diagram.split(winner.won, loser.cube).inside != nothing { return true }
+      if diagram.split(winner.won, loser.cube).inside.count > 0 { return true }
     }
   }
 
@@ -70,7 +70,7 @@ pub fn first_tie<Outcome: Owned + Equal + Copy>(
     var left = winner.won
     for rival in rivals {
       parts = diagram.split(left, rival.cube)
-      if winner.vies_with(rival) { first = earlier_of(first, diagram.first(parts.inside)) }
+      if winner.vies_with(rival) { first = earlier_of(first, parts.inside.first) }
       left = parts.outside
     }
   }
