@@ -186,6 +186,7 @@ fn make_every_call<T: Owned + Key + Copy>(picture: Str, a: T, b: T) {
   edges = Edges<T>.all(:wrap)
   _ = rules.pick(Grid<T>.filled(1, 1, a).neighborhood(0, 0, edges))
   _ = rules.unhandled(a, b)
+  _ = rules.check([a, b])
 
   var tiling = Tiling.new(rules, Grid<T>.of_rows([[a, b]]), edges)
   _ = tiling.set(0, 0, b)

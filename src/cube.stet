@@ -2,7 +2,7 @@
 // list that's being checked.
 
 import ./orientation { Place, square_of }
-import ./pattern { Neighborhood, Pattern, Want }
+import ./pattern { Neighborhood, Pattern, Want, is_among }
 
 // A set of classes has to fit in a u64.
 pub const max_classes = 64
@@ -25,6 +25,10 @@ pub fn with_class(point: Point, place: Place, class: ClassIndex) -> Point {
 
 // Returns whichever comes first in dictionary order, or none if both are.
 pub fn earlier_of(a: Point?, b: Point?) -> Point? {
+  claim result == a or result == b
+  claim if a is some(one) { result is some(least) and least <= one }
+  claim if b is some(other) { result is some(least) and least <= other }
+
   if a is some(one) and b is some(other) and other < one { b } else { a else b }
 }
 
@@ -88,11 +92,11 @@ pub fn all_but(left_out: u64, class_count: ClassCount) -> u64 {
   ~left_out & (u64.max_value() >> (max_classes - class_count))
 }
 
-pub fn neighborhood_for<Class: Owned + Key + Copy>(
+internal fn neighborhood_for<Class: Owned + Key + Copy>(
   point: Point,
   classes: [Class],
 ) -> Neighborhood<Class> {
-  require is_made_of(point, classes.size)
+  proved require is_made_of(point, classes.size)
   claim every place in 0..9 { result[place] == classes[point[place]] }
 
   square_of(place => copy classes[point[place]])
@@ -129,9 +133,7 @@ fn mask_of<Class: Owned + Key + Copy>(want: Want<Class>, classes: [Class]) -> u6
 // A place that takes every class is ignored, and any other requires the classes that it takes.
 internal fn pattern_for<Class: Owned + Key + Copy>(cube: Cube, classes: [Class]) -> Pattern<Class> {
   proved require classes.size <= max_classes and classes.all_distinct(class => class)
-  claim every place in 0..9 {
-    every k, class in classes { result.wants[place].accepts(class) == cube.takes(place, k) }
-  }
+  claim cube.is_written_as(result, classes)
 
   Pattern { wants: square_of(place => want_for(cube, place, classes)) }
 }
@@ -164,6 +166,61 @@ pub spec fn Cube.stands_for<Class: Owned + Key + Copy>(
   every point: Point {
     @fits(point)
       == (is_made_of(point, classes.size) and pattern.fits(neighborhood_for(point, classes)))
+  }
+}
+
+// Whether each place of the pattern accepts just those of these classes that the cube's takes.
+pub spec fn Cube.is_written_as<Class: Owned + Key + Copy>(
+  self,
+  pattern: Pattern<Class>,
+  classes: [Class],
+) -> Bool {
+  classes.size <= max_classes and every place in 0..9 {
+    every k, class in classes { pattern.wants[place].accepts(class) == @takes(place, k) }
+  }
+}
+
+// Whether a check can take these classes as they are.
+pub spec fn are_checkable<Class: Owned + Key + Copy>(classes: [Class]) -> Bool {
+  1 <= classes.size <= max_classes and classes.all_distinct(class => class)
+}
+
+pub spec fn point_for<Class: Owned + Key + Copy>(
+  around: Neighborhood<Class>,
+  classes: [Class],
+) -> Point {
+  opaque
+
+  square_of(place => index_of(around[place], classes))
+}
+
+spec fn index_of<Class: Owned + Key + Copy>(class: Class, classes: [Class]) -> ClassIndex {
+  if classes.find(class) is some(index) and index < max_classes { u8(index) } else { 0 }
+}
+
+// Whether `a` is no later than `b` in a dictionary whose alphabet is these classes.
+pub spec fn comes_no_later<Class: Owned + Key + Copy>(
+  a: Neighborhood<Class>,
+  b: Neighborhood<Class>,
+  classes: [Class],
+) -> Bool {
+  point_for(a, classes) <= point_for(b, classes)
+}
+
+pub proof fn points_are_neighborhoods<Class: Owned + Key + Copy>(classes: [Class]) {
+  require are_checkable(classes)
+  claim every point: Point {
+    if is_made_of(point, classes.size) {
+      is_among(neighborhood_for(point, classes), classes)
+        and point_for(neighborhood_for(point, classes), classes) == point
+    }
+  }
+
+  claim every around: Neighborhood<Class> {
+    if is_among(around, classes) {
+      is_made_of(point_for(around, classes), classes.size)
+        and neighborhood_for(point_for(around, classes), classes) == around
+    }
   }
 }
 

@@ -249,7 +249,7 @@ spec fn Diagram.are_children(self, depth: Place, children: [Node]) -> Bool {
 spec fn Diagram.is_sound(self, depth: Place, node: Int) -> Bool {
   require 0 <= node < @layers[depth].size
 
-  children = @layers[depth].key_at(node)
+  children = @layers[depth].entry_list()[node].key
   region = @layers[depth].value_at(node)
   @are_children(depth, children)
     and region.node == node

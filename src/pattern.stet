@@ -97,6 +97,13 @@ pub spec fn has_only<Class: Owned + Key + Copy>(
   every place in 0..9 { around[place] == a or around[place] == b }
 }
 
+pub spec fn is_among<Class: Owned + Key + Copy>(
+  around: Neighborhood<Class>,
+  classes: [Class],
+) -> Bool {
+  every place in 0..9 { classes.has(around[place]) }
+}
+
 // The wants are in reading order, as a Neighborhood is.
 pub data Pattern<Class: Owned + Key + Copy> { wants: [Want<Class>; 9] }
 

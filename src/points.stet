@@ -1,8 +1,31 @@
 // Lists of neighborhoods, which say what a diagram's nodes stand for. Only proofs use them.
 
-import ./cube { ClassCount, ClassIndex, Cube, Point, earlier_of, max_classes, with_class }
+import ./cube {
+  ClassCount, ClassIndex, Cube, Point, are_checkable, point_for, points_are_neighborhoods,
+  earlier_of, is_made_of, max_classes, neighborhood_for, with_class,
+}
 import ./diagram { Depth, places }
 import ./orientation { Place }
+import ./pattern { Neighborhood, is_among }
+
+pub spec fn neighborhoods_of<Class: Owned + Key + Copy>(classes: [Class]) -> [Neighborhood<Class>] {
+  require 1 <= classes.size <= max_classes
+
+  neighborhoods_for(all_points(classes.size, 0), classes)
+}
+
+pub spec fn neighborhoods_for<Class: Owned + Key + Copy>(
+  points: [Point],
+  classes: [Class],
+) -> [Neighborhood<Class>] {
+  require classes.size > 0
+
+  points.map(point => if is_made_of(point, classes.size) {
+    neighborhood_for(point, classes)
+  } else {
+    [classes[0]; 9]
+  })
+}
 
 // Each way to fill in the places that are left at this depth. The others have class 0.
 pub spec fn all_points(class_count: ClassCount, depth: Depth) -> [Point] {
@@ -175,8 +198,7 @@ proof fn first_of_both(a: Point?, these: [Point], b: Point?, those: [Point]) {
   claim is_first_of(earlier_of(a, b), these + those)
 }
 
-// So `all_points` misses nothing, and has nothing twice.
-pub proof fn all_points_are_the_fillings(class_count: ClassCount, depth: Depth) {
+proof fn all_points_are_the_fillings(class_count: ClassCount, depth: Depth) {
   decreases 9 - depth
   claim every point: Point {
     all_points(class_count, depth).has(point) == is_filling(point, class_count, depth)
@@ -211,4 +233,46 @@ pub proof fn sides_at_the_top(cube: Cube, points: [Point]) {
 
   filter_same(points, point => fits_from(0, cube, point) == true, point => cube.fits(point))
   filter_same(points, point => fits_from(0, cube, point) == false, point => not cube.fits(point))
+}
+
+pub proof fn all_points_are_made_of(class_count: ClassCount) {
+  claim every point: Point {
+    all_points(class_count, 0).has(point) == is_made_of(point, class_count)
+  }
+
+  claim all_points(class_count, 0).size <= 1 << 54
+
+  all_points_are_the_fillings(class_count, 0)
+  all_points_are_few(class_count, 0)
+}
+
+proof fn all_points_are_few(class_count: ClassCount, depth: Depth) {
+  decreases 9 - depth
+  claim all_points(class_count, depth).size <= 1 << (6 * (9 - depth))
+  claim all_points(class_count, depth).size == class_count.power(9 - depth)
+
+  if depth < 9 {
+    all_points_are_few(class_count, depth + 1)
+    prove all_points(class_count, depth).size
+      == class_count * all_points(class_count, depth + 1).size
+    prove all_points(class_count, depth).size <= 64 * (1 << (6 * (8 - depth))) by { cases depth }
+  }
+}
+
+// The list has every neighborhood of the classes, and is too short to have any of them twice. So
+// what's counted in it is counted exactly.
+pub proof fn neighborhoods_are_complete<Class: Owned + Key + Copy>(classes: [Class]) {
+  require are_checkable(classes)
+  claim every around: Neighborhood<Class> {
+    neighborhoods_of(classes).has(around) == is_among(around, classes)
+  }
+
+  claim neighborhoods_of(classes).size == classes.size.power(9)
+
+  all_points_are_made_of(classes.size)
+  all_points_are_few(classes.size, 0)
+  points_are_neighborhoods(classes)
+  prove every around: Neighborhood<Class> {
+    if is_among(around, classes) { all_points(classes.size, 0).has(point_for(around, classes)) }
+  }
 }

@@ -1,12 +1,17 @@
 // Checks a rule set against every neighborhood that's made of some classes.
 
-import ./cube { max_classes, pattern_for }
+import ./cube {
+  Cube, Point, are_checkable, is_made_of, max_classes, neighborhood_for, pattern_for, point_for,
+  points_are_neighborhoods,
+}
 import ./diagram { Diagram }
-import ./gaps { gaps_in }
-import ./orientation { square_of }
-import ./pattern { Neighborhood, Pattern }
+import ./gaps {
+  is_blocked, only_cover, gaps_in, is_covered, is_unhandled, is_widest_gap, times_covered,
+}
+import ./orientation { Place }
+import ./pattern { Neighborhood, Pattern, is_among }
 import ./rules { RuleSet }
-import ./shares { Share, Shares, first_tie, hides, share_out }
+import ./survey { Survey }
 
 // What a check found. It only covers the neighborhoods that are made of the classes it was given.
 pub data Report<Class: Owned + Key + Copy> {
@@ -44,57 +49,339 @@ internal fn report_on<Class: Owned + Key + Copy, Outcome: Owned + Equal + Copy>(
   rules: RuleSet<Class, Outcome>,
   listed: [Class],
 ) -> Report<Class> fails CheckError {
+  spec different = Set.of(listed).keys()
+  claim (fails :no_classes) == listed.is_empty()
+  claim (fails :too_many_classes) == (different.size > max_classes)
+  claim if succeeds { result.is_right_for(rules, different) }
+
   classes = Set.of(listed).keys()
   if classes.is_empty() { fail :no_classes }
   if classes.size > max_classes { fail :too_many_classes }
 
   var diagram = Diagram.new(classes.size)
-  Shares { by_rule, unhandled } = share_out(edit diagram, rules, classes)
-  handled = by_rule.flat_map(shares => shares.map(share => share.cube))
-  wins = by_rule.map(shares => shares.sum(share => share.won.count))
+  survey = Survey.new(edit diagram, rules, classes)
+  proof survey.say_who_is_idle()
   Report {
-    unhandled_count: unhandled.count,
-    gaps: gaps_in(edit diagram, unhandled, handled).map(gap => pattern_for(gap, classes)),
-    wins,
-    idle_rules: idle_rules(edit diagram, by_rule, wins),
-    ties: ties(edit diagram, by_rule, wins, classes),
+    unhandled_count: survey.unhandled.count,
+    gaps: gaps(edit diagram, survey),
+    wins: survey.wins,
+    idle_rules: idle_rules(edit diagram, survey),
+    ties: ties(edit diagram, survey),
   }
 }
 
-fn idle_rules<Outcome: Owned + Equal + Copy>(
+fn gaps<Class: Owned + Key + Copy, Outcome: Owned + Equal + Copy>(
   edit diagram: Diagram,
-  by_rule: [List<Share<Outcome>>],
-  wins: [Int],
+  survey: Survey<Class, Outcome>,
+) -> List<Pattern<Class>> {
+  proved require survey.is_in(diagram)
+  claim survey.is_in(diagram) and are_gaps(result, survey.rules, survey.classes)
+
+  proof survey.say_who_wins()
+  cubes = gaps_in(edit diagram, survey.unhandled, survey.cubes)
+  patterns = cubes.map(cube => pattern_for(cube, survey.classes))
+  proof cubes_give_gaps(cubes, patterns, survey)
+  patterns
+}
+
+fn idle_rules<Class: Owned + Key + Copy, Outcome: Owned + Equal + Copy>(
+  edit diagram: Diagram,
+  survey: Survey<Class, Outcome>,
 ) -> List<IdleRule> {
+  proved require survey.is_in(diagram) and has_wins_for_just_the_winners(survey)
+  claim survey.is_in(diagram)
+  claim are_idle_rules(result, survey.rules, survey.classes, survey.rules.rule_count)
+
   var idle = List<IdleRule>()
-  for rule, losers in by_rule {
-    if wins[rule] > 0 { continue }
+  for rule, wins in survey.wins {
+    invariant survey.is_in(diagram) and are_idle_rules(idle, survey.rules, survey.classes, rule)
 
-    var hidden_by = List<Size>()
-    for other, winners in by_rule {
-      if wins[other] > 0 and hides(edit diagram, winners, losers) { hidden_by.push(other) }
-    }
-
-    idle.push(IdleRule { rule, hidden_by })
+    if wins > 0 { continue }
+    idle.push(IdleRule { rule, hidden_by: hiders(edit diagram, survey, rule) })
   }
 
   idle
 }
 
+fn hiders<Class: Owned + Key + Copy, Outcome: Owned + Equal + Copy>(
+  edit diagram: Diagram,
+  survey: Survey<Class, Outcome>,
+  hidden: Size,
+) -> List<Size> {
+  proved require survey.is_in(diagram)
+    and has_wins_for_just_the_winners(survey)
+    and hidden < survey.rules.rule_count
+  claim survey.is_in(diagram)
+  claim are_hiders(result, hidden, survey.rules, survey.classes, survey.rules.rule_count)
+
+  var found = List<Size>()
+  for rule, wins in survey.wins {
+    invariant survey.is_in(diagram)
+      and are_hiders(found, hidden, survey.rules, survey.classes, rule)
+
+    if wins > 0 and survey.hides(edit diagram, rule, hidden) { found.push(rule) }
+  }
+
+  found
+}
+
 fn ties<Class: Owned + Key + Copy, Outcome: Owned + Equal + Copy>(
   edit diagram: Diagram,
-  by_rule: [List<Share<Outcome>>],
-  wins: [Int],
-  classes: [Class],
+  survey: Survey<Class, Outcome>,
 ) -> List<Tie<Class>> {
+  proved require survey.is_in(diagram) and has_wins_for_just_the_winners(survey)
+  claim are_ties(result, survey.rules, survey.classes, survey.rules.rule_count, 0)
+
   var found = List<Tie<Class>>()
-  for earlier, winners in by_rule {
-    if wins[earlier] == 0 { continue }
-    for later in earlier + 1..by_rule.size {
-      point = first_tie(edit diagram, winners, by_rule[later]) else continue
-      found.push(Tie { earlier, later, example: square_of(place => copy classes[point[place]]) })
+  for earlier, wins in survey.wins {
+    invariant survey.is_in(diagram) and are_ties(found, survey.rules, survey.classes, earlier, 0)
+
+    if wins <= 0 { continue }
+    for later in earlier + 1..survey.wins.size {
+      invariant survey.is_in(diagram)
+        and are_ties(found, survey.rules, survey.classes, earlier, later)
+
+      example = survey.first_tie(edit diagram, earlier, later) else continue
+      found.push(Tie { earlier, later, example })
     }
   }
 
   found
+}
+
+// The claims above are written in terms of these definitions.
+
+pub spec fn Report.is_right_for<Class: Owned + Key + Copy, Outcome: Owned + Equal + Copy>(
+  self,
+  rules: RuleSet<Class, Outcome>,
+  classes: [Class],
+) -> Bool {
+  are_checkable(classes)
+    and @unhandled_count == rules.count_won_by(none, classes)
+    and are_gaps(@gaps, rules, classes)
+    and @wins.size == rules.rule_count
+    and (every rule, count in @wins { count == rules.count_won_by(rule, classes) })
+    and are_idle_rules(@idle_rules, rules, classes, rules.rule_count)
+    and are_ties(@ties, rules, classes, rules.rule_count, 0)
+}
+
+// Whether they fit just what's unhandled, each is as wide as it can be, and none is spare.
+spec fn are_gaps<Class: Owned + Key + Copy, Outcome: Owned + Equal + Copy>(
+  patterns: [Pattern<Class>],
+  rules: RuleSet<Class, Outcome>,
+  classes: [Class],
+) -> Bool {
+  (every around: Neighborhood<Class> {
+    if is_among(around, classes) {
+      patterns.any(gap => gap.fits(around)) == (rules.plain_pick(around) is none)
+    }
+  })
+    and (every gap in patterns { is_widest(gap, rules, classes) })
+    and every index in 0..patterns.size { is_needed(index, patterns, classes) }
+}
+
+// Whether each class that a place lacks would make the gap fit a handled neighborhood.
+spec fn is_widest<Class: Owned + Key + Copy, Outcome: Owned + Equal + Copy>(
+  gap: Pattern<Class>,
+  rules: RuleSet<Class, Outcome>,
+  classes: [Class],
+) -> Bool {
+  every place, want in gap.wants {
+    every class in classes {
+      want.accepts(class) or is_refused(class, place, gap, rules, classes)
+    }
+  }
+}
+
+spec fn is_refused<Class: Owned + Key + Copy, Outcome: Owned + Equal + Copy>(
+  class: Class,
+  place: Int,
+  gap: Pattern<Class>,
+  rules: RuleSet<Class, Outcome>,
+  classes: [Class],
+) -> Bool {
+  opaque
+
+  any around: Neighborhood<Class> {
+    is_among(around, classes) and rules.plain_pick(around) is not none and every p in 0..9 {
+      if p == place { around[p] == class } else { gap.wants[p].accepts(around[p]) }
+    }
+  }
+}
+
+spec fn is_needed<Class: Owned + Key + Copy>(
+  index: Int,
+  patterns: [Pattern<Class>],
+  classes: [Class],
+) -> Bool {
+  any around: Neighborhood<Class> {
+    is_among(around, classes)
+      and every other, gap in patterns { gap.fits(around) == (other == index) }
+  }
+}
+
+// Whether these are the idle rules that come before `end`, in order.
+spec fn are_idle_rules<Class: Owned + Key + Copy, Outcome: Owned + Equal + Copy>(
+  idle: [IdleRule],
+  rules: RuleSet<Class, Outcome>,
+  classes: [Class],
+  end: Int,
+) -> Bool {
+  (every rule in 0..end {
+    rules.ever_wins(rule, classes) or any listed in idle { listed.rule == rule }
+  })
+    and every j, listed in idle {
+      listed.rule < end
+        and not rules.ever_wins(listed.rule, classes)
+        and are_hiders(listed.hidden_by, listed.rule, rules, classes, rules.rule_count)
+        and every i in 0..j { idle[i].rule < listed.rule }
+    }
+}
+
+// Whether these are the rules before `end` that win a neighborhood which the hidden one fits, in
+// order.
+spec fn are_hiders<Class: Owned + Key + Copy, Outcome: Owned + Equal + Copy>(
+  found: [Size],
+  hidden: Int,
+  rules: RuleSet<Class, Outcome>,
+  classes: [Class],
+  end: Int,
+) -> Bool {
+  (every rule in 0..end {
+    found.has(rule) == any around: Neighborhood<Class> {
+      is_among(around, classes) and rules.hides_at(around, rule, hidden)
+    }
+  })
+    and every j, rule in found {
+      rule < end and every i in 0..j { found[i] < rule }
+    }
+}
+
+// Whether these are the ties that come before the pair `(end, last_end)`, in order.
+spec fn are_ties<Class: Owned + Key + Copy, Outcome: Owned + Equal + Copy>(
+  found: [Tie<Class>],
+  rules: RuleSet<Class, Outcome>,
+  classes: [Class],
+  end: Int,
+  last_end: Int,
+) -> Bool {
+  (every earlier in 0..rules.rule_count {
+    every later in earlier + 1..rules.rule_count {
+      if earlier < end or earlier == end and later < last_end {
+        rules.is_first_tie(none, classes, earlier, later)
+          or any tie in found { tie.earlier == earlier and tie.later == later }
+      }
+    }
+  })
+    and every j, tie in found {
+      tie.earlier < tie.later < rules.rule_count
+        and (tie.earlier < end or tie.earlier == end and tie.later < last_end)
+        and rules.is_first_tie(tie.example, classes, tie.earlier, tie.later)
+        and every i in 0..j {
+          found[i].earlier < tie.earlier
+            or found[i].earlier == tie.earlier and found[i].later < tie.later
+        }
+    }
+}
+
+spec fn has_wins_for_just_the_winners<Class: Owned + Key + Copy, Outcome: Owned + Equal + Copy>(
+  survey: Survey<Class, Outcome>,
+) -> Bool {
+  every rule, wins in survey.wins { (wins > 0) == survey.rules.ever_wins(rule, survey.classes) }
+}
+
+proof fn cubes_give_gaps<Class: Owned + Key + Copy, Outcome: Owned + Equal + Copy>(
+  cubes: [Cube],
+  patterns: [Pattern<Class>],
+  survey: Survey<Class, Outcome>,
+) {
+  spec classes = survey.classes
+
+  require patterns.size == cubes.size
+    and every index, cube in cubes { cube.is_written_as(patterns[index], classes) }
+  require every point: Point {
+    if is_unhandled(point, survey.cubes, classes.size) { is_covered(point, cubes) }
+  }
+
+  require every cube in cubes { is_widest_gap(cube, survey.cubes, classes.size) }
+  require every cube in cubes {
+    any point: Point { cube.fits(point) and times_covered(point, cubes) == 1 }
+  }
+
+  claim are_gaps(patterns, survey.rules, classes)
+
+  points_are_neighborhoods(classes)
+  prove every point: Point {
+    is_covered(point, survey.cubes)
+      == (is_made_of(point, classes.size)
+        and survey.rules.plain_pick(neighborhood_for(point, classes)) is not none)
+  }
+
+  prove every index, cube in cubes { cube.stands_for(patterns[index], classes) }
+  prove every around: Neighborhood<Class> {
+    if is_among(around, classes) {
+      patterns.any(gap => gap.fits(around)) == (survey.rules.plain_pick(around) is none)
+    }
+  } by {
+    prove patterns.any(gap => gap.fits(around)) == is_covered(point_for(around, classes), cubes)
+  }
+
+  prove every index, cube in cubes { is_widest(patterns[index], survey.rules, classes) } by {
+    prove every place in 0..9 {
+      every k, class in classes {
+        patterns[index].wants[place].accepts(class)
+          or is_refused(class, place, patterns[index], survey.rules, classes)
+      }
+    } by {
+      if not cube.takes(place, k) {
+        blocked_class_is_refused(k, place, cube, patterns[index], survey)
+      }
+    }
+  }
+
+  prove every index, cube in cubes { is_needed(index, patterns, classes) } by {
+    prove every point: Point {
+      if cube.fits(point) and times_covered(point, cubes) == 1 {
+        is_needed(index, patterns, classes)
+      }
+    } by {
+      only_cover(point, cubes, index)
+      prove is_among(neighborhood_for(point, classes), classes)
+      prove every other, gap in patterns {
+        gap.fits(neighborhood_for(point, classes)) == (other == index)
+      }
+    }
+  }
+}
+
+proof fn blocked_class_is_refused<Class: Owned + Key + Copy, Outcome: Owned + Equal + Copy>(
+  k: Int,
+  place: Place,
+  cube: Cube,
+  gap: Pattern<Class>,
+  survey: Survey<Class, Outcome>,
+) {
+  spec classes = survey.classes
+
+  require 0 <= k < classes.size
+    and cube.is_written_as(gap, classes)
+    and is_blocked(k, place, cube, survey.cubes)
+
+  claim is_refused(classes[k], place, gap, survey.rules, classes)
+
+  prove every index, handled in survey.cubes {
+    every point: Point {
+      if handled.fits(point) and point[place] == k and cube.fits_apart_from(place, point) {
+        is_refused(classes[k], place, gap, survey.rules, classes)
+      }
+    }
+  } by {
+    prove is_made_of(point, classes.size)
+    spec around = neighborhood_for(point, classes)
+    prove survey.rules.variants()[index].pattern.fits(around)
+    prove is_among(around, classes) and survey.rules.plain_pick(around) is not none
+    prove every p in 0..9 {
+      if p == place { around[p] == classes[k] } else { gap.wants[p].accepts(around[p]) }
+    }
+  }
 }

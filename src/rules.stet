@@ -1,9 +1,11 @@
 // Rules, the variants that their symmetries give, and the choice among those that fit.
 
+import ./cube { comes_no_later, max_classes }
 import ./grid { Edges, Grid }
 import ./matcher { Matcher, max_patterns }
 import ./orientation { Orientation, Symmetry, square_of }
-import ./pattern { Neighborhood, Pattern, all_neighborhoods, has_only }
+import ./pattern { Neighborhood, Pattern, all_neighborhoods, has_only, is_among }
+import ./points { neighborhoods_of }
 import ./report { CheckError, Report, report_on }
 
 // Of the rules that fit a cell, the one with the highest priority wins, and then the earliest.
@@ -32,6 +34,7 @@ pub type RuleSet<Class: Owned + Key + Copy, Outcome: Owned + Equal + Copy> {
   internal readonly rule_count: Size,
 }
   claim @matcher.is_for(@variants.map(variant => variant.pattern))
+  claim @rule_count <= max_rules and every variant in @variants.value { variant.rule < @rule_count }
 
 // A rule has up to eight variants.
 pub const max_rules = max_patterns / 8
@@ -43,7 +46,7 @@ pub fn RuleSet.new(rules: [Rule<Class, Outcome>]) -> RuleSet<Class, Outcome> {
   }
 
   claim every index, rule in rules { rule.is_covered_by(result.variants(), index) }
-  claim has_no_repeats(result.variants())
+  claim result.rule_count == rules.size and has_no_repeats(result.variants())
   claim every j, later in result.variants() {
     every earlier in result.variants()[..j] {
       earlier.priority > later.priority
@@ -135,6 +138,11 @@ pub fn RuleSet.unhandled(self, a: Class, b: Class) -> List<Neighborhood<Class>> 
 // Checks the rules against every neighborhood that's made of these classes. A repeated class counts
 // once, and there have to be from 1 to 64 different ones.
 pub fn RuleSet.check(self, classes: [Class]) -> Report<Class> fails CheckError {
+  spec different = Set.of(classes).keys()
+  claim (fails :no_classes) == classes.is_empty()
+  claim (fails :too_many_classes) == (different.size > 64)
+  claim if succeeds { result.is_right_for(self, different) }
+
   report_on(self, classes)
 }
 
@@ -176,6 +184,70 @@ internal fn RuleSet.pick_of(self, winner: Winner) -> read Pick<Outcome>? {
 // What a search of the variants from the start finds.
 pub spec fn RuleSet.plain_pick(self, neighborhood: Neighborhood<Class>) -> Pick<Outcome>? {
   @variants[try @variants.find_where(variant => variant.pattern.fits(neighborhood))].pick
+}
+
+// The position of the variant that such a search finds, and the rule that it came from.
+pub spec fn RuleSet.winning_variant(self, around: Neighborhood<Class>) -> Int? {
+  @variants.find_where(variant => variant.pattern.fits(around))
+}
+
+pub spec fn RuleSet.winning_rule(self, around: Neighborhood<Class>) -> Int? {
+  Int(@variants[try @winning_variant(around)].rule)
+}
+
+// The position of the variant that would win if this were the only rule.
+pub spec fn RuleSet.variant_alone(self, rule: Int, around: Neighborhood<Class>) -> Int? {
+  @variants.find_where(variant => variant.rule == rule and variant.pattern.fits(around))
+}
+
+// How many neighborhoods of these classes the rule wins, or for none, how many no rule fits.
+pub spec fn RuleSet.count_won_by(self, rule: Int?, classes: [Class]) -> Int {
+  require 1 <= classes.size <= max_classes
+
+  neighborhoods_of(classes).count(around => @winning_rule(around) == rule)
+}
+
+pub spec fn RuleSet.ever_wins(self, rule: Int, classes: [Class]) -> Bool {
+  any around: Neighborhood<Class> { is_among(around, classes) and @winning_rule(around) == rule }
+}
+
+// Whether one rule wins this neighborhood, and the other fits it.
+pub spec fn RuleSet.hides_at(self, around: Neighborhood<Class>, rule: Int, hidden: Int) -> Bool {
+  opaque
+
+  @winning_rule(around) == rule and @variant_alone(hidden, around) is not none
+}
+
+// Whether one rule wins it, and the other has the same priority and would alone give another pick.
+pub spec fn RuleSet.ties_at(self, around: Neighborhood<Class>, earlier: Int, later: Int) -> Bool {
+  opaque
+
+  @winning_variant(around) is some(winner)
+    and @variant_alone(later, around) is some(rival)
+    and @variants[winner].rule == earlier
+    and @variants[winner].priority == @variants[rival].priority
+    and @variants[winner].pick != @variants[rival].pick
+}
+
+// Whether this is the first neighborhood of these classes where the two tie, or else is none and
+// they never do.
+pub spec fn RuleSet.is_first_tie(
+  self,
+  first: Neighborhood<Class>?,
+  classes: [Class],
+  earlier: Int,
+  later: Int,
+) -> Bool {
+  (if first is some(least) {
+    is_among(least, classes) and @ties_at(least, earlier, later)
+  } else {
+    true
+  })
+    and every around: Neighborhood<Class> {
+      if is_among(around, classes) and @ties_at(around, earlier, later) {
+        first is some(least) and comes_no_later(least, around, classes)
+      }
+    }
 }
 
 internal spec fn RuleSet.plain_pick_of(self, winner: Winner) -> Pick<Outcome>? {
