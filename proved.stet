@@ -7,8 +7,8 @@ must not panic
 import ./gridrules
 import ./src/grid { Edges, Grid }
 import ./src/orientation { Orientation }
-import ./src/pattern { Legend, Neighborhood, Pattern }
-import ./src/rules { Pick, Rule, RuleSet, max_rules }
+import ./src/pattern { Legend, Neighborhood, Pattern, is_among }
+import ./src/rules { Pick, Rule, RuleSet, Variant, max_rules }
 import ./src/tiling { Change, Edit, Tiling }
 
 // A pattern moves as its picture would. A mirror swaps its left and right columns, and then each
@@ -76,6 +76,28 @@ pub fn pick_by_rules(rules: [Rule<Int, Int>], around: Neighborhood<Int>) -> Pick
   require rules.size <= max_rules
   claim is_right_pick(result, rules, around)
 
+  copy rule_set_for(rules, around).pick(around)
+}
+
+// Returns the rule set, and says what its variants do with one neighborhood in terms of the rules
+// as they were written. A check's claims name the rules in these two ways.
+fn rule_set_for(rules: [Rule<Int, Int>], around: Neighborhood<Int>) -> RuleSet<Int, Int> {
+  require rules.size <= max_rules
+  claim if result.winning_variant(around) is some(first) {
+    is_best_of(result.variants()[first], rules, around)
+      and is_unbeaten(rules, result.variants()[first].rule, around)
+  } else {
+    every rule in rules { not fits_somehow(rule, around) }
+  }
+
+  claim every index, rule in rules {
+    if result.variant_alone(index, around) is some(first) {
+      is_best_of(result.variants()[first], rules, around)
+    } else {
+      not fits_somehow(rule, around)
+    }
+  }
+
   rule_set = RuleSet.new(rules)
   spec variants = rule_set.variants()
   prove every index, rule in rules {
@@ -95,7 +117,19 @@ pub fn pick_by_rules(rules: [Rule<Int, Int>], around: Neighborhood<Int>) -> Pick
       and is_unbeaten(rules, variants[first].rule, around)
   }
 
-  copy rule_set.pick(around)
+  rule_set
+}
+
+// Whether this is what its rule would give the neighborhood alone.
+spec fn is_best_of(
+  variant: Variant<Int, Int>,
+  rules: [Rule<Int, Int>],
+  around: Neighborhood<Int>,
+) -> Bool {
+  variant.rule < rules.size
+    and variant.priority == rules[variant.rule].priority
+    and variant.pick.outcome == rules[variant.rule].outcome
+    and fits_best_as(rules[variant.rule], variant.pick.orientation, around)
 }
 
 // With both mirrors, a tile is only put upside down if its rule fits in no way that's upright.
@@ -170,6 +204,129 @@ pub fn no_gaps_means_no_holes(
 
   rules.unhandled(a, b).size > 0
     or Tiling.new(rules, grid, edges).picks().all(pick => pick is not none)
+}
+
+// Once the gaps are added as rules, no cell of a grid of the checked classes is without an outcome.
+pub fn filled_gaps_leave_no_holes(
+  rules: [Rule<Int, Int>],
+  classes: [Int],
+  grid: Grid<Int>,
+  edges: Edges<Int>,
+  x: Int,
+  y: Int,
+) -> Bool {
+  require rules.size <= max_rules and grid.has(x, y)
+  require grid.cells.all(class => classes.has(class))
+  require if edges.left_right is :fill(class) { classes.has(class) } else { true }
+  require if edges.top_bottom is :fill(class) { classes.has(class) } else { true }
+  claim if succeeds { result }
+
+  around = grid.neighborhood(x, y, edges)
+  gaps = rule_set_for(rules, around).check(classes).gaps
+  if gaps.size > max_rules - rules.size { return true }
+
+  prove is_among(around, Set.of(classes).keys())
+  filled = copy rules + gaps.map(pattern => Rule { pattern, outcome: 0 })
+  prove every index, gap in gaps {
+    if gap.fits(around) { fits_as(filled[rules.size + index], Orientation {}, around) }
+  }
+
+  prove any rule in filled { fits_somehow(rule, around) }
+  Tiling.new(rule_set_for(filled, around), grid, edges).pick(x, y) is not none
+}
+
+// Deleting all the idle rules changes no pick among the checked classes.
+pub fn idle_rules_can_be_deleted(
+  rules: [Rule<Int, Int>],
+  classes: [Int],
+  around: Neighborhood<Int>,
+) -> Bool {
+  require rules.size <= max_rules and around.all(class => classes.has(class))
+  claim if succeeds { result }
+
+  rule_set = rule_set_for(rules, around)
+  idle = rule_set.check(classes).idle_rules
+  numbers = List.filled_by(rules.size, number => number)
+  kept = numbers.filter(number => idle.all(listed => listed.rule != number))
+  busy = kept.map(number => rules[number])
+  after = pick_by_rules(busy, around)
+  prove is_among(around, Set.of(classes).keys())
+  prove every j in 0..kept.size {
+    0 <= kept[j] < rules.size and every i in 0..j { kept[i] < kept[j] }
+  }
+
+  prove every first, winner in rule_set.variants() {
+    if rule_set.winning_variant(around) == first { after == winner.pick }
+  } by {
+    prove rule_set.ever_wins(winner.rule, Set.of(classes).keys())
+    prove numbers[winner.rule] == winner.rule and kept.has(winner.rule)
+    prove every j, number in kept {
+      if number == winner.rule { after == winner.pick }
+    } by {
+      prove is_unbeaten(busy, j, around)
+      only_one_pick_is_right(after, busy, j, winner.pick.orientation, around)
+    }
+  }
+
+  after == rule_set.pick(around)
+}
+
+proof fn only_one_pick_is_right(
+  answer: Pick<Int>?,
+  rules: [Rule<Int, Int>],
+  index: Int,
+  orientation: Orientation,
+  around: Neighborhood<Int>,
+) {
+  require is_right_pick(answer, rules, around)
+  require is_unbeaten(rules, index, around) and fits_best_as(rules[index], orientation, around)
+  claim answer is some(pick)
+    and pick.outcome == rules[index].outcome
+    and pick.orientation == orientation
+}
+
+// If there are no ties, listing the rules in another order changes no pick among those classes.
+pub fn order_only_matters_in_ties(
+  rules: [Rule<Int, Int>],
+  reordered: [Rule<Int, Int>],
+  classes: [Int],
+  around: Neighborhood<Int>,
+) -> Bool {
+  require rules.size <= max_rules and around.all(class => classes.has(class))
+  require reordered.size == rules.size
+  require rules.all(rule => reordered.has(rule)) and reordered.all(rule => rules.has(rule))
+  claim if succeeds { result }
+
+  rule_set = rule_set_for(rules, around)
+  if not rule_set.check(classes).ties.is_empty() { return true }
+
+  prove is_among(around, Set.of(classes).keys())
+  prove every earlier in 0..rules.size {
+    every later in earlier + 1..rules.size { not rule_set.ties_at(around, earlier, later) }
+  }
+
+  after = pick_by_rules(reordered, around)
+  prove every first, winner in rule_set.variants() {
+    if rule_set.winning_variant(around) == first { after == winner.pick }
+  } by {
+    prove reordered.has(rules[winner.rule]) and after is not none
+    prove every index, rule in rules {
+      every orientation: Orientation {
+        if fits_best_as(rule, orientation, around) and rule.priority >= winner.priority {
+          rule.outcome == winner.pick.outcome and orientation == winner.pick.orientation
+        }
+      }
+    } by {
+      prove fits_somehow(rule, around) and rule.priority == winner.priority and index >= winner.rule
+      if rule_set.variant_alone(index, around) is some(own) {
+        prove rule_set.variants()[own].rule == index
+          and rule_set.variants()[own].pick.orientation == orientation
+        prove index == winner.rule or not rule_set.ties_at(around, winner.rule, index)
+      }
+    }
+  }
+
+  after == rule_set.pick(around)
 }
 
 // A user whose claim rests on one of ours proves it again for their own types, and a search that
