@@ -1,5 +1,5 @@
 # gridrules
-A Stet package that picks an outcome for each cell of a grid from three-by-three patterns of its neighbors, as tile maps, floor plans and stitch charts do. Patterns can be turned and mirrored, edits report the cells that changed, and it finds the neighborhoods that no rule handles.
+A Stet package that picks an outcome for each cell of a grid from three-by-three patterns of its neighbors, as tile maps, floor plans and stitch charts do. Patterns can be turned and mirrored, edits report the cells that changed, and a check finds the gaps, idle rules and ties in a rule set.
 
 Add it to your program with `stet add PATH/TO/THIS/FOLDER local/gridrules`.
 
@@ -47,6 +47,7 @@ Classes and outcomes are your own types, such as variants, numbers or texts. A c
 | `rules.variants()` | Lists each rule in each orientation that gives a different pattern. |
 | `rules.pick(neighborhood)` | Returns the outcome and orientation for nine classes in reading order, or none. |
 | `rules.unhandled(a, b)` | Lists the neighborhoods of those two classes that no rule fits. |
+| `rules.check(classes)` | Reports the gaps, wins, idle rules and ties among up to 64 classes. See "Checking a rule set". |
 | `Grid.new(width, height, cells)`, `Grid.of_rows`, `Grid.filled`, `parse_grid` | Make a grid. `grid.map(f)` turns its cells into other classes. |
 | `Tiling.new(rules, grid, edges)` | Processes a whole grid, and keeps its own copy as `tiling.grid`. |
 | `tiling.pick(x, y)`, `tiling.picks()` | Return one cell's outcome and orientation, or every cell's. A cell that no rule fits has none. |
@@ -66,6 +67,67 @@ To use such characters, make each cell a Text, as in `Grid<Text>.of_rows([["🇫
 
 **Cost.** With 400 variants, four million cells take about 0.3 s, and an edit about 3 µs. Both grow with the number of variants. A rule set's lookup tables take nine bits for each pair of a variant and a named class, so 16,000 rules that turn and each name a class of their own take over a gigabyte. `parse_grid` reads four million cells in 5 to 20 ms. A row with a code point that could join another but doesn't, such as half a flag, takes about four times as long as others. Its Unicode tables add about 160 KB to a program, and `stet release` then writes a licenses.txt to ship with it.
 
+## Checking a rule set
+`rules.check(classes)` covers every neighborhood that's made of those classes, with symmetries, priorities and ties working as they do for a pick. **If an edge is filled, list the class that fills it too,** since the cells along that edge see it.
+
+```stet
+import local/gridrules { Legend, Pattern, Rule, RuleSet }
+
+type Tile = sea | field | shore | placeholder
+
+fn main() {
+  var legend = Legend<Char>()
+  legend['~'] = :one_of(['~'])
+  legend['.'] = :one_of(['.'])
+  legend['?'] = :anything
+
+  var rules: List<Rule<Char, Tile>> = [
+    Rule { pattern: Pattern.parse("??? ?~? ???", legend), outcome: :sea },
+    Rule { pattern: Pattern.parse("??? ?.? ???", legend), outcome: :field },
+    Rule { pattern: Pattern.parse("?~? ?.? ???", legend), outcome: :shore, symmetry: :turn },
+  ]
+
+  classes = ['~', '.', '#']
+  report = RuleSet.new(rules).check(classes)
+  Console.print("wins {report.wins}")  // wins [6561, 6561, 0]
+  for idle in report.idle_rules {
+    Console.print("{idle.rule} is hidden by {idle.hidden_by}")  // 2 is hidden by [1]
+  }
+
+  for tie in report.ties {
+    Console.print("{tie.earlier} ties with {tie.later}")  // 1 ties with 2
+  }
+
+  rules[2].priority = 1  // This settles the tie, so that shores are drawn.
+
+  Console.print("{report.unhandled_count} unhandled")  // 6561 unhandled
+  for gap in report.gaps {  // There's one, which requires '#' at the center.
+    rules.push(Rule { pattern: gap, outcome: :placeholder })
+  }
+
+  mended = RuleSet.new(rules).check(classes)
+  Console.print("{mended.unhandled_count} unhandled, {mended.ties.size} ties")  // 0 unhandled, 0 ties
+}
+```
+
+A repeated class counts once, in its first position. The check fails with `:no_classes` for an empty list, and with `:too_many_classes` for more than 64 different ones. Rules may name classes that you don't list, and you may list classes that no rule names. Rules are numbered from 0, as you listed them.
+
+| In the `Report` | What it is |
+|-|-|
+| `unhandled_count` | The exact number of neighborhoods that no rule fits. |
+| `gaps` | Patterns that together fit just those, and that you can use in rules as they are. Each is as wide as it can be, and none is spare, though they may overlap and a shorter list may exist. Those that fit the most come first. A place that takes all your classes is `:anything`, and any other is `:one_of` those that it takes, in your list's order. |
+| `wins` | For each rule, the exact number of neighborhoods that it wins, in any orientation. |
+| `idle_rules` | An `IdleRule { rule, hidden_by }` for each rule that wins none, in order. `hidden_by` has the rules that win a neighborhood that it fits, in order. |
+| `ties` | A `Tie { earlier, later, example }` for each pair of rules of equal priority where the earlier wins a neighborhood to which the later alone would give a different outcome or orientation. They're in order of `earlier`, and then `later`. The example is the first such neighborhood in dictionary order, by your list of classes. |
+
+The report says nothing about a neighborhood that has any other class. A gap's ignored places accept such classes too, so a rule that you make from it may win some of those.
+
+**What makes a check slow.** It doesn't visit each neighborhood, so their number hardly matters. Twelve terrains with a 47-tile set each take about 5 ms, finished or half written, and 64 take about 0.1 s. These do matter:
+- **Many gaps.** Rules that overlap, and that name different classes at many places, can leave a number of gaps that grows exponentially, and the time grows with its square. Ten thousand take about a second and 100 MB. Ten turning rules with random wants over eight classes can take minutes and gigabytes. To get the rest of the report quickly, add a rule of the lowest priority that ignores every place. Its wins are then the number that were unhandled.
+- **Many variants.** Each pair of them is compared, and that's slowest for those of equal priority that overlap. A 47-tile set for each ordered pair of twelve terrains has 6,204, and takes about half a second.
+
+A check has no limit on its time or memory. Nothing is worked out for one until you ask for it.
+
 ## What can panic
 These are checked at run time:
 - A position that's given to a tiling's `pick`, or to a grid's `at`, `neighborhood` or `set`, has to be inside the grid. Ask `grid.has(x, y)` if you aren't sure. A tiling's `set` and `update` fail with `:outside` instead.
@@ -73,7 +135,7 @@ These are checked at run time:
 - An orientation's `turns` has to be from 0 to 3, and `orientation.move` can't be given `Int.min_value()`, which has no negative.
 - `RuleSet.new` takes at most 2^29 rules.
 
-`stet add` also says that the package has "8 unproved guards that could panic". Its quick check doesn't use the package's claims, which prove that none of the eight can fail. Nor does a `must not panic` line in your program, so it refuses most calls of a rule set or a tiling. `must only panic explicitly` allows them.
+`stet add` also says that the package has "32 unproved guards that could panic", and two loops that may not terminate. Its quick check doesn't use the package's claims, which prove that none of those guards can fail, and that both loops end. Nor does a `must not panic` line in your program, so it refuses most calls of a rule set or a tiling. `must only panic explicitly` allows them.
 
 ## What's proved
 - A neighborhood gets the outcome of the highest-priority rule that fits it, or of the earliest in a tie. It gets none only if no rule fits in any allowed orientation.
@@ -88,6 +150,10 @@ These are checked at run time:
 - After any edits, every cell has what processing the whole grid again would give it.
 - `set` and `update` list just the cells whose outcome or orientation changed, once each, in reading order. They fail just when an edit is outside the grid, and then name the first such edit and change nothing.
 - `unhandled` lists just the neighborhoods of its two classes that no rule fits, once each. If it lists none, every cell of a grid of those classes gets an outcome, provided that no edge is filled with a third class.
+- A check's `unhandled_count` and `wins` are exact. It fails just when it has no classes, or more than 64 different ones.
+- A neighborhood of the checked classes fits a gap just when no rule fits it. No place of a gap could take another of them without fitting a handled neighborhood, and each gap fits one that no other does.
+- A check lists just the idle rules, with just the rules that hide each, and just the ties, with the first example of each. They're all in order, once each.
+- Adding the gaps as rules leaves no cell without an outcome, if the grid's cells and filled edges have only the checked classes. Deleting all the idle rules changes no pick among those classes, and nor does reordering the rules if there are no ties.
 - Nothing panics, apart from what's listed under "What can panic".
 
 ## Where the proofs stop
@@ -100,7 +166,8 @@ These are checked at run time:
 ## What's only tested
 - Other types of class and outcome, such as float outcomes.
 - That `parse_grid` finds every compound character, so that each character that you see in an accepted picture is one cell. It's compared with Stet's `unicode.graphemes` on random pictures, and on every code point beside each kind of neighbor.
+- That the gaps that fit the most come first, and how their places are written: as `:anything`, or with their classes in your list's order.
 - A rule's default symmetry and priority, the order of the unhandled list, and the wording of errors.
-- That another project can run the example above, release a program, prove a claim about a tiling and look up each method. Scripts in test/ try those.
+- That another project can run the examples above, release a program, prove a claim about a tiling and look up each method. Scripts in test/ try those.
 
-The tests also compare the package with a separate plain version on random rules, grids and edits, and test/large.stet reads and edits grids of four million cells.
+The tests also compare the package with a separate plain version on random rules, grids, edits and checks. test/large.stet reads and edits grids of four million cells, and test/large_check.stet checks twelve terrains and 64.

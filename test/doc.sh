@@ -2,7 +2,8 @@
 # Checks that a user's `stet doc` shows each type that they can import, with each of its methods.
 . test/new_project.sh
 
-stet doc local/gridrules > doc.txt
+# Without -v, a package of this size has some of its names listed without their signatures.
+stet doc local/gridrules -v > doc.txt
 types=$(sed -n 's/^pub type \([A-Za-z]*\).*/\1/p' "$package/gridrules.stet")
 test -n "$types"
 

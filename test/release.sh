@@ -23,6 +23,8 @@ fn main() {
   pattern = Pattern.parse("?#? ??? ???", legend)
   rules = RuleSet<Class, Outcome>.new([Rule { pattern, outcome, symmetry: :turn }])
   Console.print("{rules.variants().size} variants, {rules.unhandled(floor, wall).size} unhandled")
+  report = rules.check([floor, wall])
+  Console.print("{report.gaps.size} gap of {report.unhandled_count}, and wins {report.wins}")
 
   for grid in [
     Grid<Class>.new(3, 1, [floor, floor, floor]),
@@ -48,6 +50,7 @@ END
   out/main > printed.txt
   diff - printed.txt <<END
 4 variants, 32 unhandled
+1 gap of 32, and wins [480]
 2 true 2 3
 2 true 2 3
 2 true 2 3
