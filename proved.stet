@@ -117,6 +117,20 @@ fn rule_set_for(rules: [Rule<Int, Int>], around: Neighborhood<Int>) -> RuleSet<I
       and is_unbeaten(rules, variants[first].rule, around)
   }
 
+  // Without this step the search for the second claim is long.
+  prove every index in 0..rules.size {
+    every first, variant in variants {
+      if rule_set.variant_alone(index, around) == first { is_best_of(variant, rules, around) }
+    }
+  } by {
+    prove variant.rule == index and fits_as(rules[index], variant.pick.orientation, around)
+    prove every other in variants {
+      if other.rule == index and other.pattern.fits(around) {
+        not rules[index].symmetry.prefers(other.pick.orientation, variant.pick.orientation)
+      }
+    }
+  }
+
   rule_set
 }
 

@@ -64,7 +64,6 @@ pub fn Diagram.everything(edit self) -> Region {
 
   var node = found
   for depth in reverse 0..9 {
-    invariant @extends(old self)
     invariant node < @size_at(depth) and @points_at(depth, node) == all_points(@class_count, depth)
 
     node = @node_of(depth, List.filled(@class_count, node))
@@ -173,11 +172,9 @@ fn Diagram.new_region(self, depth: Place, children: [Node]) -> Region {
   for class, child in children {
     invariant count == joined(places[depth], parts[..class]).size
     invariant count <= class * most_points(depth + 1)
-    invariant is_first_of(first, joined(places[depth], parts[..class]))
 
     part = @region_at(depth + 1, child)
     proof first_of_one_more(depth, @class_count, parts[..class + 1], first, part.first)
-    prove parts[..class + 1][..class] == parts[..class]
     count += part.count
     first = earlier_of(first, part.first.map(point => with_class(point, places[depth], u8(class))))
   }

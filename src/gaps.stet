@@ -25,7 +25,6 @@ internal fn gaps_in(edit diagram: Diagram, unhandled: Region, handled: [Cube]) -
   var candidates = List<Candidate>(), left = unhandled
   while left.first is some(point) {
     decreases left.count
-    invariant diagram.keeps(old diagram) and diagram.holds(left) and are_fresh(candidates)
     invariant every candidate in candidates {
       diagram.holds(candidate.fresh) and is_widest_gap(candidate.cube, handled, class_count)
     }
@@ -62,6 +61,7 @@ fn widened(point: Point, handled: [Cube], class_count: ClassCount) -> Cube {
 
   var gap = cube_at(point)
   for depth, place in reverse places {
+    // The gap never stops being one, and a place that can't widen now never can.
     invariant gap.fits(point) and is_gap(gap, handled, class_count)
     invariant every d in depth..9 { is_widest_at(places[d], gap, handled, class_count) }
 
@@ -81,13 +81,7 @@ fn blocked_at(place: Place, gap: Cube, handled: [Cube]) -> u64 {
 
   var opened = gap, blocked: u64 = 0
   opened.masks[place] = u64.max_value()
-  proof zero_has_no_bits()
-  for done, cube in handled {
-    invariant every class in 0..64 {
-      has_bit(blocked, class)
-        == any earlier in handled[..done] { blocks(earlier, class, place, gap) }
-    }
-
+  for cube in handled {
     proof what_a_cube_blocks(cube, place, gap, opened)
     if cube.meets(opened) { blocked |= cube.masks[place] }
   }
@@ -115,7 +109,6 @@ fn without_spares(edit diagram: Diagram, candidates: [Candidate]) -> List<Cube> 
 
   var kept = List<Cube>()
   for index, candidate in reverse candidates {
-    invariant diagram.keeps(old diagram)
     invariant every gap in kept {
       any later in candidates { later.cube == gap }
     }
@@ -136,7 +129,6 @@ fn without_spares(edit diagram: Diagram, candidates: [Candidate]) -> List<Cube> 
     if uncovered(edit diagram, candidate.fresh, kept) is some(_point) {
       kept.push(candidate.cube)
       proof one_more_cover(before, candidate.cube)
-      prove candidate.cube.fits(_point) and times_covered(_point, kept) == 1
     }
   }
 
@@ -160,7 +152,6 @@ fn uncovered(edit diagram: Diagram, region: Region, cubes: [Cube]) -> Point? {
   var left = region
   loop {
     decreases left.count
-    invariant diagram.keeps(old diagram) and diagram.holds(left)
     invariant every other in left.points { region.points.has(other) }
     invariant every other in region.points { left.points.has(other) or is_covered(other, cubes) }
 
@@ -238,8 +229,6 @@ proof fn what_a_cube_blocks(cube: Cube, place: Place, gap: Cube, opened: Cube) {
     blocks(cube, class, place, gap) == (cube.meets(opened) and has_bit(cube.masks[place], class))
   }
 
-  prove every k in 0..64 { has_bit(u64.max_value(), k) }
-  prove every point: Point { opened.fits(point) == gap.fits_apart_from(place, point) }
   prove every point: Point {
     every class in 0..64 {
       if cube.fits(point) and opened.fits(point) and has_bit(cube.masks[place], class) {
@@ -322,8 +311,4 @@ proof fn order_does_not_matter(a: [Cube], b: [Cube]) {
 pub proof fn only_cover(point: Point, cubes: [Cube], index: Int) {
   require 0 <= index < cubes.size and cubes[index].fits(point) and times_covered(point, cubes) == 1
   claim every other, cube in cubes { cube.fits(point) == (other == index) }
-
-  prove cubes == cubes[..index] + [cubes[index]] + cubes[index + 1..]
-  prove cubes[..index].count(cube => cube.fits(point)) == 0
-    and cubes[index + 1..].count(cube => cube.fits(point)) == 0
 }

@@ -140,14 +140,6 @@ pub proof fn joined_are_fillings(depth: Place, class_count: ClassCount, parts: [
   }
 
   claim every point in joined(places[depth], parts) { is_filling(point, class_count, depth) }
-
-  prove every point: Point {
-    every class in 0..class_count {
-      if is_filling(point, class_count, depth + 1) {
-        is_filling(with_class(point, places[depth], u8(class)), class_count, depth)
-      }
-    }
-  }
 }
 
 pub proof fn first_of_one_more(
@@ -171,26 +163,13 @@ pub proof fn first_of_one_more(
   )
 
   spec added = parts[class].map(point => with_class(point, places[depth], u8(class)))
-  if next is some(least) {
-    prove every point in parts[class] {
-      with_class(least, places[depth], u8(class)) <= with_class(point, places[depth], u8(class))
-    } by {
-      order_is_kept(least, point, places[depth], u8(class))
-    }
-  }
 
-  prove is_first_of(next.map(point => with_class(point, places[depth], u8(class))), added)
   first_of_both(
     first,
     joined(places[depth], parts[..class]),
     next.map(point => with_class(point, places[depth], u8(class))),
     added,
   )
-}
-
-proof fn order_is_kept(a: Point, b: Point, place: Place, class: ClassIndex) {
-  require a[place] == b[place] and a <= b
-  claim with_class(a, place, class) <= with_class(b, place, class)
 }
 
 proof fn first_of_both(a: Point?, these: [Point], b: Point?, those: [Point]) {
@@ -204,13 +183,7 @@ proof fn all_points_are_the_fillings(class_count: ClassCount, depth: Depth) {
     all_points(class_count, depth).has(point) == is_filling(point, class_count, depth)
   }
 
-  if depth == 9 {
-    prove every point: Point {
-      if is_filling(point, class_count, 9) { point == [0; 9] }
-    }
-
-    return
-  }
+  if depth == 9 { return }
 
   all_points_are_the_fillings(class_count, depth + 1)
   spec parts = range_list(0, class_count).map(_ => all_points(class_count, depth + 1))
@@ -219,17 +192,13 @@ proof fn all_points_are_the_fillings(class_count: ClassCount, depth: Depth) {
     if is_filling(point, class_count, depth) { all_points(class_count, depth).has(point) }
   } by {
     spec below = with_class(point, places[depth], 0)
-    prove is_filling(below, class_count, depth + 1)
     prove parts[point[places[depth]]].has(below)
-    prove with_class(below, places[depth], point[places[depth]]) == point
   }
 }
 
 pub proof fn sides_at_the_top(cube: Cube, points: [Point]) {
   claim side_of(0, cube, true, points) == points.filter(point => cube.fits(point))
   claim side_of(0, cube, false, points) == points.filter(point => not cube.fits(point))
-
-  prove every point in points { fits_from(0, cube, point) == cube.fits(point) }
 
   filter_same(points, point => fits_from(0, cube, point) == true, point => cube.fits(point))
   filter_same(points, point => fits_from(0, cube, point) == false, point => not cube.fits(point))
@@ -251,12 +220,7 @@ proof fn all_points_are_few(class_count: ClassCount, depth: Depth) {
   claim all_points(class_count, depth).size <= 1 << (6 * (9 - depth))
   claim all_points(class_count, depth).size == class_count.power(9 - depth)
 
-  if depth < 9 {
-    all_points_are_few(class_count, depth + 1)
-    prove all_points(class_count, depth).size
-      == class_count * all_points(class_count, depth + 1).size
-    prove all_points(class_count, depth).size <= 64 * (1 << (6 * (8 - depth))) by { cases depth }
-  }
+  if depth < 9 { all_points_are_few(class_count, depth + 1) }
 }
 
 // The list has every neighborhood of the classes, and is too short to have any of them twice. So
@@ -272,7 +236,4 @@ pub proof fn neighborhoods_are_complete<Class: Owned + Key + Copy>(classes: [Cla
   all_points_are_made_of(classes.size)
   all_points_are_few(classes.size, 0)
   points_are_neighborhoods(classes)
-  prove every around: Neighborhood<Class> {
-    if is_among(around, classes) { all_points(classes.size, 0).has(point_for(around, classes)) }
-  }
 }

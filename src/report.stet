@@ -311,11 +311,6 @@ proof fn cubes_give_gaps<Class: Owned + Key + Copy, Outcome: Owned + Equal + Cop
   claim are_gaps(patterns, survey.rules, classes)
 
   points_are_neighborhoods(classes)
-  prove every point: Point {
-    is_covered(point, survey.cubes)
-      == (is_made_of(point, classes.size)
-        and survey.rules.plain_pick(neighborhood_for(point, classes)) is not none)
-  }
 
   prove every index, cube in cubes { cube.stands_for(patterns[index], classes) }
   prove every around: Neighborhood<Class> {
@@ -376,12 +371,7 @@ proof fn blocked_class_is_refused<Class: Owned + Key + Copy, Outcome: Owned + Eq
       }
     }
   } by {
-    prove is_made_of(point, classes.size)
     spec around = neighborhood_for(point, classes)
     prove survey.rules.variants()[index].pattern.fits(around)
-    prove is_among(around, classes) and survey.rules.plain_pick(around) is not none
-    prove every p in 0..9 {
-      if p == place { around[p] == classes[k] } else { gap.wants[p].accepts(around[p]) }
-    }
   }
 }

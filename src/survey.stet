@@ -375,7 +375,6 @@ proof fn one_more_share<Class: Owned + Key + Copy, Outcome: Owned + Equal + Copy
 
   if points.last() is some(last) {
     one_more_share(points[..points.size - 1], cubes, variants, done)
-    prove points == points[..points.size - 1] + [last]
   }
 }
 
@@ -449,9 +448,6 @@ proof fn counts_agree_on<Class: Owned + Key + Copy, Outcome: Owned + Equal + Cop
 
   if points.last() is some(last) {
     counts_agree_on(points[..points.size - 1], rules, classes, cubes, rule)
-    prove points == points[..points.size - 1] + [last]
-    prove neighborhoods_for(points, classes)
-      == neighborhoods_for(points[..points.size - 1], classes) + [neighborhood_for(last, classes)]
   }
 }
 
@@ -531,10 +527,6 @@ proof fn Survey.say_what_happens_at(self, point: Point, rule: Size, other: Size)
 
   @say_who_wins()
   first_fits_agree(@rules, @classes, @cubes)
-  prove every index, cube in @cubes {
-    cube.fits(point)
-      == (is_listed and @rules.variants()[index].pattern.fits(neighborhood_for(point, @classes)))
-  }
 
   if alone is some(index) { prove @by_rule[other].has(index) }
 }
