@@ -1,7 +1,6 @@
 // A slow, plain version of the package, written from the spec. It uses the package's data types,
 // but calls none of its code.
 
-import arrays
 import unicode
 import ./grid { Edge, Edges, GridError }
 import ./orientation { Orientation, Symmetry }
@@ -176,11 +175,9 @@ pub fn ties(rules: [Rule<Char, Int>], all: [Contest]) -> List<Tie<Char>> {
           and contest.alone[later] != contest.alone[earlier]
       }) else continue
 
-      found.push(Tie {
-        earlier,
-        later,
-        example: arrays.map(arranged(false, 0), p => first.around[p]),
-      })
+      var example = [' '; 9]
+      for place, class in first.around { example[place] = class }
+      found.push(Tie { earlier, later, example })
     }
   }
 

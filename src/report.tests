@@ -38,6 +38,8 @@ test "with no rules, everything is unhandled, and a repeated class counts once" 
 test "a check of no classes, or of more than 64, is refused" {
   expect report_for([], "") fails :no_classes
   expect report_for([], different_classes(65)) fails :too_many_classes
+  expect "{CheckError.no_classes}" == "a check needs at least one class"
+  expect "{CheckError.too_many_classes}" == "a check takes at most 64 different classes"
 }
 
 test "one rule leaves two gaps" {
