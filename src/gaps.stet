@@ -1,5 +1,7 @@
 // Describes the unhandled neighborhoods by patterns that are as wide as they can be.
 
+part lemmas/gaps
+
 import ./cube { ClassCount, Cube, Point, all_but, cube_at, is_made_of, with_class }
 import ./diagram { Diagram, Region, places }
 import ./orientation { Place }
@@ -126,7 +128,7 @@ fn without_spares(edit diagram: Diagram, candidates: [Candidate]) -> List<Cube> 
     }
 
     spec before = kept
-    if uncovered(edit diagram, candidate.fresh, kept) is some(_point) {
+    if not covers(edit diagram, kept, candidate.fresh) {
       kept.push(candidate.cube)
       proof one_more_cover(before, candidate.cube)
     }
@@ -138,27 +140,24 @@ fn without_spares(edit diagram: Diagram, candidates: [Candidate]) -> List<Cube> 
   kept
 }
 
-// Returns a neighborhood of the region that fits none of the cubes, if there is one. A cube is only
-// taken out of the region when it's in the way, since most never are.
-fn uncovered(edit diagram: Diagram, region: Region, cubes: [Cube]) -> Point? {
+// Whether each neighborhood of the region fits one of the cubes. A cube is only taken out of the
+// region when it fits the first that's left, since most never need to be.
+fn covers(edit diagram: Diagram, cubes: [Cube], region: Region) -> Bool {
   proved require diagram.holds(region)
   claim diagram.keeps(old diagram)
-  claim if result is some(point) {
-    region.points.has(point) and not is_covered(point, cubes)
-  } else {
-    every point in region.points { is_covered(point, cubes) }
-  }
+  claim result == every point in region.points { is_covered(point, cubes) }
 
   var left = region
-  loop {
+  while left.first is some(point) {
     decreases left.count
     invariant every other in left.points { region.points.has(other) }
     invariant every other in region.points { left.points.has(other) or is_covered(other, cubes) }
 
-    point = try left.first
-    cover = cubes.first_where(cube => cube.fits(point)) else return point
+    cover = cubes.first_where(cube => cube.fits(point)) else return false
     left = diagram.split(left, cover).outside
   }
+
+  true
 }
 
 // The claims above are written in terms of these definitions.
@@ -218,97 +217,4 @@ spec fn are_fresh(candidates: [Candidate]) -> Bool {
       candidate.cube.fits(point) and every i in 0..j { not candidates[i].cube.fits(point) }
     }
   }
-}
-
-proof fn what_a_cube_blocks(cube: Cube, place: Place, gap: Cube, opened: Cube) {
-  require every p in 0..9 {
-    opened.masks[p] == if p == place { u64.max_value() } else { gap.masks[p] }
-  }
-
-  claim every class in 0..64 {
-    blocks(cube, class, place, gap) == (cube.meets(opened) and has_bit(cube.masks[place], class))
-  }
-
-  prove every point: Point {
-    every class in 0..64 {
-      if cube.fits(point) and opened.fits(point) and has_bit(cube.masks[place], class) {
-        blocks(cube, class, place, gap)
-      }
-    }
-  } by {
-    spec moved = with_class(point, place, u8(class))
-    prove cube.fits(moved) and gap.fits_apart_from(place, moved)
-  }
-}
-
-proof fn widening_is_safe(
-  narrow: Cube,
-  wide: Cube,
-  place: Place,
-  start: Point,
-  handled: [Cube],
-  class_count: ClassCount,
-) {
-  require narrow.fits(start) and is_gap(narrow, handled, class_count)
-  require every p in 0..9 { p == place or wide.masks[p] == narrow.masks[p] }
-  require every class in 0..64 {
-    has_bit(wide.masks[place], class)
-      == (class < class_count and not is_blocked(class, place, narrow, handled))
-  }
-
-  claim wide.fits(start) and is_gap(wide, handled, class_count)
-  claim every p in 0..9 {
-    if p == place or is_widest_at(p, narrow, handled, class_count) {
-      is_widest_at(p, wide, handled, class_count)
-    }
-  }
-
-  prove every class in 0..64 {
-    if has_bit(narrow.masks[place], class) { has_bit(wide.masks[place], class) }
-  } by {
-    prove narrow.fits(with_class(start, place, u8(class)))
-    prove every cube in handled { not blocks(cube, class, place, narrow) }
-  }
-
-  prove every p in 0..9 {
-    every point: Point {
-      if narrow.fits_apart_from(p, point) { wide.fits_apart_from(p, point) }
-    }
-  }
-
-  prove every p in 0..9 {
-    every class in 0..64 {
-      every cube in handled {
-        if blocks(cube, class, p, narrow) { blocks(cube, class, p, wide) }
-      }
-    }
-  }
-
-  prove every point: Point {
-    if wide.fits(point) { is_unhandled(point, handled, class_count) }
-  } by {
-    prove narrow.fits(with_class(point, place, start[place]))
-    prove is_made_of(point, class_count)
-    prove narrow.fits_apart_from(place, point)
-    prove every cube in handled { not blocks(cube, point[place], place, narrow) }
-  }
-}
-
-proof fn one_more_cover(cubes: [Cube], cube: Cube) {
-  claim every point: Point {
-    times_covered(point, cubes + [cube]) == times_covered(point, cubes) + Int(cube.fits(point))
-  }
-
-  claim every point: Point { is_covered(point, cubes) or times_covered(point, cubes) == 0 }
-}
-
-proof fn order_does_not_matter(a: [Cube], b: [Cube]) {
-  require is_permutation(a, b)
-  claim every point: Point { times_covered(point, a) == times_covered(point, b) }
-  claim every point: Point { is_covered(point, a) == is_covered(point, b) }
-}
-
-pub proof fn only_cover(point: Point, cubes: [Cube], index: Int) {
-  require 0 <= index < cubes.size and cubes[index].fits(point) and times_covered(point, cubes) == 1
-  claim every other, cube in cubes { cube.fits(point) == (other == index) }
 }

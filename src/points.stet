@@ -1,13 +1,14 @@
 // Lists of neighborhoods, which say what a diagram's nodes stand for. Only proofs use them.
 
 import ./cube {
-  ClassCount, ClassIndex, Cube, Point, are_checkable, point_for, points_are_neighborhoods,
-  earlier_of, is_made_of, max_classes, neighborhood_for, with_class,
+  ClassCount, Cube, Point, are_checkable, earlier_of, is_made_of, max_classes, neighborhood_for,
+  points_are_neighborhoods, with_class,
 }
 import ./diagram { Depth, places }
 import ./orientation { Place }
 import ./pattern { Neighborhood, is_among }
 
+// Each neighborhood of these classes, once.
 pub spec fn neighborhoods_of<Class: Owned + Key + Copy>(classes: [Class]) -> [Neighborhood<Class>] {
   require 1 <= classes.size <= max_classes
 

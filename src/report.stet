@@ -1,12 +1,14 @@
 // Checks a rule set against every neighborhood that's made of some classes.
 
+part lemmas/report
+
 import ./cube {
-  Cube, Point, are_checkable, is_made_of, max_classes, neighborhood_for, pattern_for, point_for,
+  Cube, Point, are_checkable, max_classes, neighborhood_for, pattern_for, point_for,
   points_are_neighborhoods,
 }
 import ./diagram { Diagram }
 import ./gaps {
-  is_blocked, only_cover, gaps_in, is_covered, is_unhandled, is_widest_gap, times_covered,
+  gaps_in, is_blocked, is_covered, is_unhandled, is_widest_gap, only_cover, times_covered,
 }
 import ./orientation { Place }
 import ./pattern { Neighborhood, Pattern, is_among }
@@ -136,7 +138,7 @@ fn ties<Class: Owned + Key + Copy, Outcome: Owned + Equal + Copy>(
   for earlier, wins in survey.wins {
     invariant survey.is_in(diagram) and are_ties(found, survey.rules, survey.classes, earlier, 0)
 
-    if wins <= 0 { continue }
+    if wins == 0 { continue }
     for later in earlier + 1..survey.wins.size {
       invariant survey.is_in(diagram)
         and are_ties(found, survey.rules, survey.classes, earlier, later)
@@ -257,17 +259,17 @@ spec fn are_hiders<Class: Owned + Key + Copy, Outcome: Owned + Equal + Copy>(
     }
 }
 
-// Whether these are the ties that come before the pair `(end, last_end)`, in order.
+// Whether these are the ties that come before the pair `(end, later_end)`, in order.
 spec fn are_ties<Class: Owned + Key + Copy, Outcome: Owned + Equal + Copy>(
   found: [Tie<Class>],
   rules: RuleSet<Class, Outcome>,
   classes: [Class],
   end: Int,
-  last_end: Int,
+  later_end: Int,
 ) -> Bool {
   (every earlier in 0..rules.rule_count {
     every later in earlier + 1..rules.rule_count {
-      if earlier < end or earlier == end and later < last_end {
+      if earlier < end or earlier == end and later < later_end {
         rules.is_first_tie(none, classes, earlier, later)
           or any tie in found { tie.earlier == earlier and tie.later == later }
       }
@@ -275,7 +277,7 @@ spec fn are_ties<Class: Owned + Key + Copy, Outcome: Owned + Equal + Copy>(
   })
     and every j, tie in found {
       tie.earlier < tie.later < rules.rule_count
-        and (tie.earlier < end or tie.earlier == end and tie.later < last_end)
+        and (tie.earlier < end or tie.earlier == end and tie.later < later_end)
         and rules.is_first_tie(tie.example, classes, tie.earlier, tie.later)
         and every i in 0..j {
           found[i].earlier < tie.earlier
@@ -287,91 +289,7 @@ spec fn are_ties<Class: Owned + Key + Copy, Outcome: Owned + Equal + Copy>(
 spec fn has_wins_for_just_the_winners<Class: Owned + Key + Copy, Outcome: Owned + Equal + Copy>(
   survey: Survey<Class, Outcome>,
 ) -> Bool {
-  every rule, wins in survey.wins { (wins > 0) == survey.rules.ever_wins(rule, survey.classes) }
-}
-
-proof fn cubes_give_gaps<Class: Owned + Key + Copy, Outcome: Owned + Equal + Copy>(
-  cubes: [Cube],
-  patterns: [Pattern<Class>],
-  survey: Survey<Class, Outcome>,
-) {
-  spec classes = survey.classes
-
-  require patterns.size == cubes.size
-    and every index, cube in cubes { cube.is_written_as(patterns[index], classes) }
-  require every point: Point {
-    if is_unhandled(point, survey.cubes, classes.size) { is_covered(point, cubes) }
-  }
-
-  require every cube in cubes { is_widest_gap(cube, survey.cubes, classes.size) }
-  require every cube in cubes {
-    any point: Point { cube.fits(point) and times_covered(point, cubes) == 1 }
-  }
-
-  claim are_gaps(patterns, survey.rules, classes)
-
-  points_are_neighborhoods(classes)
-
-  prove every index, cube in cubes { cube.stands_for(patterns[index], classes) }
-  prove every around: Neighborhood<Class> {
-    if is_among(around, classes) {
-      patterns.any(gap => gap.fits(around)) == (survey.rules.plain_pick(around) is none)
-    }
-  } by {
-    prove patterns.any(gap => gap.fits(around)) == is_covered(point_for(around, classes), cubes)
-  }
-
-  prove every index, cube in cubes { is_widest(patterns[index], survey.rules, classes) } by {
-    prove every place in 0..9 {
-      every k, class in classes {
-        patterns[index].wants[place].accepts(class)
-          or is_refused(class, place, patterns[index], survey.rules, classes)
-      }
-    } by {
-      if not cube.takes(place, k) {
-        blocked_class_is_refused(k, place, cube, patterns[index], survey)
-      }
-    }
-  }
-
-  prove every index, cube in cubes { is_needed(index, patterns, classes) } by {
-    prove every point: Point {
-      if cube.fits(point) and times_covered(point, cubes) == 1 {
-        is_needed(index, patterns, classes)
-      }
-    } by {
-      only_cover(point, cubes, index)
-      prove is_among(neighborhood_for(point, classes), classes)
-      prove every other, gap in patterns {
-        gap.fits(neighborhood_for(point, classes)) == (other == index)
-      }
-    }
-  }
-}
-
-proof fn blocked_class_is_refused<Class: Owned + Key + Copy, Outcome: Owned + Equal + Copy>(
-  k: Int,
-  place: Place,
-  cube: Cube,
-  gap: Pattern<Class>,
-  survey: Survey<Class, Outcome>,
-) {
-  spec classes = survey.classes
-
-  require 0 <= k < classes.size
-    and cube.is_written_as(gap, classes)
-    and is_blocked(k, place, cube, survey.cubes)
-
-  claim is_refused(classes[k], place, gap, survey.rules, classes)
-
-  prove every index, handled in survey.cubes {
-    every point: Point {
-      if handled.fits(point) and point[place] == k and cube.fits_apart_from(place, point) {
-        is_refused(classes[k], place, gap, survey.rules, classes)
-      }
-    }
-  } by {
-    spec around = neighborhood_for(point, classes)
-    prove survey.rules.variants()[index].pattern.fits(around)
+  every rule, wins in survey.wins {
+    wins >= 0 and (wins > 0) == survey.rules.ever_wins(rule, survey.classes)
   }
 }

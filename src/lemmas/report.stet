@@ -1,0 +1,90 @@
+// The lemmas that report.stet's proofs use.
+
+part of report
+
+// What gaps.stet proves of cubes and points holds of their patterns and neighborhoods.
+proof fn cubes_give_gaps<Class: Owned + Key + Copy, Outcome: Owned + Equal + Copy>(
+  cubes: [Cube],
+  patterns: [Pattern<Class>],
+  survey: Survey<Class, Outcome>,
+) {
+  spec classes = survey.classes
+
+  require patterns.size == cubes.size
+    and every index, cube in cubes { cube.is_written_as(patterns[index], classes) }
+  require every point: Point {
+    if is_unhandled(point, survey.cubes, classes.size) { is_covered(point, cubes) }
+  }
+
+  require every cube in cubes { is_widest_gap(cube, survey.cubes, classes.size) }
+  require every cube in cubes {
+    any point: Point { cube.fits(point) and times_covered(point, cubes) == 1 }
+  }
+
+  claim are_gaps(patterns, survey.rules, classes)
+
+  points_are_neighborhoods(classes)
+
+  prove every index, cube in cubes { cube.stands_for(patterns[index], classes) }
+  prove every around: Neighborhood<Class> {
+    if is_among(around, classes) {
+      patterns.any(gap => gap.fits(around)) == (survey.rules.plain_pick(around) is none)
+    }
+  } by {
+    prove patterns.any(gap => gap.fits(around)) == is_covered(point_for(around, classes), cubes)
+  }
+
+  prove every index, cube in cubes { is_widest(patterns[index], survey.rules, classes) } by {
+    prove every place in 0..9 {
+      every k, class in classes {
+        patterns[index].wants[place].accepts(class)
+          or is_refused(class, place, patterns[index], survey.rules, classes)
+      }
+    } by {
+      if not cube.takes(place, k) {
+        blocked_class_is_refused(k, place, cube, patterns[index], survey)
+      }
+    }
+  }
+
+  prove every index, cube in cubes { is_needed(index, patterns, classes) } by {
+    prove every point: Point {
+      if cube.fits(point) and times_covered(point, cubes) == 1 {
+        is_needed(index, patterns, classes)
+      }
+    } by {
+      only_cover(point, cubes, index)
+      prove is_among(neighborhood_for(point, classes), classes)
+      prove every other, gap in patterns {
+        gap.fits(neighborhood_for(point, classes)) == (other == index)
+      }
+    }
+  }
+}
+
+proof fn blocked_class_is_refused<Class: Owned + Key + Copy, Outcome: Owned + Equal + Copy>(
+  k: Int,
+  place: Place,
+  cube: Cube,
+  gap: Pattern<Class>,
+  survey: Survey<Class, Outcome>,
+) {
+  spec classes = survey.classes
+
+  require 0 <= k < classes.size
+    and cube.is_written_as(gap, classes)
+    and is_blocked(k, place, cube, survey.cubes)
+
+  claim is_refused(classes[k], place, gap, survey.rules, classes)
+
+  prove every index, handled in survey.cubes {
+    every point: Point {
+      if handled.fits(point) and point[place] == k and cube.fits_apart_from(place, point) {
+        is_refused(classes[k], place, gap, survey.rules, classes)
+      }
+    }
+  } by {
+    spec around = neighborhood_for(point, classes)
+    prove survey.rules.variants()[index].pattern.fits(around)
+  }
+}

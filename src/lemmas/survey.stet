@@ -1,0 +1,218 @@
+// The lemmas that survey.stet's proofs use.
+
+part of survey
+
+proof fn one_more_cube(points: [Point], cubes: [Cube], done: Int) {
+  require 0 <= done < cubes.size
+
+  spec left = points.filter(point => is_left(point, cubes, done))
+  claim left.filter(point => cubes[done].fits(point))
+    == points.filter(point => first_fit(point, cubes) == done)
+  claim left.filter(point => not cubes[done].fits(point))
+    == points.filter(point => is_left(point, cubes, done + 1))
+
+  if points.last() is some(last) {
+    one_more_cube(points[..points.size - 1], cubes, done)
+    prove points == points[..points.size - 1] + [last]
+  }
+}
+
+proof fn one_more_share<Class: Owned + Key + Copy, Outcome: Owned + Equal + Copy>(
+  points: [Point],
+  cubes: [Cube],
+  variants: [Variant<Class, Outcome>],
+  done: Int,
+) {
+  require 0 <= done < variants.size
+  claim every rule: Int {
+    wins_so_far(points, rule, cubes, variants, done + 1)
+      == wins_so_far(points, rule, cubes, variants, done)
+        + if variants[done].rule == rule {
+          points.filter(point => first_fit(point, cubes) == done).size
+        } else {
+          0
+        }
+  }
+
+  if points.last() is some(last) {
+    one_more_share(points[..points.size - 1], cubes, variants, done)
+  }
+}
+
+spec fn stand_for<Class: Owned + Key + Copy, Outcome: Owned + Equal + Copy>(
+  cubes: [Cube],
+  rules: RuleSet<Class, Outcome>,
+  classes: [Class],
+) -> Bool {
+  cubes.size == rules.variants().size
+    and every index, cube in cubes { cube.stands_for(rules.variants()[index].pattern, classes) }
+}
+
+proof fn first_fits_agree<Class: Owned + Key + Copy, Outcome: Owned + Equal + Copy>(
+  rules: RuleSet<Class, Outcome>,
+  classes: [Class],
+  cubes: [Cube],
+) {
+  require stand_for(cubes, rules, classes)
+  claim every point: Point {
+    first_fit(point, cubes)
+      == if is_made_of(point, classes.size) {
+        rules.winning_variant(neighborhood_for(point, classes))
+      } else {
+        none
+      }
+  }
+}
+
+// Counting the points by their cubes is counting the neighborhoods by their picks.
+proof fn counts_agree<Class: Owned + Key + Copy, Outcome: Owned + Equal + Copy>(
+  rules: RuleSet<Class, Outcome>,
+  classes: [Class],
+  cubes: [Cube],
+) {
+  require 1 <= classes.size <= max_classes and stand_for(cubes, rules, classes)
+
+  spec all = all_points(classes.size, 0)
+  claim rules.count_won_by(none, classes)
+    == all.filter(point => first_fit(point, cubes) == none).size
+  claim every rule in 0..rules.rule_count {
+    rules.count_won_by(rule, classes) == wins_so_far(all, rule, cubes, rules.variants(), cubes.size)
+  }
+
+  all_points_are_made_of(classes.size)
+  first_fits_agree(rules, classes, cubes)
+  counts_agree_on(all, rules, classes, cubes, none)
+  prove every rule in 0..rules.rule_count {
+    rules.count_won_by(rule, classes) == wins_so_far(all, rule, cubes, rules.variants(), cubes.size)
+  } by {
+    counts_agree_on(all, rules, classes, cubes, rule)
+  }
+}
+
+proof fn counts_agree_on<Class: Owned + Key + Copy, Outcome: Owned + Equal + Copy>(
+  points: [Point],
+  rules: RuleSet<Class, Outcome>,
+  classes: [Class],
+  cubes: [Cube],
+  rule: Int?,
+) {
+  require classes.size > 0 and every point in points {
+    is_made_of(point, classes.size)
+      and first_fit(point, cubes) == rules.winning_variant(neighborhood_for(point, classes))
+  }
+
+  claim neighborhoods_for(points, classes).count(around => rules.winning_rule(around) == rule)
+    == if rule is some(number) {
+      wins_so_far(points, number, cubes, rules.variants(), cubes.size)
+    } else {
+      points.filter(point => first_fit(point, cubes) == none).size
+    }
+
+  if points.last() is some(last) {
+    counts_agree_on(points[..points.size - 1], rules, classes, cubes, rule)
+  }
+}
+
+pub proof fn Survey.say_who_wins(self) {
+  claim every index, region in @won {
+    every point: Point {
+      region.points.has(point) == (first_fit(point, @cubes) == index)
+    }
+  }
+
+  claim every point: Point {
+    @unhandled.points.has(point) == is_unhandled(point, @cubes, @classes.size)
+  }
+
+  all_points_are_made_of(@classes.size)
+}
+
+proof fn Survey.say_what_hides(self, rule: Size, hidden: Size) {
+  require rule < @rules.rule_count and hidden < @rules.rule_count
+  claim (any a in @by_rule[rule] {
+    any b in @by_rule[hidden] { @takes_from(a, b) }
+  })
+    == any around: Neighborhood<Class> {
+      is_among(around, @classes) and @rules.hides_at(around, rule, hidden)
+    }
+
+  claim every a in 0..@cubes.size {
+    every b in 0..@cubes.size {
+      if @takes_from(a, b) { @cubes[a].meets(@cubes[b]) }
+    }
+  }
+
+  @say_who_wins()
+  points_are_neighborhoods(@classes)
+  prove every point: Point {
+    (is_made_of(point, @classes.size)
+        and @rules.hides_at(neighborhood_for(point, @classes), rule, hidden))
+      == ((any a in @by_rule[rule] { @won[a].points.has(point) })
+        and any b in @by_rule[hidden] { @cubes[b].fits(point) })
+  } by {
+    @say_what_happens_at(point, rule, hidden)
+  }
+}
+
+// Puts what the rules do with one neighborhood in the survey's terms.
+proof fn Survey.say_what_happens_at(self, point: Point, rule: Size, other: Size) {
+  require rule < @rules.rule_count and other < @rules.rule_count
+
+  spec is_listed = is_made_of(point, @classes.size)
+  spec winner = if is_listed {
+    @rules.winning_variant(neighborhood_for(point, @classes))
+  } else {
+    none
+  }
+
+  spec alone = if is_listed {
+    @rules.variant_alone(other, neighborhood_for(point, @classes))
+  } else {
+    none
+  }
+
+  claim every index, region in @won { region.points.has(point) == (winner == index) }
+  claim if winner is some(index) {
+    @won[index].points.has(point)
+      and @by_rule[rule].has(index) == (@rules.variants()[index].rule == rule)
+  }
+
+  claim if alone is some(index) {
+    any j, rival in @by_rule[other] {
+      rival == index
+        and @cubes[rival].fits(point)
+        and every i in 0..j { not @cubes[@by_rule[other][i]].fits(point) }
+    }
+  } else {
+    every rival in @by_rule[other] { not @cubes[rival].fits(point) }
+  }
+
+  @say_who_wins()
+  first_fits_agree(@rules, @classes, @cubes)
+
+  if alone is some(index) { prove @by_rule[other].has(index) }
+}
+
+proof fn Survey.say_what_ties(self, point: Point, earlier: Size, later: Size) {
+  require earlier < later < @rules.rule_count
+  claim (is_made_of(point, @classes.size)
+      and @rules.ties_at(neighborhood_for(point, @classes), earlier, later))
+    == any w in @by_rule[earlier] { @is_lost_to(w, @by_rule[later], point) }
+
+  @say_what_happens_at(point, earlier, later)
+  if is_made_of(point, @classes.size) {
+    around = neighborhood_for(point, @classes)
+    if @rules.winning_variant(around) is some(winner)
+        and @rules.variant_alone(later, around) is some(rival) {
+      prove @is_lost_to(winner, @by_rule[later], point) == @vie(winner, rival)
+    }
+  }
+}
+
+pub proof fn Survey.say_who_is_idle(self) {
+  claim every rule in 0..@rules.rule_count {
+    (@rules.count_won_by(rule, @classes) > 0) == @rules.ever_wins(rule, @classes)
+  }
+
+  neighborhoods_are_complete(@classes)
+}
