@@ -123,7 +123,7 @@ A repeated class counts once, in its first position. The check fails with `:no_c
 The report says nothing about a neighborhood that has any other class. A gap's ignored places accept such classes too, so a rule that you make from it may win some of those.
 
 **What makes a check slow.** It doesn't visit each neighborhood, so their number hardly matters. Twelve terrains with a 47-tile set each take about 5 ms, finished or half written, and 64 take about 0.1 s. These do matter:
-- **Many gaps.** Rules that overlap, and that name different classes at many places, can leave a number of gaps that grows exponentially, and the time grows with its square. Ten thousand take about a second and 100 MB. Ten turning rules with random wants over eight classes can take minutes and gigabytes. To get the rest of the report quickly, add a rule of the lowest priority that ignores every place. Its wins are then the number that were unhandled.
+- **Many gaps.** Rules that overlap, and that name different classes at many places, can leave a number of gaps that grows exponentially, and the time grows faster than they do. Thirty turning rules with random wants over five classes left 12,000 gaps, in a second and 100 MB. Ten over eight classes left 34,000, in half a minute and 1.6 GB. To get the rest of the report quickly, add a rule of the lowest priority that ignores every place. Its wins are then the number that were unhandled.
 - **Many variants.** Each pair of them is compared, and that's slowest for those of equal priority that overlap. A 47-tile set for each ordered pair of twelve terrains has 6,204, and takes about half a second.
 
 A check has no limit on its time or memory. Nothing is worked out for one until you ask for it.
