@@ -111,10 +111,6 @@ fn without_spares(edit diagram: Diagram, candidates: [Candidate]) -> List<Cube> 
 
   var kept = List<Cube>()
   for index, candidate in reverse candidates {
-    invariant every gap in kept {
-      any later in candidates { later.cube == gap }
-    }
-
     invariant every i in index..candidates.size {
       every point in candidates[i].fresh.points { is_covered(point, kept) }
     }

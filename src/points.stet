@@ -201,6 +201,7 @@ pub proof fn sides_at_the_top(cube: Cube, points: [Point]) {
   claim side_of(0, cube, true, points) == points.filter(point => cube.fits(point))
   claim side_of(0, cube, false, points) == points.filter(point => not cube.fits(point))
 
+  // At the top every place is left, so going by those is the same as fitting the cube.
   filter_same(points, point => fits_from(0, cube, point) == true, point => cube.fits(point))
   filter_same(points, point => fits_from(0, cube, point) == false, point => not cube.fits(point))
 }

@@ -7,9 +7,7 @@ import ./cube {
   points_are_neighborhoods,
 }
 import ./diagram { Diagram }
-import ./gaps {
-  gaps_in, is_blocked, is_covered, is_unhandled, is_widest_gap, only_cover, times_covered,
-}
+import ./gaps { gaps_in, is_blocked, is_covered, is_unhandled, is_widest_gap, times_covered }
 import ./orientation { Place }
 import ./pattern { Neighborhood, Pattern, is_among }
 import ./rules { RuleSet }

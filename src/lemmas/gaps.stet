@@ -92,8 +92,3 @@ proof fn order_does_not_matter(a: [Cube], b: [Cube]) {
   claim every point: Point { times_covered(point, a) == times_covered(point, b) }
   claim every point: Point { is_covered(point, a) == is_covered(point, b) }
 }
-
-pub proof fn only_cover(point: Point, cubes: [Cube], index: Int) {
-  require 0 <= index < cubes.size and cubes[index].fits(point) and times_covered(point, cubes) == 1
-  claim every other, cube in cubes { cube.fits(point) == (other == index) }
-}

@@ -30,8 +30,6 @@ proof fn cubes_give_gaps<Class: Owned + Key + Copy, Outcome: Owned + Equal + Cop
     if is_among(around, classes) {
       patterns.any(gap => gap.fits(around)) == (survey.rules.plain_pick(around) is none)
     }
-  } by {
-    prove patterns.any(gap => gap.fits(around)) == is_covered(point_for(around, classes), cubes)
   }
 
   prove every index, cube in cubes { is_widest(patterns[index], survey.rules, classes) } by {
@@ -51,12 +49,6 @@ proof fn cubes_give_gaps<Class: Owned + Key + Copy, Outcome: Owned + Equal + Cop
     prove every point: Point {
       if cube.fits(point) and times_covered(point, cubes) == 1 {
         is_needed(index, patterns, classes)
-      }
-    } by {
-      only_cover(point, cubes, index)
-      prove is_among(neighborhood_for(point, classes), classes)
-      prove every other, gap in patterns {
-        gap.fits(neighborhood_for(point, classes)) == (other == index)
       }
     }
   }
