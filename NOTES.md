@@ -8,8 +8,8 @@ None.
 2. A pattern is turned or mirrored in all the ways that I allowed and in no others, and the orientation that I'm given is one that fits. If several do, I'm given the first in the order that README.md gives for that symmetry.
 3. A symmetric pattern counts once, however many turns reproduce it.
 4. A cell's outcome depends only on the input cells around it and on my edge policy, so scanning order never matters.
-5. After any edits, I have the same outcomes as if I had processed the whole grid again.
-6. After edits, I'm told of every cell whose outcome or orientation changed, once, and of no other.
+5. After any edits, including replacing a class, I have the same outcomes as if I had processed the whole grid again.
+6. After edits, including replacing a class, I'm told of every cell whose outcome or orientation changed, once, and of no other.
 7. The list of unhandled neighborhoods has every two-class neighborhood that no rule fits, and no other.
 8. Each cell and want that I supply lands where I put it, and an edit changes the class of no other cell.
 9. Nothing panics unless I break a requirement that README.md names.
@@ -19,10 +19,13 @@ None.
 13. Each gap is as wide as it can be, and none is spare.
 14. Deleting all the idle rules changes no pick among my classes.
 15. If there are no ties, listing my rules in any other order changes no pick among my classes.
+16. When I replace a class, just the cells and filled edges that had the old class take the new one. Every other cell and edge is as it was.
+17. Replacing a class with itself changes nothing, and lists nothing.
 
 ## Other rules that a user would notice
 - If both axes are filled, with different classes, the places past the corners take the class of the top and bottom.
 - If a batch edits one cell twice, the last edit counts. Changes compare the start of the batch with its end, so edits that cancel out list nothing.
+- Replacing a class refills an edge even if no cell has that class, or the grid has no cells. The cells along that edge are listed if their picks change, though they weren't replaced and may be near none that was.
 - A cell that gets an equal outcome and orientation from another rule hasn't changed. That goes by `==`, so going from 0.0 to -0.0, or to the same Set in another order, isn't listed, and going from one rule's NaN to another's is.
 - In deciding whether a pattern is symmetric, the order and repeats of a want's classes don't matter.
 - Requiring one class is never the same as forbidding another, even if there are only two. So a cross of Bools that's written partly with `:one_of([true])` and partly with `:none_of([false])` counts twice. That can only lengthen `variants()`, and never changes a pick.
