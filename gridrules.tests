@@ -35,10 +35,19 @@ test "tilings that share a rule set are edited separately" {
   expect untouched.pick(1, 0) is none and sand.at(0, 0) == "sand"
 }
 
+test "the class that's replaced can be read from the tiling's own grid" {
+  grid = Grid<Text>.of_rows([["sea", "sand", "sea"]])
+  var tiling = Tiling.new(RuleSet.new([around_water("shore")]), grid, Edges<Text>.all(:fill("sea")))
+  expect tiling.replace(tiling.grid.at(0, 0), "ice").map(change => change.x) == [1]
+  expect tiling.grid.cells == ["ice", "sand", "ice"]
+    and tiling.edges == Edges<Text>.all(:fill("ice"))
+}
+
 test "a cell that keeps its rule hasn't changed, even if its outcome is NaN" {
   always = Rule { pattern: Pattern { wants: [Want<Bool>.anything; 9] }, outcome: 0.0 / 0.0 }
   var tiling = Tiling.new(RuleSet.new([always]), Grid.filled(2, 2, false), Edges<Bool>.all(:wrap))
   expect tiling.set(0, 0, true).is_empty()
+  expect tiling.replace(false, true).is_empty()
 }
 
 test "unless it says otherwise, a rule isn't turned or mirrored, and has priority 0" {

@@ -141,6 +141,15 @@ pub fn Grid.set(edit self, x: Int, y: Int, take class: Class) {
   @cells[@index_of(x, y)] = class
 }
 
+internal fn Grid.indexes_of(self, class: Class) -> List<Size> {
+  var found = List<Size>()
+  for index, cell in @cells {
+    if cell == class { found.push(index) }
+  }
+
+  found
+}
+
 // What a pattern sees past an edge: cells of one class, copies of the nearest cell, or the cells
 // at the opposite edge.
 pub type Edge<Class: Owned + Key + Copy> = fill(Class) | extend | wrap

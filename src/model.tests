@@ -113,6 +113,19 @@ pub fn picks(
   neighborhoods(cells, width, edges).map(around => pick(rules, around))
 }
 
+// Returns the cells and the edges after one class is replaced with another.
+pub fn replaced(
+  cells: [Char],
+  edges: Edges<Char>,
+  old_class: Char,
+  new_class: Char,
+) -> (List<Char>, Edges<Char>) {
+  var after = edges
+  if edges.left_right == :fill(old_class) { after.left_right = :fill(new_class) }
+  if edges.top_bottom == :fill(old_class) { after.top_bottom = :fill(new_class) }
+  (cells.map(class => if class == old_class { new_class } else { class }), after)
+}
+
 pub fn different(listed: [Char]) -> List<Char> {
   var classes = List<Char>()
   for class in listed { classes.push_unique(class) }

@@ -12,6 +12,8 @@ pub fn legend() -> Legend<Char> {
   symbols['#'] = :one_of(['#'])
   symbols['.'] = :one_of(['.'])
   symbols['~'] = :one_of(['~'])
+  symbols['*'] = :one_of(['*'])
+  symbols['g'] = :one_of(['g'])
   symbols['x'] = :none_of(['#'])
   symbols
 }

@@ -89,7 +89,7 @@ pub fn Tiling.update(edit self, edits: [Edit<Class>]) -> List<Change<Outcome>> f
 
   spec unedited = @grid
   apply_edits(edit @grid, edits)
-  stale = stale_cells(@grid, @edges, edits)
+  stale = stale_cells(@grid, @edges, edits, [])
   prove every index in 0..@grid.cells.size {
     stale.has(index)
       or @grid.neighborhood_at(index, @edges) == unedited.neighborhood_at(index, @edges)
@@ -100,6 +100,22 @@ pub fn Tiling.update(edit self, edits: [Edit<Class>]) -> List<Change<Outcome>> f
   refresh(edit @winners, stale, @rules, @grid, @edges)
 }
 
+// Gives the new class to every cell and filled edge that has the old one, and returns the cells
+// whose picks are different after that, in reading order.
+pub fn Tiling.replace(edit self, old_class: Class, new_class: Class) -> List<Change<Outcome>> {
+  if old_class == new_class { return [] }
+
+  edits = @grid.indexes_of(old_class).map(index => {
+    (x, y) = @grid.position_of(index)
+    Edit { x, y, class: new_class }
+  })
+
+  apply_edits(edit @grid, edits)
+  stale = stale_cells(@grid, @edges, edits, cells_beside_fill(@grid, @edges, old_class))
+  @edges = @edges.map(class => if class == old_class { new_class } else { class })
+  refresh(edit @winners, stale, @rules, @grid, @edges)
+}
+
 fn apply_edits<Class: Owned + Key + Copy>(edit grid: Grid<Class>, edits: [Edit<Class>]) {
   proved require every e in edits { grid.has(e.x, e.y) }
   claim is_edited(grid, old grid, edits)
@@ -107,12 +123,13 @@ fn apply_edits<Class: Owned + Key + Copy>(edit grid: Grid<Class>, edits: [Edit<C
   for e in edits { grid.set(e.x, e.y, e.class) }
 }
 
-// Returns the index of each cell that can see an edited one, once and in order. Under every edge
-// policy, the cells that can see a cell are the ones that it can see.
+// Returns the index of each cell that can see an edited one, along with the others, once and in
+// order. Under every edge policy, the cells that can see a cell are the ones that it can see.
 fn stale_cells<Class: Owned + Key + Copy>(
   grid: Grid<Class>,
   edges: Edges<Class>,
   edits: [Edit<Class>],
+  take others: List<Size>,
 ) -> List<Size> {
   proved require every e in edits { grid.has(e.x, e.y) }
   claim every index in result { index < grid.cells.size }
@@ -122,7 +139,7 @@ fn stale_cells<Class: Owned + Key + Copy>(
 
   claim every e in edits { has_cells_near(result, grid, edges, e) }
 
-  var stale = List<Size>()
+  var stale = others
   for done, e in edits {
     invariant every index in stale { index < grid.cells.size }
     invariant every earlier in edits[..done] { has_cells_near(stale, grid, edges, earlier) }
@@ -152,6 +169,31 @@ fn cells_near<Class: Owned + Key + Copy>(
     y = if edges.top_bottom.reach(e.y, dy, grid.height) is :line(row) { row } else { e.y }
     grid.index_of(x, y)
   })
+}
+
+// Returns the indexes of the cells along each edge that's filled with this class, with repeats.
+fn cells_beside_fill<Class: Owned + Key + Copy>(
+  grid: Grid<Class>,
+  edges: Edges<Class>,
+  class: Class,
+) -> List<Size> {
+  // A grid with no cells may still have one very long side.
+  if grid.cells.is_empty() { return [] }
+
+  var beside = List<Size>()
+  if edges.left_right == :fill(class) {
+    for y in 0..grid.height {
+      beside.extend([grid.index_of(0, y), grid.index_of(grid.width - 1, y)])
+    }
+  }
+
+  if edges.top_bottom == :fill(class) {
+    for x in 0..grid.width {
+      beside.extend([grid.index_of(x, 0), grid.index_of(x, grid.height - 1)])
+    }
+  }
+
+  beside
 }
 
 // Picks again for the stale cells, and returns those that changed.

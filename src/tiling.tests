@@ -1,5 +1,5 @@
 import random
-import ./grid { parse_grid }
+import ./grid { Edge, parse_grid }
 import ./model
 import ./orientation { Orientation, Symmetry }
 import ./rules { Rule }
@@ -120,6 +120,16 @@ test "a `set` outside the grid is refused, even where its index would be inside"
   expect tiling.grid.cells == "##....".char_list()
 }
 
+fn differences(before: [Pick<Int>?], after: [Pick<Int>?], width: Int) -> List<Change<Int>> {
+  var changes = List<Change<Int>>()
+  for i in 0..before.size {
+    if before[i] == after[i] { continue }
+    changes.push(Change { x: i % width, y: i / width, before: before[i], after: after[i] })
+  }
+
+  changes
+}
+
 test "after each batch of edits, the picks and the changes are the model's" (seed: u64) {
   var rng = random.new(seed)
   rules = random_rules(edit rng, rng.below(16))
@@ -136,14 +146,129 @@ test "after each batch of edits, the picks and the changes are the model's" (see
     for e in edits { cells[e.y * grid.width + e.x] = e.class }
     after = model.picks(rules, cells, grid.width, edges)
 
-    var expected = List<Change<Int>>()
-    for i in 0..cells.size {
-      if before[i] == after[i] { continue }
-      (x, y) = (i % grid.width, i / grid.width)
-      expected.push(Change { x, y, before: before[i], after: after[i] })
+    expect tiling.update(edits) == differences(before, after, grid.width)
+    expect tiling.grid.cells == cells and tiling.picks() == after
+  }
+}
+
+const sea = 0
+const ice = 1
+const field = 2
+const shore = 3
+
+// Tiles a picture whose rows are separated by spaces.
+fn coast(picture: Str, edges: Edges<Char>) -> Tiling<Char, Int> {
+  rules = RuleSet.new([
+    rule_of("??? ?~? ???", sea),
+    rule_of("??? ?*? ???", ice),
+    rule_of("??? ?.? ???", field),
+    rule_of("??? ?g? ???", field),
+    rule_of("?~? ?.? ???", shore, :turn, 1),
+  ])
+
+  Tiling.new(rules, parse_grid(picture.replace(" ", "\n")), edges)
+}
+
+fn tile(outcome: Int, turns: Int = 0) -> Pick<Int> {
+  Pick { outcome, orientation: Orientation { turns } }
+}
+
+test "replacing a class lists its cells and their neighbors, with the old picks and the new" {
+  var tiling = coast("~.. ...", Edges.all(:extend))
+  expect tiling.replace('~', '*') == [
+    Change<Int> { x: 0, y: 0, before: tile(sea), after: tile(ice) },
+    Change<Int> { x: 1, y: 0, before: tile(shore, 3), after: tile(field) },
+    Change<Int> { x: 0, y: 1, before: tile(shore), after: tile(field) },
+  ]
+
+  expect tiling.grid.cells == "*.....".char_list()
+}
+
+test "a replacement reaches across a wrapped edge, which still wraps" {
+  edges = Edges<Char> { left_right: :wrap, top_bottom: :extend }
+  var tiling = coast("*...", edges)
+  expect tiling.replace('*', '~') == [
+    Change<Int> { x: 0, y: 0, before: tile(ice), after: tile(sea) },
+    Change<Int> { x: 1, y: 0, before: tile(field), after: tile(shore, 3) },
+    Change<Int> { x: 3, y: 0, before: tile(field), after: tile(shore, 1) },
+  ]
+
+  expect tiling.edges == edges
+}
+
+test "a replaced cell that keeps its pick isn't listed" {
+  var tiling = coast("~gg", Edges.all(:extend))
+  expect tiling.replace('g', '.')
+    == [Change<Int> { x: 1, y: 0, before: tile(field), after: tile(shore, 3) }]
+  expect tiling.grid.cells == "~..".char_list()
+}
+
+test "the sea around an island freezes too, and later edits see the ice" {
+  var tiling = coast("~~~ ~.~ ~~~", Edges.all(:fill('~')))
+  expect tiling.replace('~', '*') == List.filled_by(9, i => {
+    Change<Int> {
+      x: i % 3,
+      y: i / 3,
+      before: tile(if i == 4 { shore } else { sea }),
+      after: tile(if i == 4 { field } else { ice }),
+    }
+  })
+
+  expect tiling.edges == Edges.all(:fill('*'))
+  expect tiling.set(0, 0, '.')
+    == [Change<Int> { x: 0, y: 0, before: tile(ice), after: tile(field) }]
+}
+
+test "an edge that's filled with another class keeps it, and no rule has to name the new class" {
+  var tiling = coast("~*", Edges<Char> { left_right: :fill('~'), top_bottom: :fill('.') })
+  expect tiling.replace('~', '#') == [Change<Int> { x: 0, y: 0, before: tile(sea), after: none }]
+  expect tiling.grid.cells == "#*".char_list()
+  expect tiling.edges == Edges<Char> { left_right: :fill('#'), top_bottom: :fill('.') }
+}
+
+test "replacing a class with itself, or one that isn't there, changes nothing" {
+  var tiling = coast("~.. ...", Edges.all(:extend))
+  before = tiling.picks()
+  expect tiling.replace(each('~', '*'), '~') == []
+  expect tiling.grid.cells == "~.....".char_list() and tiling.picks() == before
+  expect tiling.edges == Edges<Char>.all(:extend)
+}
+
+test "the cells along a refilled edge are listed, though none of them was replaced" {
+  var tiling = coast("... ...", Edges<Char> { left_right: :fill('~'), top_bottom: :wrap })
+  expect positions(tiling.replace('~', '*')) == [(0, 0), (2, 0), (0, 1), (2, 1)]
+  expect tiling.picks().all(pick => pick == tile(field))
+}
+
+test "a grid with no cells lists nothing, however long its other side is, but is refilled" {
+  (width, height) = each((0, 0), (0, 1 << 50), (1 << 50, 0))
+  (before, after) =
+    each((Edge<Char>.wrap, Edge<Char>.wrap), (Edge<Char>.fill('~'), Edge<Char>.fill('*')))
+  grid = Grid<Char>.new(width, height, [])
+  var tiling = Tiling<Char, Int>.new(RuleSet.new([]), grid, Edges.all(before))
+  expect tiling.replace('~', '*') == [] and tiling.edges == Edges.all(after)
+}
+
+test "after each replacement, the cells, edges, picks and changes are the model's" (seed: u64) {
+  var rng = random.new(seed)
+  rules = random_rules(edit rng, rng.below(16))
+  grid = random_grid(edit rng)
+  var tiling = Tiling.new(RuleSet.new(rules), grid, random_edges(edit rng))
+  for _ in 0..6 {
+    (old_class, new_class) = (random_class(edit rng), random_class(edit rng))
+
+    // This leaves the old class in few cells or none, while an edge may still have it.
+    if rng.below(2) == 0 {
+      for i in 0..grid.cells.size {
+        if tiling.grid.cells[i] != old_class { continue }
+        _ = tiling.set(i % grid.width, i / grid.width, random_class(edit rng))
+      }
     }
 
-    expect tiling.update(edits) == expected
-    expect tiling.grid.cells == cells and tiling.picks() == after
+    before = tiling.picks()
+    (cells, edges) = model.replaced(tiling.grid.cells, tiling.edges, old_class, new_class)
+    after = model.picks(rules, cells, grid.width, edges)
+    expect tiling.replace(old_class, new_class) == differences(before, after, grid.width)
+    expect tiling.grid.cells == cells and tiling.edges == edges and tiling.picks() == after
   }
 }
