@@ -111,7 +111,14 @@ pub fn Tiling.replace(edit self, old_class: Class, new_class: Class) -> List<Cha
   })
 
   apply_edits(edit @grid, edits)
-  stale = stale_cells(@grid, @edges, edits, cells_beside_fill(@grid, @edges, old_class))
+
+  // With this many edits, it's cheaper to pick again for every cell than to sort their neighbors.
+  stale = if edits.size > @grid.cells.size / 4 {
+    List.filled_by(@grid.cells.size, index => Size(index))
+  } else {
+    stale_cells(@grid, @edges, edits, cells_beside_fill(@grid, @edges, old_class))
+  }
+
   @edges = @edges.map(class => if class == old_class { new_class } else { class })
   refresh(edit @winners, stale, @rules, @grid, @edges)
 }
