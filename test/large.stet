@@ -1,6 +1,7 @@
 // Tiles a grid of four million cells with hundreds of variants, edits it, and checks that the
 // result is what processing the edited grid gives, and agrees with the unhandled neighborhoods. It
-// also reads a picture of that size, and prints how long each part took.
+// also reads a picture of that size, replaces classes in such grids, and prints how long each part
+// took.
 
 import gridrules { Edges, Edit, Grid, Neighborhood, Pattern, Rule, RuleSet, Tiling, Want }
 import random
@@ -59,6 +60,52 @@ fn large_picture_is_read() -> Bool {
   false
 }
 
+fn time_of(work: fn()) -> Duration {
+  start = Clock.monotonic()
+  work()
+  Clock.monotonic() - start
+}
+
+// Whether replacing a hundred doors, and the edges that are filled with them, costs far less than
+// processing the map does, and whether that and replacing more and more of the map list the right
+// cells.
+fn classes_are_replaced(edit rng: random.Rng, rules: RuleSet<Int, Int>, width: Int) -> Bool {
+  (locked, unlocked) = (class_count, class_count + 1)
+  var cells = List.filled_by(side * side, _ => rng.below(class_count))
+  for _ in 0..100 { cells[rng.below(cells.size)] = locked }
+  grid = Grid.new(width, cells.size / width, cells)
+
+  start = Clock.monotonic()
+  var tiling = Tiling.new(rules, grid, Edges<Int> { left_right: :fill(locked), top_bottom: :wrap })
+  whole = Clock.monotonic() - start
+
+  // The best of several tries isn't upset by a busy machine.
+  var best = whole
+  for _ in 0..10 {
+    best = min(best, time_of(() => { _ = tiling.replace(locked, unlocked) }))
+    _ = tiling.replace(unlocked, locked)
+  }
+
+  Console.print("100 doors in a grid {width} wide: {best}, against {whole} for all of it")
+  if best > whole / 10 { return false }
+
+  var screen = tiling.picks()
+  for (old_class, new_class) in [(locked, 0), (0, 1), (1, 2), (2, 3)] {
+    for change in timed("replacing {old_class}", () => tiling.replace(old_class, new_class)) {
+      edit shown = screen[change.y * width + change.x]
+      if shown != change.before or shown == change.after { return false }
+      shown = change.after
+    }
+
+    expected = Tiling.new(rules, copy tiling.grid, tiling.edges).picks()
+    if tiling.grid.cells.has(old_class) or tiling.picks() != expected or screen != expected {
+      return false
+    }
+  }
+
+  true
+}
+
 fn main() -> u8 {
   if not large_picture_is_read() { return 1 }
 
@@ -86,6 +133,10 @@ fn main() -> u8 {
 
   for class in 1..class_count {
     if not holes_are_unhandled(edit rng, rules, 0, class) { return 1 }
+  }
+
+  for width in [side, side * side] {
+    if not classes_are_replaced(edit rng, rules, width) { return 1 }
   }
 
   0
