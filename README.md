@@ -52,6 +52,7 @@ Classes and outcomes are your own types, such as variants, numbers or texts. A c
 | `Tiling.new(rules, grid, edges)` | Processes a whole grid, and keeps its own copy as `tiling.grid`. |
 | `tiling.pick(x, y)`, `tiling.picks()` | Return one cell's outcome and orientation, or every cell's. A cell that no rule fits has none. |
 | `tiling.set(x, y, class)`, `tiling.update(edits)` | Edit cells, and list those whose outcome or orientation changed, with the old and the new. |
+| `tiling.replace(old_class, new_class)` | Gives the new class to every cell and filled edge that has the old one, and lists the cells that changed, as `update` does. That includes any along a refilled edge. It never fails. |
 
 **Priority.** Of the rules that fit, the highest `priority` (0 by default) wins, and then the one that's listed first. If that rule fits in several orientations, the first in its symmetry's order wins.
 
@@ -65,7 +66,7 @@ Classes and outcomes are your own types, such as variants, numbers or texts. A c
 
 To use such characters, make each cell a Text, as in `Grid<Text>.of_rows([["🇫🇷", "🌊"], ["🌊", "👍🏽"]])`. To get those rows from a picture, `import unicode` and write `picture.lines().map(line => unicode.graphemes(line).map(c => "{c}"))`.
 
-**Cost.** With 400 variants, four million cells take about 0.3 s, and an edit about 3 µs. Both grow with the number of variants. A rule set's lookup tables take nine bits for each pair of a variant and a named class, so 16,000 rules that turn and each name a class of their own take over a gigabyte. `parse_grid` reads four million cells in 5 to 20 ms. A row with a code point that could join another but doesn't, such as half a flag, takes about four times as long as others. Its Unicode tables add about 160 KB to a program, and `stet release` then writes a licenses.txt to ship with it.
+**Cost.** With 400 variants, four million cells take about 0.3 s, and an edit about 3 µs. Both grow with the number of variants. `replace` searches the grid once, so on four million cells it takes about 2 ms if a hundred have the class, and up to a second if many do. A rule set's lookup tables take nine bits for each pair of a variant and a named class, so 16,000 rules that turn and each name a class of their own take over a gigabyte. `parse_grid` reads four million cells in 5 to 20 ms. A row with a code point that could join another but doesn't, such as half a flag, takes about four times as long as others. Its Unicode tables add about 160 KB to a program, and `stet release` then writes a licenses.txt to ship with it.
 
 ## Checking a rule set
 `rules.check(classes)` covers every neighborhood that's made of those classes, with symmetries, priorities and ties working as they do for a pick. **If an edge is filled, list the class that fills it too,** since the cells along that edge see it.
@@ -135,7 +136,7 @@ These are checked at run time:
 - An orientation's `turns` has to be from 0 to 3, and `orientation.move` can't be given `Int.min_value()`, which has no negative.
 - `RuleSet.new` takes at most 2^29 rules.
 
-`stet add` also says that the package has "32 unproved guards that could panic", and two loops that may not terminate. Its quick check doesn't use the package's claims, which prove that none of those guards can fail, and that both loops end. Nor does a `must not panic` line in your program, so it refuses most calls of a rule set or a tiling. `must only panic explicitly` allows them.
+`stet add` also says that the package has "33 unproved guards that could panic", and two loops that may not terminate. Its quick check doesn't use the package's claims, which prove that none of those guards can fail, and that both loops end. Nor does a `must not panic` line in your program, so it refuses most calls of a rule set or a tiling. `must only panic explicitly` allows them.
 
 ## What's proved
 - A neighborhood gets the outcome of the highest-priority rule that fits it, or of the earliest in a tie. It gets none only if no rule fits in any allowed orientation.

@@ -36,7 +36,8 @@ fn main() {
     gained = tiling.set(1, 0, wall).size
     agrees = tiling.pick(0, 0) == rules.pick(tiling.grid.neighborhood(0, 0, tiling.edges))
     lost = tiling.update([Edit { x: 1, y: 0, class: floor }]).size
-    Console.print("{gained} {agrees} {lost} {tiling.picks().count(pick => pick is none)}")
+    holes = tiling.picks().count(pick => pick is none)
+    Console.print("{gained} {agrees} {lost} {holes} {tiling.replace(floor, wall).size}")
   }
 }
 END
@@ -51,10 +52,10 @@ END
   diff - printed.txt <<END
 4 variants, 32 unhandled
 1 gap of 32, and wins [480]
-2 true 2 3
-2 true 2 3
-2 true 2 3
-2 true 2 3
+2 true 2 3 3
+2 true 2 3 3
+2 true 2 3 3
+2 true 2 3 3
 END
 }
 
