@@ -136,7 +136,7 @@ These are checked at run time:
 - An orientation's `turns` has to be from 0 to 3, and `orientation.move` can't be given `Int.min_value()`, which has no negative.
 - `RuleSet.new` takes at most 2^29 rules.
 
-`stet add` also says that the package has "33 unproved guards that could panic", and two loops that may not terminate. Its quick check doesn't use the package's claims, which prove that none of those guards can fail, and that both loops end. Nor does a `must not panic` line in your program, so it refuses most calls of a rule set or a tiling. `must only panic explicitly` allows them.
+`stet add` also says that the package has "32 unproved guards that could panic", and two loops that may not terminate. Its quick check doesn't use the package's claims, which prove that none of those guards can fail, and that both loops end. Nor does a `must not panic` line in your program, so it refuses most calls of a rule set or a tiling. `must only panic explicitly` allows them.
 
 ## What's proved
 - A neighborhood gets the outcome of the highest-priority rule that fits it, or of the earliest in a tie. It gets none only if no rule fits in any allowed orientation.
@@ -148,8 +148,9 @@ These are checked at run time:
 - `Grid.new`, `Grid.of_rows`, `Grid.filled` and `parse_grid` put each cell in its place. They fail just when the sides don't match the cells, the rows are uneven, a size is out of range, or a compound character is found in a picture. The first row in which one is found is reported, ahead of any uneven row, and is never a row of ASCII. Finding them in a row is only tested.
 - Each cell of a tiling has what the rules give its neighborhood in the input grid, under the edge policy. So scanning order doesn't matter.
 - A tiling's `set` gives that cell its class, and `update` gives each cell the class of its last edit. Other cells keep theirs.
-- After any edits, every cell has what processing the whole grid again would give it.
-- `set` and `update` list just the cells whose outcome or orientation changed, once each, in reading order. They fail just when an edit is outside the grid, and then name the first such edit and change nothing.
+- `replace` gives the new class to just the cells and filled edges that had the old one. Every other cell and edge is as it was. Replacing a class with itself changes nothing, and lists nothing.
+- After any edits, including `replace`, every cell has what processing the whole grid again would give it.
+- `set`, `update` and `replace` list just the cells whose outcome or orientation changed, once each, in reading order. `set` and `update` fail just when an edit is outside the grid, and then name the first such edit and change nothing.
 - `unhandled` lists just the neighborhoods of its two classes that no rule fits, once each. If it lists none, every cell of a grid of those classes gets an outcome, provided that no edge is filled with a third class.
 - A check's `unhandled_count` and `wins` are exact. It fails just when it has no classes, or more than 64 different ones.
 - A neighborhood of the checked classes fits a gap just when no rule fits it. No place of a gap could take another of them without fitting a handled neighborhood, and each gap fits one that no other does.
@@ -171,4 +172,4 @@ These are checked at run time:
 - A rule's default symmetry and priority, the order of the unhandled list, and the wording of errors.
 - That another project can run the examples above, release a program, prove a claim about a tiling and look up each method. Scripts in test/ try those.
 
-The tests also compare the package with a separate plain version on random rules, grids, edits and checks. test/large.stet reads and edits grids of four million cells, and test/large_check.stet checks twelve terrains and 64.
+The tests also compare the package with a separate plain version on random rules, grids, edits, replacements and checks. test/large.stet reads and edits grids of four million cells, and tests that replacing a few of them takes under a tenth as long as processing them all. test/large_check.stet checks twelve terrains and 64.

@@ -196,6 +196,47 @@ pub fn set_edits_one_cell(edit tiling: Tiling<Int, Int>, e: Edit<Int>, x: Int, y
   tiling.grid.at(x, y) == class and tells_of(changes, x, y, before, copy tiling.pick(x, y))
 }
 
+// After a `replace`, a cell is listed just if its pick changed, and it has what processing the
+// whole grid again would give it.
+pub fn replacing_matches_starting_over(
+  rules: RuleSet<Int, Int>,
+  grid: Grid<Int>,
+  edges: Edges<Int>,
+  old_class: Int,
+  new_class: Int,
+  x: Int,
+  y: Int,
+) -> Bool {
+  require grid.has(x, y)
+  claim result
+
+  var tiling = Tiling.new(rules, grid, edges)
+  before = copy tiling.pick(x, y)
+  changes = tiling.replace(old_class, new_class)
+  after = copy Tiling.new(rules, tiling.grid, tiling.edges).pick(x, y)
+  tiling.pick(x, y) == after and tells_of(changes, x, y, before, after)
+}
+
+// Once a class is replaced, a cell sees the new one just where it saw the old or the new, whether
+// that's inside the grid or past an edge. So no water is left to draw a shore against.
+pub fn replacing_changes_only_that_class(
+  edit tiling: Tiling<Int, Int>,
+  old_class: Int,
+  new_class: Int,
+  x: Int,
+  y: Int,
+) -> Bool {
+  require tiling.grid.has(x, y)
+  claim result
+
+  before = tiling.grid.neighborhood(x, y, tiling.edges)
+  _ = tiling.replace(old_class, new_class)
+  after = tiling.grid.neighborhood(x, y, tiling.edges)
+  every place in 0..9 {
+    after[place] == if before[place] == old_class { new_class } else { before[place] }
+  }
+}
+
 fn tells_of(changes: [Change<Int>], x: Int, y: Int, before: Pick<Int>?, after: Pick<Int>?) -> Bool {
   match changes.first_where(change => change.x == x and change.y == y) {
     some(change) => change.before == before and change.after == after and before != after
@@ -361,6 +402,7 @@ fn make_every_call<T: Owned + Key + Copy>(picture: Str, a: T, b: T) {
 
   var tiling = Tiling.new(rules, Grid<T>.of_rows([[a, b]]), edges)
   _ = tiling.set(0, 0, b)
+  _ = tiling.replace(b, a)
   _ = tiling.pick(0, 0)
   _ = tiling.picks()
 }

@@ -142,6 +142,9 @@ pub fn Grid.set(edit self, x: Int, y: Int, take class: Class) {
 }
 
 internal fn Grid.indexes_of(self, class: Class) -> List<Size> {
+  claim every index in result { index < @cells.size and @cells[index] == class }
+  claim every index, cell in @cells { cell != class or result.has(index) }
+
   var found = List<Size>()
   for index, cell in @cells {
     if cell == class { found.push(index) }

@@ -1,6 +1,6 @@
 // A grid together with what the rules pick for each of its cells, which edits keep up to date.
 
-import ./grid { Edges, Grid, GridError }
+import ./grid { Edge, Edges, Grid, GridError }
 import ./orientation { square_of, steps_to }
 import ./rules { Pick, RuleSet, Winner }
 
@@ -103,6 +103,12 @@ pub fn Tiling.update(edit self, edits: [Edit<Class>]) -> List<Change<Outcome>> f
 // Gives the new class to every cell and filled edge that has the old one, and returns the cells
 // whose picks are different after that, in reading order.
 pub fn Tiling.replace(edit self, old_class: Class, new_class: Class) -> List<Change<Outcome>> {
+  claim identical(@rules, old @rules)
+  claim is_replaced(@grid, old @grid, old_class, new_class)
+  claim are_refilled(@edges, old @edges, old_class, new_class)
+  claim are_changes(result, @rules, @grid, old @winners, @winners)
+  claim if old_class == new_class { identical(self, old self) and result.is_empty() }
+
   if old_class == new_class { return [] }
 
   edits = @grid.indexes_of(old_class).map(index => {
@@ -110,7 +116,10 @@ pub fn Tiling.replace(edit self, old_class: Class, new_class: Class) -> List<Cha
     Edit { x, y, class: new_class }
   })
 
+  spec unedited = @grid
+  spec old_edges = @edges
   apply_edits(edit @grid, edits)
+  prove is_replaced(@grid, unedited, old_class, new_class)
 
   // With this many edits, it's cheaper to pick again for every cell than to sort their neighbors.
   stale = if edits.size > @grid.cells.size / 4 {
@@ -120,6 +129,16 @@ pub fn Tiling.replace(edit self, old_class: Class, new_class: Class) -> List<Cha
   }
 
   @edges = @edges.map(class => if class == old_class { new_class } else { class })
+  prove every index in 0..@grid.cells.size {
+    stale.has(index)
+      or @grid.neighborhood_at(index, @edges) == unedited.neighborhood_at(index, old_edges)
+  } by {
+    spec x = index % @grid.width
+    spec y = index / @grid.width
+    far_cells_see_no_edit(@grid, unedited, old_edges, edits, x, y)
+    inner_cells_see_no_refill(@grid, @edges, old_edges, old_class, new_class, x, y)
+  }
+
   refresh(edit @winners, stale, @rules, @grid, @edges)
 }
 
@@ -139,17 +158,20 @@ fn stale_cells<Class: Owned + Key + Copy>(
   take others: List<Size>,
 ) -> List<Size> {
   proved require every e in edits { grid.has(e.x, e.y) }
+  proved require every index in others { index < grid.cells.size }
   claim every index in result { index < grid.cells.size }
   claim every j in 0..result.size {
     every i in 0..j { result[i] < result[j] }
   }
 
   claim every e in edits { has_cells_near(result, grid, edges, e) }
+  claim every index in old others { result.has(index) }
 
   var stale = others
   for done, e in edits {
     invariant every index in stale { index < grid.cells.size }
     invariant every earlier in edits[..done] { has_cells_near(stale, grid, edges, earlier) }
+    invariant every index in old others { stale.has(index) }
 
     stale.extend(cells_near(grid, edges, e))
   }
@@ -184,18 +206,39 @@ fn cells_beside_fill<Class: Owned + Key + Copy>(
   edges: Edges<Class>,
   class: Class,
 ) -> List<Size> {
+  claim every index in result { index < grid.cells.size }
+  claim every index in 0..grid.cells.size {
+    if is_beside_fill(grid, edges, class, index % grid.width, index / grid.width) {
+      result.has(index)
+    }
+  }
+
   // A grid with no cells may still have one very long side.
   if grid.cells.is_empty() { return [] }
 
   var beside = List<Size>()
   if edges.left_right == :fill(class) {
     for y in 0..grid.height {
+      invariant every index in 0..grid.cells.size {
+        if index / grid.width < y and is_outermost(index % grid.width, grid.width) {
+          beside.has(index)
+        }
+      }
+
       beside.extend([grid.index_of(0, y), grid.index_of(grid.width - 1, y)])
     }
   }
 
   if edges.top_bottom == :fill(class) {
+    spec sides = beside
     for x in 0..grid.width {
+      invariant every index in sides { beside.has(index) }
+      invariant every index in 0..grid.cells.size {
+        if index % grid.width < x and is_outermost(index / grid.width, grid.height) {
+          beside.has(index)
+        }
+      }
+
       beside.extend([grid.index_of(x, 0), grid.index_of(x, grid.height - 1)])
     }
   }
@@ -269,6 +312,8 @@ spec fn class_after<Class: Owned + Key + Copy>(
   before: Class,
 ) -> Class {
   claim result == before or any e in edits { e.x == x and e.y == y }
+  claim (every e in edits { e.x != x or e.y != y })
+    or any e in edits { e.x == x and e.y == y and e.class == result }
 
   last = edits.last() else return before
   if last.x == x and last.y == y {
@@ -277,6 +322,53 @@ spec fn class_after<Class: Owned + Key + Copy>(
     class_after(edits[..edits.size - 1], x, y, before)
   }
 }
+
+// Whether the cells that had the old class have the new one, and the others are as they were.
+spec fn is_replaced<Class: Owned + Key + Copy>(
+  grid: Grid<Class>,
+  before: Grid<Class>,
+  old_class: Class,
+  new_class: Class,
+) -> Bool {
+  grid.width == before.width
+    and grid.height == before.height
+    and every index, class in before.cells {
+      grid.cells[index] == if class == old_class { new_class } else { class }
+    }
+}
+
+// Whether that's so of the edges too.
+spec fn are_refilled<Class: Owned + Key + Copy>(
+  edges: Edges<Class>,
+  before: Edges<Class>,
+  old_class: Class,
+  new_class: Class,
+) -> Bool {
+  is_refilled(edges.left_right, before.left_right, old_class, new_class)
+    and is_refilled(edges.top_bottom, before.top_bottom, old_class, new_class)
+}
+
+spec fn is_refilled<Class: Owned + Key + Copy>(
+  edge: Edge<Class>,
+  before: Edge<Class>,
+  old_class: Class,
+  new_class: Class,
+) -> Bool {
+  if before == :fill(old_class) { edge == :fill(new_class) } else { edge == before }
+}
+
+spec fn is_beside_fill<Class: Owned + Key + Copy>(
+  grid: Grid<Class>,
+  edges: Edges<Class>,
+  class: Class,
+  x: Int,
+  y: Int,
+) -> Bool {
+  edges.left_right == :fill(class) and is_outermost(x, grid.width)
+    or edges.top_bottom == :fill(class) and is_outermost(y, grid.height)
+}
+
+spec fn is_outermost(at: Int, size: Int) -> Bool { at == 0 or at == size - 1 }
 
 spec fn is_near<Class: Owned + Key + Copy>(
   grid: Grid<Class>,
@@ -337,5 +429,20 @@ proof fn far_cells_see_no_edit<Class: Owned + Key + Copy>(
   require is_edited(grid, before, edits) and grid.has(x, y)
   claim if every e in edits { not is_near(grid, edges, e, x, y) } {
     grid.neighborhood(x, y, edges) == before.neighborhood(x, y, edges)
+  }
+}
+
+proof fn inner_cells_see_no_refill<Class: Owned + Key + Copy>(
+  grid: Grid<Class>,
+  edges: Edges<Class>,
+  before: Edges<Class>,
+  old_class: Class,
+  new_class: Class,
+  x: Int,
+  y: Int,
+) {
+  require are_refilled(edges, before, old_class, new_class) and grid.has(x, y)
+  claim if not is_beside_fill(grid, before, old_class, x, y) {
+    grid.neighborhood(x, y, edges) == grid.neighborhood(x, y, before)
   }
 }

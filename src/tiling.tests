@@ -1,5 +1,5 @@
 import random
-import ./grid { Edge, parse_grid }
+import ./grid { parse_grid }
 import ./model
 import ./orientation { Orientation, Symmetry }
 import ./rules { Rule }

@@ -11,10 +11,17 @@ fn build_wall(edit tiling: Tiling<Bool, Int>, x: Int, y: Int) {
   _ = tiling.set(x, y, true)
 }
 
+fn clear_walls(edit tiling: Tiling<Bool, Int>) {
+  claim not tiling.grid.cells.has(true)
+
+  _ = tiling.replace(true, false)
+}
+
 fn main() {
   rules = RuleSet<Bool, Int>.new([])
   var tiling = Tiling.new(rules, Grid.filled(3, 3, false), Edges<Bool>.all(:wrap))
   build_wall(edit tiling, 1, 1)
+  clear_walls(edit tiling)
 }
 END
 
