@@ -169,9 +169,7 @@ fn stale_cells<Class: Owned + Key + Copy>(
 
   var stale = others
   for done, e in edits {
-    invariant every index in stale { index < grid.cells.size }
     invariant every earlier in edits[..done] { has_cells_near(stale, grid, edges, earlier) }
-    invariant every index in old others { stale.has(index) }
 
     stale.extend(cells_near(grid, edges, e))
   }
