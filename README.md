@@ -139,35 +139,45 @@ These are checked at run time:
 `stet add` also says that the package has "32 unproved guards that could panic", and two loops that may not terminate. Its quick check doesn't use the package's claims, which prove that none of those guards can fail, and that both loops end. Nor does a `must not panic` line in your program, so it refuses most calls of a rule set or a tiling. `must only panic explicitly` allows them.
 
 ## What's proved
+Nothing panics, apart from what's listed under "What can panic". That and the rules below are proved, within the limits under "Where the proofs stop".
+
+**Picks**
 - A neighborhood gets the outcome of the highest-priority rule that fits it, or of the earliest in a tie. It gets none only if no rule fits in any allowed orientation.
 - Its orientation is an allowed one in which that rule fits. If there are several, it's the first in the order that's given under "Symmetry". So `:mirror_both` puts a tile upside down only if its rule fits in no upright way.
 - A pattern fits just when each place has one of the classes that it requires, or none of those that it forbids, or is ignored.
 - A pattern is mirrored left to right and then turned clockwise, `orientation.move` does the same to a point, and each symmetry allows just the moves that its name says.
-- A rule has a variant for each pattern that its symmetry gives, and no two of them are the same pattern. They're listed in the symmetry's order, each in the first orientation that gives its pattern.
+- A rule has a variant for each pattern that its symmetry gives, and no two of them are the same pattern. They're listed in the symmetry's order, each in the first orientation that gives its pattern. Requiring one class and forbidding another count as different, even if there are only two.
+
+**Reading patterns and grids**
 - `Pattern.parse` puts each symbol's want in that symbol's place. It fails just when the picture isn't three by three, or has a symbol that the legend doesn't.
-- `Grid.new`, `Grid.of_rows`, `Grid.filled` and `parse_grid` put each cell in its place. They fail just when the sides don't match the cells, the rows are uneven, a size is out of range, or a compound character is found in a picture. The first row in which one is found is reported, ahead of any uneven row, and is never a row of ASCII. Finding them in a row is only tested.
+- `Grid.new`, `Grid.of_rows`, `Grid.filled` and `parse_grid` put each cell in its place. They fail just when the sides don't match the cells, the rows are uneven, a size is out of range, or a compound character is found in a picture.
+- `parse_grid` reports the first row in which it finds a compound character, ahead of any uneven row. It never finds one in a row of ASCII. Finding them in other rows is only tested.
+
+**Tilings and edits**
 - Each cell of a tiling has what the rules give its neighborhood in the input grid, under the edge policy. So scanning order doesn't matter.
 - A tiling's `set` gives that cell its class, and `update` gives each cell the class of its last edit. Other cells keep theirs.
 - `replace` gives the new class to just the cells and filled edges that had the old one. Every other cell and edge is as it was. Replacing a class with itself changes nothing, and lists nothing.
 - After any edits, including `replace`, every cell has what processing the whole grid again would give it.
 - `set`, `update` and `replace` list just the cells whose outcome or orientation changed, once each, in reading order. `set` and `update` fail just when an edit is outside the grid, and then name the first such edit and change nothing.
+
+**Checks**
 - `unhandled` lists just the neighborhoods of its two classes that no rule fits, once each. If it lists none, every cell of a grid of those classes gets an outcome, provided that no edge is filled with a third class.
 - A check's `unhandled_count` and `wins` are exact. It fails just when it has no classes, or more than 64 different ones.
-- A neighborhood of the checked classes fits a gap just when no rule fits it. No place of a gap could take another of them without fitting a handled neighborhood, and each gap fits one that no other does.
+- A neighborhood of the checked classes fits a gap just when no rule fits it. No gap could take another of those classes at any place without overlapping a rule. No gap is spare: each fits a neighborhood that no other gap does.
 - A check lists just the idle rules, with just the rules that hide each, and just the ties, with the first example of each. They're all in order, once each.
 - Adding the gaps as rules leaves no cell without an outcome, if the grid's cells and filled edges have only the checked classes. Deleting all the idle rules changes no pick among those classes, and nor does reordering the rules if there are no ties.
-- Nothing panics, apart from what's listed under "What can panic".
 
 ## Where the proofs stop
-- They're checked with Int as the class and the outcome, and with Char for `parse_grid`. Each call's own claims are also checked with Bool and Text, but the laws about several calls, in proved.stet, aren't. The code is the same for your types, but the proofs rely on each value being equal to itself, which NaN isn't.
-- Your release repeats none of them, unless a claim of yours rests on one. Then it's proved again for your types, which can take a minute.
+- They're for Int as the class and the outcome, and Char for `parse_grid`. What each call does by itself is also proved for Bool and Text. The code is the same for your types.
+- Outcomes are compared by `==`, and the proofs rely on each being equal to itself, which NaN isn't. Going from 0.0 to -0.0 isn't listed as a change, and those two don't tie.
+- Your release repeats none of them, unless a claim of yours rests on one. Then it's proved again for your types, which can take a minute. **That fails for float outcomes,** so a claim of yours about such a tiling can stop your release, even if it's only about the cells.
 - They take the claims of Stet's standard library as given, including how it splits a picture into lines, words and characters.
-- They're about calls that return, and say nothing about time or memory.
+- They're about calls that return, and say nothing about time or memory. A grid or a check that runs out of memory stops your program.
 - `grid.map` is proved to keep each cell in its place only for the functions that this project passes to it.
 
 ## What's only tested
 - Other types of class and outcome, such as float outcomes.
-- That `parse_grid` finds every compound character, so that each character that you see in an accepted picture is one cell. It's compared with Stet's `unicode.graphemes` on random pictures, and on every code point beside each kind of neighbor.
+- That `parse_grid` finds just the compound characters, and names the right column. It's compared with Stet's `unicode.graphemes` on random pictures, and on every code point beside each kind of neighbor. So each character that you see in an accepted picture is one cell. An invisible one, such as a zero-width space or a lone CR, is a cell too, and shifts those after it.
 - That the gaps that fit the most come first, and how their places are written: as `:anything`, or with their classes in your list's order.
 - A rule's default symmetry and priority, the order of the unhandled list, and the wording of errors.
 - That another project can run the examples above, release a program, prove a claim about a tiling and look up each method. Scripts in test/ try those.
