@@ -17,6 +17,7 @@ pub type GridError =
   | outside(Int, Int)
   | too_many_cells
   | compound_character(Int, Int)
+  | invisible_character(Int, Int, Char)
 
 GridError is Shown {
   fn text(self) -> Text {
@@ -27,6 +28,8 @@ GridError is Shown {
       :too_many_cells => "the width times the height is more than a list can hold"
       :compound_character(x, y) =>
         "the character at column {x} of row {y} has more than one code point"
+      :invisible_character(x, y, c) =>
+        "the character at column {x} of row {y} is invisible (U+{Int(c).hex(4).upper_ascii()})"
     }
   }
 }

@@ -46,9 +46,40 @@ test "a flag is refused, at a column that counts characters and not bytes" {
   expect parse_grid("\u{1f332}\u{1f30a}\u{1f1eb}\u{1f1f7}") fails :compound_character(2, 0)
 }
 
-test "a code point that joins nothing is a cell, even if it's an accent or is invisible" {
-  expect parse_grid("\u{301}a\n\u{1f1eb}\u{200b}").cells
-    == ['\u{301}', 'a', '\u{1f1eb}', '\u{200b}']
+test "a code point that joins nothing is a cell, even if it's an accent or half a flag" {
+  expect parse_grid("\u{301}a\n\u{1f1eb}b").cells == ['\u{301}', 'a', '\u{1f1eb}', 'b']
+}
+
+test "a direction mark, a lone CR or a line separator is refused" {
+  expect parse_grid("\u{200e}ab\n\u{200e}cd") fails :invisible_character(0, 0, '\u{200e}')
+  expect parse_grid("ab\rcd\r") fails :invisible_character(2, 0, '\r')
+  expect parse_grid("ab\r\r\ncd\r\r\n") fails :invisible_character(2, 0, '\r')
+  expect parse_grid("ab\ncd\r") fails :invisible_character(2, 1, '\r')
+  expect parse_grid("ab\u{2028}cd") fails :invisible_character(2, 0, '\u{2028}')
+}
+
+test "an invisible character is reported ahead of an earlier row that's uneven" {
+  expect parse_grid("ab\nc\nde\u{200b}") fails :invisible_character(2, 2, '\u{200b}')
+  expect "{GridError.invisible_character(2, 0, '\r')}"
+    == "the character at column 2 of row 0 is invisible (U+000D)"
+}
+
+test "of an invisible character and a compound one, the first is reported" {
+  expect parse_grid("a\te\u{301}") fails :invisible_character(1, 0, '\t')
+  expect parse_grid("e\u{301}\ta") fails :compound_character(0, 0)
+  expect parse_grid("\u{2b1c}\u{fe0f}") fails :compound_character(0, 0)
+}
+
+test "a byte order mark is dropped at the very start, and refused anywhere else" {
+  grid = parse_grid("\u{feff}ab\r\ncd\r\n")
+  expect (grid.width, grid.height) == (2, 2) and grid.cells == "abcd".char_list()
+  expect parse_grid("\u{feff}\u{feff}a") fails :invisible_character(0, 0, '\u{feff}')
+  expect parse_grid("a\n\u{feff}b") fails :invisible_character(0, 1, '\u{feff}')
+}
+
+test "spaces are cells, including no-break and wide ones" {
+  grid = parse_grid("a b\nc\u{a0}\u{3000}")
+  expect (grid.width, grid.height) == (3, 2)
 }
 
 test "CR LF is a line break, and not a compound character" {
