@@ -57,6 +57,12 @@ pub fn pick(rules: [Rule<Char, Int>], around: [Char]) -> Pick<Int>? {
   best
 }
 
+// Whether it's a control, a line or paragraph separator, or default ignorable.
+pub fn is_unseen(c: Char) -> Bool {
+  unicode.category(c) is :control | :line_separator | :paragraph_separator
+    or unicode.is_default_ignorable(c)
+}
+
 // Returns the characters that a person sees in each row of a picture, or why it's refused.
 pub fn picture_rows(picture: Str) -> List<List<Text>> fails GridError {
   var rows = List<List<Text>>(), row = List<Text>()
@@ -65,6 +71,8 @@ pub fn picture_rows(picture: Str) -> List<List<Text>> fails GridError {
       rows.push(replace(edit row, []))
     } else if seen.char_count() > 1 {
       fail :compound_character(row.size, rows.size)
+    } else if seen.char_list() is [c] and is_unseen(c) {
+      fail :invisible_character(row.size, rows.size, c)
     } else {
       row.push(seen)
     }

@@ -80,9 +80,12 @@ pub fn random_grid(edit rng: random.Rng) -> Grid<Char> {
   Grid.new(width, height, List.filled_by(width * height, _ => random_class(edit rng)))
 }
 
-// None of these joins another of them: letters, controls, a byte order mark, a Devanagari
-// consonant, Hangul syllables, emoji, and two from past the first two planes.
-const plain_chars = "a é\r\t\u{feff}\u{915}\u{ac00}\u{ac01}\u{2b1c}\u{1f44d}\u{20000}\u{f0000}"
+// None of these joins another of them: letters, spaces, a Devanagari consonant, Hangul syllables,
+// emoji, and two from past the first two planes.
+const plain_chars = "a é\u{a0}\u{3000}\u{915}\u{ac00}\u{ac01}\u{2b1c}\u{1f44d}\u{20000}\u{f0000}"
+
+// Controls, a soft hyphen, a zero-width space, a separator, a Hangul filler and a byte order mark.
+const invisible_chars = "\r\t\u{7f}\u{85}\u{ad}\u{200b}\u{2029}\u{3164}\u{feff}"
 
 // One for each way of joining: an accent, a prefix, a spacing mark, a virama, the three kinds of
 // jamo, a joiner, a variation selector, half a flag, a skin tone and a tag.
@@ -95,7 +98,12 @@ pub fn random_picture(edit rng: random.Rng) -> Text {
   width = rng.below(5)
   for _ in 0..rng.below(5) {
     for _ in 0..if rng.below(8) == 0 { rng.below(5) } else { width } {
-      chars = (if rng.below(6) == 0 { joining_chars } else { plain_chars }).char_list()
+      chars = match rng.below(12) {
+        0 => invisible_chars.char_list()
+        1 | 2 => joining_chars.char_list()
+        else => plain_chars.char_list()
+      }
+
       picture.push_char(chars[rng.below(chars.size)])
     }
 
