@@ -34,7 +34,7 @@ None.
 - A grid may have no cells. One that's a single cell wide or high, and wraps that way, is its own neighbor.
 - `Grid.new` refuses a side that's negative or over 2^56 with `:wrong_cell_count`, even if the other side is 0.
 - In a grid's picture a space is a cell, and rows of different lengths are refused.
-- A code point that has nothing to join, such as an accent at the start of a row or half a flag, is a character of its own, and so is a cell. So is an invisible one that joins nothing, such as a zero-width space.
+- A code point that has nothing to join, such as an accent at the start of a row or half a flag, is a character of its own, and so is a cell.
 - A check counts a repeated class once, in its first position, and that's so for its limit of 64 too. The same rules and classes always give the same report.
 - A check of a single class ignores every place of its gap, since each takes all the classes.
 - Ties compare outcomes by `==`, as edits do. So 0.0 and -0.0 don't tie, and two rules that both give NaN do.

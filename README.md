@@ -62,9 +62,11 @@ Classes and outcomes are your own types, such as variants, numbers or texts. A c
 
 **Edges.** Past an edge, a pattern sees a class of your choice (`:fill(class)`), the nearest cell (`:extend`) or the opposite side (`:wrap`). The axes can differ, so a chart that's knitted in the round has `Edges<Stitch> { left_right: :wrap, top_bottom: :extend }`.
 
-**Pictures.** In `parse_grid`, a cell is one Unicode code point. A compound character is one that a person sees as one (a grapheme) but that's made of several, such as a flag, a letter with a combining accent, or an emoji with a variation selector or a skin tone. A picture that has one fails with `:compound_character(x, y)`, which gives the column and row of the first in reading order, counted from 0. That's reported ahead of any `:uneven_row`.
+**Pictures.** In `parse_grid`, a cell is one Unicode code point. A compound character is one that a person sees as one (a grapheme) but that's made of several, such as a flag, a letter with a combining accent, or an emoji with a variation selector or a skin tone. A picture that has one fails with `:compound_character(x, y)`, which gives the column and row of the first in reading order, counted from 0.
 
-To use such characters, make each cell a Text, as in `Grid<Text>.of_rows([["🇫🇷", "🌊"], ["🌊", "👍🏽"]])`. To get those rows from a picture, `import unicode` and write `picture.lines().map(line => unicode.graphemes(line).map(c => "{c}"))`.
+A row can't have an invisible character either: a control character (a tab or a lone CR too), U+2028, U+2029, or a code point that Unicode calls default ignorable, such as a direction mark or a zero-width space. That fails with `:invisible_character(x, y, code_point)`, unless it's part of a compound character. Of the two kinds, the first in reading order is reported, ahead of any `:uneven_row`. Rows end with LF or CR LF, and a byte order mark at the very start is dropped. Spaces are cells, including no-break and wide ones.
+
+To use compound characters, make each cell a Text, as in `Grid<Text>.of_rows([["🇫🇷", "🌊"], ["🌊", "👍🏽"]])`. To get those rows from a picture, `import unicode` and write `picture.lines().map(line => unicode.graphemes(line).map(c => "{c}"))`.
 
 **Cost.** With 400 variants, four million cells take about 0.3 s, and an edit about 3 µs. Both grow with the number of variants. `replace` searches the grid once, so on four million cells it takes about 2 ms if a hundred have the class, and up to a second if many do. A rule set's lookup tables take nine bits for each pair of a variant and a named class, so 16,000 rules that turn and each name a class of their own take over a gigabyte. `parse_grid` reads four million cells in 5 to 20 ms. A row with a code point that could join another but doesn't, such as half a flag, takes about four times as long as others. Its Unicode tables add about 160 KB to a program, and `stet release` then writes a licenses.txt to ship with it.
 
@@ -150,8 +152,8 @@ Nothing panics, apart from what's listed under "What can panic". That and the ru
 
 **Reading patterns and grids**
 - `Pattern.parse` puts each symbol's want in that symbol's place. It fails just when the picture isn't three by three, or has a symbol that the legend doesn't.
-- `Grid.new`, `Grid.of_rows`, `Grid.filled` and `parse_grid` put each cell in its place. They fail just when the sides don't match the cells, the rows are uneven, a size is out of range, or a compound character is found in a picture.
-- `parse_grid` reports the first row in which it finds a compound character, ahead of any uneven row. It never finds one in a row of ASCII. Finding them in other rows is only tested.
+- `Grid.new`, `Grid.of_rows`, `Grid.filled` and `parse_grid` put each cell in its place. They fail just when the sides don't match the cells, the rows are uneven, a size is out of range, or a compound or invisible character is found in a picture.
+- `parse_grid` reports the first row in which it finds such a character, ahead of any uneven row. An invisible one that it reports is the first in its row, with the right column and code point, and it never finds a compound one in a row of ASCII. That it finds them all is only tested.
 
 **Tilings and edits**
 - Each cell of a tiling has what the rules give its neighborhood in the input grid, under the edge policy. So scanning order doesn't matter.
@@ -177,7 +179,7 @@ Nothing panics, apart from what's listed under "What can panic". That and the ru
 
 ## What's only tested
 - Other types of class and outcome, such as float outcomes.
-- That `parse_grid` finds just the compound characters, and names the right column. It's compared with Stet's `unicode.graphemes` on random pictures, and on every code point beside each kind of neighbor. So each character that you see in an accepted picture is one cell. An invisible one, such as a zero-width space or a lone CR, is a cell too, and shifts those after it.
+- That `parse_grid` finds just the compound and invisible characters, reports the first, and names a compound one's column. It's compared with Stet's `unicode.graphemes` and Unicode's categories on random pictures, and on every code point beside each kind of neighbor. So each character that you see in an accepted picture is one cell, in its place.
 - That the gaps that fit the most come first, and how their places are written: as `:anything`, or with their classes in your list's order.
 - A rule's default symmetry and priority, the order of the unhandled list, and the wording of errors.
 - That another project can run the examples above, release a program, prove a claim about a tiling and look up each method. Scripts in test/ try those.

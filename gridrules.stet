@@ -37,7 +37,8 @@ pub type Edge<Class: Owned + Key + Copy> = grid.Edge<Class>
 pub type Edges<Class: Owned + Key + Copy> = grid.Edges<Class>
 
 // Reads a picture that has a line for each row, and a character for each cell. Spaces are cells.
-// A cell is one code point, so a character that's made of several, such as a flag, is refused.
+// A cell is one code point, so a character that's made of several, such as a flag, is refused. So
+// is an invisible one, such as a tab or a zero-width space.
 pub fn parse_grid(picture: Str) -> Grid<Char> fails GridError {
   claim same as grid.parse_grid
 

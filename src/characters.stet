@@ -1,18 +1,31 @@
-// Finds compound characters, which a person sees as one but which have several code points.
+// Finds the characters that can't be cells. A compound one is seen as one but has several code
+// points, and an invisible one isn't seen at all.
 
 import unicode
 
-// Returns the column of the line's first compound character. `code_points` are the line's own.
-internal fn compound_column(line: Str, code_points: [Char]) -> Int? {
-  // Splitting a line into graphemes takes several times as long as all the rest of reading it, so
-  // it's skipped for ASCII, and for any other line in which nothing can join.
-  if line.is_ascii() or code_points.count(can_join) == 0 { return none }
+const printable = ascii_set_where(c => c is ' '..='~')
+
+// Whether it's clear that the line has neither kind. `code_points` are the line's own. This spares
+// most lines the searches below, which take several times as long as all the rest of reading them.
+internal fn is_plain(line: Str, code_points: [Char]) -> Bool {
+  line.bytes.skip(0, printable) == line.size or code_points.count(is_suspect) == 0
+}
+
+// Returns the column of the line's first compound character.
+internal fn compound_column(line: Str) -> Int? {
+  if line.is_ascii() { return none }
 
   for x, seen in unicode.graphemes(line) {
     if seen.char_count() > 1 { return x }
   }
 
   none
+}
+
+// Whether it's a control character, a line or paragraph separator, or default ignorable.
+internal fn is_invisible(c: Char) -> Bool {
+  c is '\0'..='\u{1f}' | '\u{7f}'..='\u{9f}' | '\u{2028}' | '\u{2029}'
+    or unicode.is_default_ignorable(c)
 }
 
 // Apart from CR LF, Unicode joins two code points only if one is a mark, a joiner, a prefix, a
@@ -22,8 +35,13 @@ fn joins_itself(code: u32) -> Bool {
   unicode.grapheme_count("{c}{c}") == 1
 }
 
-// This has the first two planes, since working out all seventeen would slow every user's build.
+// These have the first two planes, since working out all seventeen would slow every user's build.
 const joiners = List.filled_by(0x2_0000, code => joins_itself(u32(code)))
 
-// Of the later planes, only the one with tags and variation selectors has any that join.
-fn can_join(c: Char) -> Bool { joiners.get(Int(c)) else (Int(c) >> 16 == 14) }
+const suspects = List.filled_by(joiners.size, code => {
+  joiners[code] or Char.of(u32(code)) is some(c) and is_invisible(c)
+})
+
+// Whether it may join another code point or be invisible. Of the later planes, only the one with
+// tags and variation selectors has any such.
+fn is_suspect(c: Char) -> Bool { suspects.get(Int(c)) else (Int(c) >> 16 == 14) }

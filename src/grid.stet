@@ -1,6 +1,6 @@
 // A rectangle of cells, and the policies for what lies past its edges.
 
-import ./characters { compound_column }
+import ./characters { compound_column, is_invisible, is_plain }
 import ./orientation { Step, square_of, steps_to }
 import ./pattern { Neighborhood }
 
@@ -76,24 +76,45 @@ pub fn Grid.of_rows(rows: [List<Class>]) -> Grid<Class> fails GridError {
 pub fn parse_grid(picture: Str) -> Grid<Char> fails GridError {
   spec drawn = picture.lines()
   spec cells = drawn.map(line => line.char_list())
-  claim if drawn.find_where(line => compound_column(line, line.char_list()) is not none)
-      is some(y) {
-    compound_column(drawn[y], cells[y]) is some(x) and fails :compound_character(x, y)
-  } else if cells.find_where(row => row.size != cells[0].size) is some(y) {
-    fails :uneven_row(y)
-  } else {
-    succeeds and result.has_rows(cells)
+  claim every y, line in drawn {
+    if are_readable(drawn[..y]) and refusal_of(line, cells[y], y) is some(refusal) {
+      fails (refusal)
+    }
+  }
+
+  claim if are_readable(drawn) {
+    if cells.find_where(row => row.size != cells[0].size) is some(y) {
+      fails :uneven_row(y)
+    } else {
+      succeeds and result.has_rows(cells)
+    }
   }
 
   claim if fails :compound_character(_, y) { not drawn[y].is_ascii() }
+  claim if fails :invisible_character(x, y, c) {
+    cells[y].find_where(is_invisible) == x and cells[y][x] == c
+  }
 
   lines = picture.lines()
   rows = lines.map(line => line.char_list())
   for y, line in lines {
-    if compound_column(line, rows[y]) is some(x) { fail :compound_character(x, y) }
+    if refusal_of(line, rows[y], y) is some(refusal) { fail refusal }
   }
 
   Grid.of_rows(rows)
+}
+
+// Returns the error for the first character of row y that can't be a cell.
+fn refusal_of(line: Str, code_points: [Char], y: Int) -> GridError? {
+  if is_plain(line, code_points) { return none }
+
+  // An invisible code point that's part of a compound character is never before its column.
+  compound = compound_column(line)
+  if code_points.find_where(is_invisible) is some(x) and x < (compound else code_points.size) {
+    return :invisible_character(x, y, code_points[x])
+  }
+
+  :compound_character(try compound, y)
 }
 
 // Returns a grid of the same shape, as when tiles or characters are sorted into classes.
@@ -221,6 +242,10 @@ internal fn Grid.neighborhood_at(self, index: Size, edges: Edges<Class>) -> Neig
 
   (x, y) = @position_of(index)
   @neighborhood(x, y, edges)
+}
+
+spec fn are_readable(lines: [Str]) -> Bool {
+  every y, line in lines { refusal_of(line, line.char_list(), y) is none }
 }
 
 // Whether the grid has just these rows, with the first at the top and each read from the left.
