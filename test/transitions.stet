@@ -53,7 +53,49 @@ fn corners_are_checked(terrains: Size, first_wins: Int, tie_count: Int) -> Bool 
     and report.ties.size == tie_count
 }
 
+// Each of these is one terrain's transitions, with the most particular first.
+const styles: List<(Text, List<Text>)> = [
+  ("half edges", ["##? ?x? ???", "?## ?x? ???"]),
+  ("edges and corners", ["### #x? #??", "### ?x? ???", "#x? xx? ???"]),
+  ("bridges", ["?#? ?x? ?#?", "#?? ?x? ??#"]),
+  ("15 tiles", ["?#? #x# ?#?", "?#? #x# ?x?", "?#? xxx ?#?", "?#? #xx ?x?", "?#? xxx ?x?"]),
+  (
+    "19 loose tiles",
+    ["?#? #x# ?#?", "?#? #x# ???", "?#? #x? ???", "?#? ?x? ?#?", "?#? ?x? ???", "#?? ?x? ???"],
+  ),
+]
+
+// What decides between two transitions that both fit.
+type Ranking = terrain | shape | order
+
+fn style_is_checked(name: Str, pictures: [Text], ranking: Ranking, terrains: Size) -> Bool {
+  var rules = List<Rule<Int, Int>>()
+  for terrain in 0..terrains {
+    add_rule(edit rules, terrain, "??? ?#? ???", 0)
+    for index, picture in pictures {
+      priority = match ranking {
+        :terrain => terrain + 1
+        :shape => pictures.size - index
+        :order => 1
+      }
+
+      add_rule(edit rules, terrain, picture, priority)
+    }
+  }
+
+  report_on("{name} by {ranking}", rules, terrains) is not none
+}
+
 fn main() -> u8 {
+  // A check that has become costly should fail on a smaller set, before it runs out of memory.
+  for terrains in [24, 32, 64] {
+    for (name, pictures) in styles {
+      for ranking in Ranking.all {
+        if not style_is_checked(name, pictures, ranking, terrains) { return 1 }
+      }
+    }
+  }
+
   if not edges_are_checked(32, 4_152_817_505, 4_156_626_785, 1_095_356_905_631) { return 1 }
   if not edges_are_checked(64, 270_452_383_425, 270_516_379_329, 281_204_492_329_279) { return 1 }
   if not corners_are_checked(32, 4_156_626_785, 1_488) { return 1 }
