@@ -67,7 +67,71 @@ pub fn Cube.meets(self, other: Cube) -> Bool {
   claim result == any point: Point { @fits(point) and other.fits(point) }
 
   proof when_cubes_meet(self, other)
-  every place in 0..9 { @masks[place] & other.masks[place] != 0 }
+
+  // Most cubes that are apart differ at the center. For the rest, a count is faster than branches.
+  if @masks[4] & other.masks[4] == 0 { return false }
+  var apart = 0
+  for place in 0..9 { apart += Int(@masks[place] & other.masks[place] == 0) }
+  apart == 0
+}
+
+pub fn Cube.is_empty(self) -> Bool {
+  claim result == not any point: Point { @fits(point) }
+
+  not @meets(self)
+}
+
+// Returns the first neighborhood that it fits, in dictionary order.
+pub fn Cube.first(self) -> Point {
+  claim every point: Point {
+    if @fits(point) { @fits(result) and result <= point }
+  }
+
+  square_of(place => first_class(@masks[place]))
+}
+
+// Returns the first class that a mask takes, or 0 if it takes none.
+pub fn first_class(mask: u64) -> ClassIndex {
+  claim if mask != 0 { has_bit(mask, result) }
+  claim every k in 0..64 {
+    if has_bit(mask, k) { has_bit(mask, result) and result <= k }
+  }
+
+  if mask == 0 { 0 } else { u8(mask.trailing_zeros()) }
+}
+
+pub fn Cube.overlap(self, other: Cube) -> Cube {
+  claim every point: Point { result.fits(point) == (@fits(point) and other.fits(point)) }
+
+  Cube { masks: square_of(place => @masks[place] & other.masks[place]) }
+}
+
+// Returns the part of the cube that has one of the mask's classes at this place.
+pub fn Cube.only(self, place: Place, mask: u64) -> Cube {
+  claim every point: Point {
+    result.fits(point) == (@fits(point) and has_bit(mask, point[place]))
+  }
+
+  claim if @masks[place] & ~mask == 0 { result == self } else { result.breadth() < @breadth() }
+
+  var part = self
+  part.masks[place] &= mask
+  prove part.breadth() == @breadth() - (@masks[place] & ~mask).count_ones()
+  part
+}
+
+// Returns a bit for each place at which the cube lacks a class that the other takes.
+pub fn Cube.cut_places(self, other: Cube) -> u64 {
+  claim every place in 0..64 {
+    has_bit(result, place) == (place < 9 and @cuts(other, place))
+  }
+
+  var places: u64 = 0
+  for place in 0..9 {
+    places |= u64(other.masks[place] & ~@masks[place] != 0) << place
+  }
+
+  places
 }
 
 // Returns the cube that fits only this neighborhood.
@@ -151,6 +215,21 @@ fn want_for<Class: Owned + Key + Copy>(cube: Cube, place: Place, classes: [Class
   }
 
   if taken.size == classes.size { :anything } else { :one_of(taken) }
+}
+
+pub spec fn is_covered(point: Point, cubes: [Cube]) -> Bool {
+  any cube in cubes { cube.fits(point) }
+}
+
+pub spec fn Cube.cuts(self, other: Cube, place: Place) -> Bool {
+  other.masks[place] & ~@masks[place] != 0
+}
+
+// How many classes its places take between them. It falls whenever a cube is divided.
+pub spec fn Cube.breadth(self) -> Int {
+  claim 0 <= result <= 9 * max_classes
+
+  @masks.sum(mask => mask.count_ones())
 }
 
 pub spec fn Cube.fits_apart_from(self, ignored: Place, point: Point) -> Bool {

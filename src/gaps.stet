@@ -2,7 +2,7 @@
 
 part lemmas/gaps
 
-import ./cube { ClassCount, Cube, Point, all_but, cube_at, is_made_of, with_class }
+import ./cube { ClassCount, Cube, Point, all_but, cube_at, is_covered, is_made_of, with_class }
 import ./diagram { Diagram, Region, places }
 import ./orientation { Place }
 
@@ -157,10 +157,6 @@ fn covers(edit diagram: Diagram, cubes: [Cube], region: Region) -> Bool {
 }
 
 // The claims above are written in terms of these definitions.
-
-pub spec fn is_covered(point: Point, cubes: [Cube]) -> Bool {
-  any cube in cubes { cube.fits(point) }
-}
 
 pub spec fn times_covered(point: Point, cubes: [Cube]) -> Int {
   opaque

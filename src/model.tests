@@ -2,6 +2,7 @@
 // but calls none of its code.
 
 import unicode
+import ./cube { Cube, Point }
 import ./grid { Edge, Edges, GridError }
 import ./orientation { Orientation, Symmetry }
 import ./pattern { Want }
@@ -203,4 +204,21 @@ pub fn ties(rules: [Rule<Char, Int>], all: [Contest]) -> List<Tie<Char>> {
   }
 
   found
+}
+
+// Lists the neighborhoods that fit the bounds and none of the holes, in dictionary order.
+pub fn points_left(bounds: Cube, holes: [Cube]) -> List<Point> {
+  var all: List<Point> = [[0; 9]]
+  for place, mask in bounds.masks {
+    classes = List.filled_by(64, class => u8(class)).filter(class => (mask >> class) & 1 == 1)
+    all = all.flat_map(start => classes.map(class => {
+      var point = start
+      point[place] = class
+      point
+    }))
+  }
+
+  all.filter(point => holes.all(hole => {
+    any place in 0..9 { (hole.masks[place] >> point[place]) & 1 == 0 }
+  }))
 }

@@ -3,11 +3,11 @@
 part lemmas/report
 
 import ./cube {
-  Cube, Point, are_checkable, max_classes, neighborhood_for, pattern_for, point_for,
+  Cube, Point, are_checkable, is_covered, max_classes, neighborhood_for, pattern_for, point_for,
   points_are_neighborhoods,
 }
 import ./diagram { Diagram }
-import ./gaps { gaps_in, is_blocked, is_covered, is_unhandled, is_widest_gap, times_covered }
+import ./gaps { gaps_in, is_blocked, is_unhandled, is_widest_gap, times_covered }
 import ./orientation { Place }
 import ./pattern { Neighborhood, Pattern, is_among }
 import ./rules { RuleSet }

@@ -1,6 +1,7 @@
 // Helpers that the other tests share. Their classes are Chars, so that pictures can show them.
 
 import random
+import ./cube { Cube }
 import ./grid { Edge, Edges, Grid }
 import ./orientation { Symmetry, square_of }
 import ./pattern { Legend, Neighborhood, Pattern, Want }
@@ -123,4 +124,9 @@ fn random_edge(edit rng: random.Rng) -> Edge<Char> {
 
 pub fn random_edges(edit rng: random.Rng) -> Edges<Char> {
   Edges { left_right: random_edge(edit rng), top_bottom: random_edge(edit rng) }
+}
+
+// Returns a cube of up to three classes, which takes all of them at about half of its places.
+pub fn random_cube(edit rng: random.Rng) -> Cube {
+  Cube { masks: square_of(_ => if rng.below(2) == 0 { u64(7) } else { u64(1 + rng.below(7)) }) }
 }
