@@ -50,11 +50,12 @@ pub fn Cube.fits(self, point: Point) -> Bool {
 
 // Returns how many neighborhoods the cube fits.
 pub fn Cube.count(self) -> Int {
-  claim result >= 0
+  claim result >= 0 and result == @ways(9)
 
   var count = 1
   for place, mask in @masks {
     invariant 0 <= count <= 1 << (6 * place)
+    invariant count == @ways(place)
 
     count *= mask.count_ones()
   }
@@ -141,7 +142,7 @@ pub fn cube_at(point: Point) -> Cube {
   Cube { masks: square_of(place => only_bit(point[place])) }
 }
 
-fn only_bit(class: ClassIndex) -> u64 {
+pub fn only_bit(class: ClassIndex) -> u64 {
   claim every k in 0..64 { has_bit(result, k) == (k == class) }
 
   u64(1) << class
@@ -223,6 +224,13 @@ pub spec fn is_covered(point: Point, cubes: [Cube]) -> Bool {
 
 pub spec fn Cube.cuts(self, other: Cube, place: Place) -> Bool {
   other.masks[place] & ~@masks[place] != 0
+}
+
+// How many ways there are to fill in the places before `end`.
+pub spec fn Cube.ways(self, end: Int) -> Int {
+  require 0 <= end <= 9
+
+  if end == 0 { 1 } else { @ways(end - 1) * @masks[end - 1].count_ones() }
 }
 
 // How many classes its places take between them. It falls whenever a cube is divided.

@@ -1,8 +1,8 @@
 // Lists of neighborhoods, which say what a diagram's nodes stand for. Only proofs use them.
 
 import ./cube {
-  ClassCount, Cube, Point, are_checkable, earlier_of, is_made_of, max_classes, neighborhood_for,
-  points_are_neighborhoods, with_class,
+  ClassCount, ClassIndex, Cube, Point, are_checkable, earlier_of, is_made_of, max_classes,
+  neighborhood_for, points_are_neighborhoods, with_class,
 }
 import ./diagram { Depth, places }
 import ./orientation { Place }
@@ -215,6 +215,58 @@ pub proof fn all_points_are_made_of(class_count: ClassCount) {
 
   all_points_are_the_fillings(class_count, 0)
   all_points_are_few(class_count, 0)
+}
+
+pub proof fn all_points_are_different(class_count: ClassCount, depth: Depth, wanted: Point) {
+  decreases 9 - depth
+  claim all_points(class_count, depth).count(point => point == wanted)
+    == Int(is_filling(wanted, class_count, depth))
+
+  all_points_are_the_fillings(class_count, depth)
+  if depth == 9 { return }
+
+  below = all_points(class_count, depth + 1)
+  all_points_are_different(class_count, depth + 1, with_class(wanted, places[depth], 0))
+  all_points_are_the_fillings(class_count, depth + 1)
+  count_in_joined(
+    places[depth],
+    range_list(0, class_count).map(_ => all_points(class_count, depth + 1)),
+    below,
+    wanted,
+  )
+}
+
+// Only the part for the wanted point's class can give it.
+proof fn count_in_joined(place: Place, parts: [List<Point>], below: [Point], wanted: Point) {
+  require parts.size <= max_classes and every part in parts { part == below }
+  require every point in below { point[place] == 0 }
+  claim joined(place, parts).count(point => point == wanted)
+    == if wanted[place] < parts.size {
+      below.count(point => point == with_class(wanted, place, 0))
+    } else {
+      0
+    }
+
+  if parts.size > 0 {
+    count_in_joined(place, parts[..parts.size - 1], below, wanted)
+    count_in_part(place, u8(parts.size - 1), below, wanted)
+  }
+}
+
+proof fn count_in_part(place: Place, class: ClassIndex, below: [Point], wanted: Point) {
+  require every point in below { point[place] == 0 }
+  claim below.map(point => with_class(point, place, class)).count(point => point == wanted)
+    == if wanted[place] == class {
+      below.count(point => point == with_class(wanted, place, 0))
+    } else {
+      0
+    }
+
+  if below.last() is some(last) {
+    count_in_part(place, class, below[..below.size - 1], wanted)
+    prove (with_class(last, place, class) == wanted)
+      == (wanted[place] == class and last == with_class(wanted, place, 0))
+  }
 }
 
 proof fn all_points_are_few(class_count: ClassCount, depth: Depth) {

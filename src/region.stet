@@ -66,9 +66,11 @@ pub data Halves { place: Place, inside: Cube, outside: Cube }
 pub fn Region.halves(self) -> Halves {
   require @holes.size > 0
   claim every point: Point {
-    @bounds.fits(point) == (result.inside.fits(point) or result.outside.fits(point))
+    Int(@bounds.fits(point)) == Int(result.inside.fits(point)) + Int(result.outside.fits(point))
   }
 
+  claim result.inside.masks[result.place] | result.outside.masks[result.place]
+    == @bounds.masks[result.place]
   claim if @is_tidy() {
     max(result.inside.breadth(), result.outside.breadth()) < @bounds.breadth()
   }
@@ -157,7 +159,7 @@ pub spec fn is_left(point: Point, bounds: Cube, holes: [Cube]) -> Bool {
   bounds.fits(point) and not is_covered(point, holes)
 }
 
-spec fn has_just(found: Region?, bounds: Cube, holes: [Cube]) -> Bool {
+pub spec fn has_just(found: Region?, bounds: Cube, holes: [Cube]) -> Bool {
   every point: Point {
     is_left(point, bounds, holes)
       == (found is some(region) and is_left(point, region.bounds, region.holes))
