@@ -3,8 +3,8 @@
 part lemmas/counting
 
 import ./cube {
-  ClassCount, ClassIndex, Cube, Point, cube_at, first_class, is_covered, is_made_of, max_classes,
-  only_bit, with_class,
+  Breadth, max_breadth, ClassCount, ClassIndex, Cube, Point, cube_at, first_class, is_covered,
+  is_made_of, max_classes, only_bit, with_class,
 }
 import ./orientation { Place, square_of }
 import ./points { all_points, all_points_are_made_of, all_points_are_different }
@@ -18,9 +18,9 @@ const few_holes = 6
 const many_holes = 16
 const many_classes = 6
 
-pub fn count_left(bounds: Cube, holes: [Cube]) -> Int {
-  decreases bounds.breadth()
-  claim terminates
+pub fn count_left(bounds: Cube, holes: [Cube], levels: Breadth = max_breadth) -> Int {
+  decreases levels
+  require bounds.breadth() <= levels
   claim result == size_of(bounds, holes)
 
   proof same_points_same_size(bounds, holes, Region.of(bounds, holes))
@@ -28,12 +28,13 @@ pub fn count_left(bounds: Cube, holes: [Cube]) -> Int {
   if region.holes.size <= few_holes { return count_by_overlaps(region.bounds, region.holes) }
 
   if factors_of(region) is some((one, other)) {
-    // allow(deep-input): each part lacks one of the bounds' classes, of which there are at most 576.
-    return count_left(one.bounds, one.holes) * count_left(other.bounds, other.holes)
+    return count_left(one.bounds, one.holes, levels - 1)
+      * count_left(other.bounds, other.holes, levels - 1)
   }
 
   Parts { repeated, times, rest } = parts_of(region)
-  times * count_left(repeated, region.holes) + count_left(rest, region.holes)
+  times * count_left(repeated, region.holes, levels - 1)
+    + count_left(rest, region.holes, levels - 1)
 }
 
 // Takes from the bounds what each hole covers and no earlier one does.

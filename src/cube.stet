@@ -63,6 +63,18 @@ pub fn Cube.count(self) -> Int {
   count
 }
 
+pub const max_breadth = 9 * max_classes
+
+// How many classes a cube's places take between them. It falls whenever the cube is divided, so it
+// limits how many levels deep a search can go.
+pub type Breadth = Int where 0 <= it <= max_breadth
+
+pub fn Cube.breadth(self) -> Breadth {
+  // This has no loop, since each level of a search tests it.
+  n = square_of(place => @masks[place].count_ones())
+  n[0] + n[1] + n[2] + n[3] + n[4] + n[5] + n[6] + n[7] + n[8]
+}
+
 // Whether some neighborhood fits both.
 pub fn Cube.meets(self, other: Cube) -> Bool {
   claim result == any point: Point { @fits(point) and other.fits(point) }
@@ -133,6 +145,13 @@ pub fn Cube.cut_places(self, other: Cube) -> u64 {
   }
 
   places
+}
+
+// Returns the cube that fits every neighborhood of this many classes.
+pub fn everything(class_count: ClassCount) -> Cube {
+  claim every point: Point { result.fits(point) == is_made_of(point, class_count) }
+
+  Cube { masks: [all_but(0, class_count); 9] }
 }
 
 // Returns the cube that fits only this neighborhood.
@@ -231,13 +250,6 @@ pub spec fn Cube.ways(self, end: Int) -> Int {
   require 0 <= end <= 9
 
   if end == 0 { 1 } else { @ways(end - 1) * @masks[end - 1].count_ones() }
-}
-
-// How many classes its places take between them. It falls whenever a cube is divided.
-pub spec fn Cube.breadth(self) -> Int {
-  claim 0 <= result <= 9 * max_classes
-
-  @masks.sum(mask => mask.count_ones())
 }
 
 pub spec fn Cube.fits_apart_from(self, ignored: Place, point: Point) -> Bool {

@@ -2,74 +2,92 @@
 
 part lemmas/gaps
 
-import ./cube { ClassCount, Cube, Point, all_but, cube_at, is_covered, is_made_of, with_class }
-import ./diagram { Diagram, Region, places }
+import ./cube {
+  Breadth, max_breadth, ClassCount, Cube, Point, all_but, cube_at, everything, is_covered,
+  is_made_of, with_class,
+}
+import ./counting { more_holes_leave_less, size_of }
+import ./cube_index { CubeIndex }
 import ./orientation { Place }
+import ./region { Region, any_left, divides, is_left, only_cut_places_matter }
 
-// A gap, and the neighborhoods that it fits and no earlier one does.
-data Candidate { cube: Cube, fresh: Region }
-
-// `unhandled` has the neighborhoods that fit none of the cubes in `handled`.
-internal fn gaps_in(edit diagram: Diagram, unhandled: Region, handled: [Cube]) -> List<Cube> {
-  spec class_count = old diagram.class_count
-  proved require diagram.holds(unhandled)
-  proved require every point: Point {
-    unhandled.points.has(point) == is_unhandled(point, handled, diagram.class_count)
+// The unhandled neighborhoods are those that fit none of the cubes in `handled`.
+pub fn gaps_in(handled: [Cube], class_count: ClassCount) -> List<Cube> {
+  claim every point: Point {
+    if is_unhandled(point, handled, class_count) { is_covered(point, result) }
   }
 
-  claim diagram.keeps(old diagram)
-  claim every point in unhandled.points { is_covered(point, result) }
   claim every gap in result { is_widest_gap(gap, handled, class_count) }
-  claim every gap in result {
-    any point: Point { gap.fits(point) and times_covered(point, result) == 1 }
-  }
+  claim has_no_spares(result)
 
-  var candidates = List<Candidate>(), left = unhandled
-  while left.first is some(point) {
-    decreases left.count
-    invariant every candidate in candidates {
-      diagram.holds(candidate.fresh) and is_widest_gap(candidate.cube, handled, class_count)
-    }
-
-    invariant every other: Point {
-      left.points.has(other)
-        == (unhandled.points.has(other)
-          and every candidate in candidates { not candidate.cube.fits(other) })
-    }
-
-    invariant every other in unhandled.points {
-      left.points.has(other) or any candidate in candidates { candidate.fresh.points.has(other) }
-    }
-
-    cube = widened(point, handled, diagram.class_count)
-    parts = diagram.split(left, cube)
-    candidates.push(Candidate { cube, fresh: parts.inside })
-    left = parts.outside
-  }
-
-  var gaps = without_spares(edit diagram, candidates)
+  var gaps = without_spares(gaps_within(everything(class_count), handled, handled, class_count))
   spec unsorted = gaps
   gaps.sort_by_int(gap => -gap.count())
   proof order_does_not_matter(gaps, unsorted)
   gaps
 }
 
+// Returns gaps that cover what's left of the bounds, which has to be unhandled. Each becomes a hole
+// for the rest of the search.
+fn gaps_within(
+  bounds: Cube,
+  holes: [Cube],
+  handled: [Cube],
+  class_count: ClassCount,
+  levels: Breadth = max_breadth,
+) -> List<Cube> {
+  decreases levels
+  require bounds.breadth() <= levels
+  claim if leaves_only_unhandled(bounds, holes, handled, class_count) {
+    (every gap in result { is_widest_gap(gap, handled, class_count) }) and every point: Point {
+      not is_left(point, bounds, holes) or is_covered(point, result)
+    }
+  }
+
+  var region = Region.of(bounds, holes) else return []
+  var gaps = List<Cube>()
+  first = region.bounds.first()
+  if not region.holes.any(hole => hole.fits(first)) {
+    gap = widened(first, handled, class_count)
+    gaps.push(gap)
+    if gap.cut_places(region.bounds) == 0 { return gaps }
+    region.holes.push(gap)
+  }
+
+  halves = region.halves()
+  for half in [halves.outside, halves.inside] {
+    found = gaps_within(half, region.holes, handled, class_count, levels - 1)
+    region.holes.extend(found)
+    gaps.append(found)
+  }
+
+  gaps
+}
+
+const widening_order: [Place; 9] = [8, 6, 2, 0, 7, 5, 3, 1, 4]
+
 // Gives each place in turn all the classes that it can take. Widening one place never makes room at
 // another, so one pass is enough. The center is last, which keeps a terrain's gaps few: if it took
 // other terrains first, each combination of them could need a gap of its own.
 fn widened(point: Point, handled: [Cube], class_count: ClassCount) -> Cube {
-  proved require is_unhandled(point, handled, class_count)
-  claim result.fits(point) and is_widest_gap(result, handled, class_count)
+  spec is_open = is_unhandled(point, handled, class_count)
+  claim result.fits(point)
+  claim if is_open { is_widest_gap(result, handled, class_count) }
 
   var gap = cube_at(point)
-  for depth, place in reverse places {
+  for done, place in widening_order {
     // The gap never stops being one, and a place that can't widen now never can.
-    invariant gap.fits(point) and is_gap(gap, handled, class_count)
-    invariant every d in depth..9 { is_widest_at(places[d], gap, handled, class_count) }
+    invariant gap.fits(point)
+    invariant if is_open {
+      is_gap(gap, handled, class_count)
+        and every d in 0..done { is_widest_at(widening_order[d], gap, handled, class_count) }
+    }
 
     spec narrow = gap
-    gap.masks[place] = all_but(blocked_at(place, gap, handled), class_count)
-    proof widening_is_safe(narrow, gap, place, point, handled, class_count)
+    gap.masks[place] |= all_but(blocked_at(place, gap, handled), class_count)
+    proof if is_open {
+      widening_is_safe(narrow, gap, place, point, handled, class_count)
+    }
   }
 
   gap
@@ -91,43 +109,41 @@ fn blocked_at(place: Place, gap: Cube, handled: [Cube]) -> u64 {
   blocked
 }
 
-// Works back from the last candidate, and drops each one whose fresh neighborhoods all fit later
-// ones that were kept.
-fn without_spares(edit diagram: Diagram, candidates: [Candidate]) -> List<Cube> {
-  proved require are_fresh(candidates)
-  proved require every candidate in candidates { diagram.holds(candidate.fresh) }
-  claim diagram.keeps(old diagram)
-  claim every gap in result {
-    any candidate in candidates { candidate.cube == gap }
-  }
+// Works back from the last candidate, and drops each one that the remaining others cover.
+fn without_spares(candidates: [Cube]) -> List<Cube> {
+  claim every gap in result { candidates.has(gap) }
+  claim every point: Point { is_covered(point, result) == is_covered(point, candidates) }
+  claim has_no_spares(result)
 
-  claim every candidate in candidates {
-    every point in candidate.fresh.points { is_covered(point, result) }
-  }
+  index = CubeIndex.new(candidates)
+  var kept = List<Cube>(), remains = List.filled(candidates.size, true)
+  for at, candidate in reverse candidates {
+    invariant remains.size == candidates.size and every i in 0..at { remains[i] }
+    invariant every gap in kept {
+      any i in at..candidates.size { remains[i] and candidates[i] == gap }
+    }
 
-  claim every gap in result {
-    any point: Point { gap.fits(point) and times_covered(point, result) == 1 }
-  }
-
-  var kept = List<Cube>()
-  for index, candidate in reverse candidates {
-    invariant every i in index..candidates.size {
-      every point in candidates[i].fresh.points { is_covered(point, kept) }
+    invariant every i in at..candidates.size { not remains[i] or kept.has(candidates[i]) }
+    invariant every point: Point {
+      if is_covered(point, candidates) { is_covered_by_remains(point, candidates, remains) }
     }
 
     invariant every gap in kept {
       any point: Point {
         gap.fits(point)
           and times_covered(point, kept) == 1
-          and every i in 0..index { not candidates[i].cube.fits(point) }
+          and every i in 0..at { not candidates[i].fits(point) }
       }
     }
 
-    spec before = kept
-    if not covers(edit diagram, kept, candidate.fresh) {
-      kept.push(candidate.cube)
-      proof one_more_cover(before, candidate.cube)
-    }
+    remains[at] = false
+    own = own_point(candidate, index, remains)
+    if own is none { continue }
+
+    proof one_more_cover(kept, candidate)
+    prove own is some(point) and not is_covered(point, kept)
+    remains[at] = true
+    kept.push(candidate)
   }
 
   spec backward = kept
@@ -136,27 +152,59 @@ fn without_spares(edit diagram: Diagram, candidates: [Candidate]) -> List<Cube> 
   kept
 }
 
-// Whether each neighborhood of the region fits one of the cubes. A cube is only taken out of the
-// region when it fits the first that's left, since most never need to be.
-fn covers(edit diagram: Diagram, cubes: [Cube], region: Region) -> Bool {
-  proved require diagram.holds(region)
-  claim diagram.keeps(old diagram)
-  claim result == every point in region.points { is_covered(point, cubes) }
-
-  var left = region
-  while left.first is some(point) {
-    decreases left.count
-    invariant every other in left.points { region.points.has(other) }
-    invariant every other in region.points { left.points.has(other) or is_covered(other, cubes) }
-
-    cover = cubes.first_where(cube => cube.fits(point)) else return false
-    left = diagram.split(left, cover).outside
+// Returns a neighborhood that fits the gap and none of the others that remain. One of those only
+// becomes a hole when it fits the last neighborhood that was tried, since most never need to be.
+fn own_point(gap: Cube, index: CubeIndex, remains: [Bool]) -> Point? {
+  spec others = index.cubes
+  require remains.size == index.cubes.size
+  claim terminates
+  claim if index.is_sound() {
+    if result is some(own) {
+      gap.fits(own) and not is_covered_by_remains(own, others, remains)
+    } else {
+      every point: Point {
+        not gap.fits(point) or is_covered_by_remains(point, others, remains)
+      }
+    }
   }
 
-  true
+  var holes = List<Cube>()
+  while any_left(gap, holes) is some(point) {
+    decreases size_of(gap, holes)
+    invariant every hole in holes {
+      any i, other in others { remains[i] and other == hole }
+    }
+
+    cover = index.find(point, remains) else return point
+    proof more_holes_leave_less(gap, holes, holes + [others[cover]], point)
+    holes.push(index.cubes[cover])
+  }
+
+  none
 }
 
 // The claims above are written in terms of these definitions.
+
+spec fn leaves_only_unhandled(
+  bounds: Cube,
+  holes: [Cube],
+  handled: [Cube],
+  class_count: Int,
+) -> Bool {
+  every point: Point {
+    if is_left(point, bounds, holes) { is_unhandled(point, handled, class_count) }
+  }
+}
+
+spec fn is_covered_by_remains(point: Point, cubes: [Cube], remains: [Bool]) -> Bool {
+  remains.size == cubes.size and any i, cube in cubes { remains[i] and cube.fits(point) }
+}
+
+pub spec fn has_no_spares(gaps: [Cube]) -> Bool {
+  every gap in gaps {
+    any point: Point { gap.fits(point) and times_covered(point, gaps) == 1 }
+  }
+}
 
 pub spec fn times_covered(point: Point, cubes: [Cube]) -> Int {
   opaque
@@ -200,13 +248,5 @@ pub spec fn blocks(cube: Cube, class: Int, place: Place, gap: Cube) -> Bool {
 
   any point: Point {
     cube.fits(point) and point[place] == class and gap.fits_apart_from(place, point)
-  }
-}
-
-spec fn are_fresh(candidates: [Candidate]) -> Bool {
-  every j, candidate in candidates {
-    every point in candidate.fresh.points {
-      candidate.cube.fits(point) and every i in 0..j { not candidates[i].cube.fits(point) }
-    }
   }
 }

@@ -144,7 +144,7 @@ internal fn Matcher.first_fit(self, codes: [Code; 9]) -> u32? {
   none
 }
 
-inline fn common_bits(masks: [u64; 9]) -> u64 {
+pub inline fn common_bits(masks: [u64; 9]) -> u64 {
   claim every k in 0..64 {
     has_bit(result, k) == every place in 0..9 { has_bit(masks[place], k) }
   }

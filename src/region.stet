@@ -1,7 +1,7 @@
 // Searches the neighborhoods that fit one cube, the bounds, and none of some others, the holes.
 // There are too many to list, so a search divides the bounds until few holes are left in each part.
 
-import ./cube { Cube, Point, earlier_of, first_class, is_covered }
+import ./cube { Breadth, max_breadth, Cube, Point, earlier_of, first_class, is_covered }
 import ./orientation { Place }
 
 pub data Region { bounds: Cube, holes: List<Cube> }
@@ -111,9 +111,9 @@ fn heaviest(places: u64, weights: [F64; 9]) -> Place {
 }
 
 // Returns some neighborhood that fits the bounds and none of the holes, if there is one.
-pub fn any_left(bounds: Cube, holes: [Cube]) -> Point? {
-  decreases bounds.breadth()
-  claim terminates
+pub fn any_left(bounds: Cube, holes: [Cube], levels: Breadth = max_breadth) -> Point? {
+  decreases levels
+  require bounds.breadth() <= levels
   claim if result is some(found) {
     is_left(found, bounds, holes)
   } else {
@@ -126,14 +126,19 @@ pub fn any_left(bounds: Cube, holes: [Cube]) -> Point? {
 
   halves = region.halves()
 
-  // allow(deep-input): each half lacks one of the bounds' classes, of which there are at most 576.
-  any_left(halves.outside, region.holes) else any_left(halves.inside, region.holes)
+  any_left(halves.outside, region.holes, levels - 1)
+    else any_left(halves.inside, region.holes, levels - 1)
 }
 
 // Returns the first such neighborhood in dictionary order, or `best` if none comes before that.
-pub fn first_left(bounds: Cube, holes: [Cube], best: Point?) -> Point? {
-  decreases bounds.breadth()
-  claim terminates
+pub fn first_left(
+  bounds: Cube,
+  holes: [Cube],
+  best: Point?,
+  levels: Breadth = max_breadth,
+) -> Point? {
+  decreases levels
+  require bounds.breadth() <= levels
   claim result == best or result is some(found) and is_left(found, bounds, holes)
   claim every point: Point {
     if is_left(point, bounds, holes) { result is some(least) and least <= point }
@@ -149,8 +154,7 @@ pub fn first_left(bounds: Cube, holes: [Cube], best: Point?) -> Point? {
   Halves { inside, outside, .. } = region.halves()
   (near, far) = if inside.fits(first) { (inside, outside) } else { (outside, inside) }
 
-  // allow(deep-input): each half lacks one of the bounds' classes, of which there are at most 576.
-  first_left(far, region.holes, first_left(near, region.holes, best))
+  first_left(far, region.holes, first_left(near, region.holes, best, levels - 1), levels - 1)
 }
 
 // The claims above are written in terms of these definitions.

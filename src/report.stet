@@ -63,7 +63,7 @@ internal fn report_on<Class: Owned + Key + Copy, Outcome: Owned + Equal + Copy>(
   proof survey.say_who_is_idle()
   Report {
     unhandled_count: survey.unhandled.count,
-    gaps: gaps(edit diagram, survey),
+    gaps: gaps(survey),
     wins: survey.wins,
     idle_rules: idle_rules(edit diagram, survey),
     ties: ties(edit diagram, survey),
@@ -71,14 +71,17 @@ internal fn report_on<Class: Owned + Key + Copy, Outcome: Owned + Equal + Copy>(
 }
 
 fn gaps<Class: Owned + Key + Copy, Outcome: Owned + Equal + Copy>(
-  edit diagram: Diagram,
   survey: Survey<Class, Outcome>,
 ) -> List<Pattern<Class>> {
-  proved require survey.is_in(diagram)
-  claim survey.is_in(diagram) and are_gaps(result, survey.rules, survey.classes)
+  claim are_gaps(result, survey.rules, survey.classes)
 
   proof survey.say_who_wins()
-  cubes = gaps_in(edit diagram, survey.unhandled, survey.cubes)
+  cubes = if survey.unhandled.count == 0 {
+    List<Cube>()
+  } else {
+    gaps_in(survey.cubes, survey.classes.size)
+  }
+
   patterns = cubes.map(cube => pattern_for(cube, survey.classes))
   proof cubes_give_gaps(cubes, patterns, survey)
   patterns

@@ -61,6 +61,31 @@ pub proof fn one_more_hole(bounds: Cube, holes: [Cube], done: Int) {
   )
 }
 
+pub proof fn more_holes_leave_less(bounds: Cube, few: [Cube], many: [Cube], lost: Point) {
+  require every point: Point { is_covered(point, many) or not is_covered(point, few) }
+  require is_left(lost, bounds, few) and is_covered(lost, many)
+  claim size_of(bounds, many) < size_of(bounds, few)
+
+  all_points_are_made_of(max_classes)
+  fewer_are_left_among(all_points(max_classes, 0), bounds, few, many, lost)
+}
+
+proof fn fewer_are_left_among(
+  points: [Point],
+  bounds: Cube,
+  few: [Cube],
+  many: [Cube],
+  lost: Point,
+) {
+  require every point: Point { is_covered(point, many) or not is_covered(point, few) }
+  require is_left(lost, bounds, few) and is_covered(lost, many)
+  claim size_among(points, bounds, many) + Int(points.has(lost)) <= size_among(points, bounds, few)
+
+  if points.size > 0 {
+    fewer_are_left_among(points[..points.size - 1], bounds, few, many, lost)
+  }
+}
+
 proof fn same_points_same_size(bounds: Cube, holes: [Cube], simpler: Region?) {
   require has_just(simpler, bounds, holes)
   claim size_of(bounds, holes)

@@ -38,7 +38,8 @@ proof fn widening_is_safe(
   require every p in 0..9 { p == place or wide.masks[p] == narrow.masks[p] }
   require every class in 0..64 {
     has_bit(wide.masks[place], class)
-      == (class < class_count and not is_blocked(class, place, narrow, handled))
+      == (has_bit(narrow.masks[place], class)
+        or class < class_count and not is_blocked(class, place, narrow, handled))
   }
 
   claim wide.fits(start) and is_gap(wide, handled, class_count)
@@ -49,7 +50,9 @@ proof fn widening_is_safe(
   }
 
   prove every class in 0..64 {
-    if has_bit(narrow.masks[place], class) { has_bit(wide.masks[place], class) }
+    if has_bit(narrow.masks[place], class) {
+      class < class_count and not is_blocked(class, place, narrow, handled)
+    }
   } by {
     prove narrow.fits(with_class(start, place, u8(class)))
     prove every cube in handled { not blocks(cube, class, place, narrow) }
