@@ -176,11 +176,11 @@ pub fn all_but(left_out: u64, class_count: ClassCount) -> u64 {
   ~left_out & (u64.max_value() >> (max_classes - class_count))
 }
 
-internal fn neighborhood_for<Class: Owned + Key + Copy>(
+pub fn neighborhood_for<Class: Owned + Key + Copy>(
   point: Point,
   classes: [Class],
 ) -> Neighborhood<Class> {
-  proved require is_made_of(point, classes.size)
+  require is_made_of(point, classes.size)
   claim every place in 0..9 { result[place] == classes[point[place]] }
 
   square_of(place => copy classes[point[place]])
@@ -215,20 +215,25 @@ fn mask_of<Class: Owned + Key + Copy>(want: Want<Class>, classes: [Class]) -> u6
 }
 
 // A place that takes every class is ignored, and any other requires the classes that it takes.
-internal fn pattern_for<Class: Owned + Key + Copy>(cube: Cube, classes: [Class]) -> Pattern<Class> {
-  proved require classes.size <= max_classes and classes.all_distinct(class => class)
-  claim cube.is_written_as(result, classes)
+pub fn pattern_for<Class: Owned + Key + Copy>(cube: Cube, classes: [Class]) -> Pattern<Class> {
+  require classes.size <= max_classes
+  claim if are_checkable(classes) { cube.is_written_as(result, classes) }
 
   Pattern { wants: square_of(place => want_for(cube, place, classes)) }
 }
 
 fn want_for<Class: Owned + Key + Copy>(cube: Cube, place: Place, classes: [Class]) -> Want<Class> {
-  proved require classes.size <= max_classes and classes.all_distinct(class => class)
-  claim every k, class in classes { result.accepts(class) == cube.takes(place, k) }
+  require classes.size <= max_classes
+  claim if are_checkable(classes) {
+    every k, class in classes { result.accepts(class) == cube.takes(place, k) }
+  }
 
   var taken = List<Class>()
   for k, class in classes {
-    invariant every j, other in classes { taken.has(other) == (j < k and cube.takes(place, j)) }
+    invariant if are_checkable(classes) {
+      every j, other in classes { taken.has(other) == (j < k and cube.takes(place, j)) }
+    }
+
     invariant taken.size <= k and (taken.size < k or every j in 0..k { cube.takes(place, j) })
 
     if cube.takes(place, k) { taken.push(class) }

@@ -1,12 +1,15 @@
-// Lists of neighborhoods, which say what a diagram's nodes stand for. Only proofs use them.
+// The list of every neighborhood of some classes, which says what a check's counts mean. Only
+// proofs use it.
 
 import ./cube {
-  ClassCount, ClassIndex, Cube, Point, are_checkable, earlier_of, is_made_of, max_classes,
-  neighborhood_for, points_are_neighborhoods, with_class,
+  ClassCount, ClassIndex, Point, are_checkable, is_made_of, max_classes, neighborhood_for,
+  points_are_neighborhoods, with_class,
 }
-import ./diagram { Depth, places }
 import ./orientation { Place }
 import ./pattern { Neighborhood, is_among }
+
+// How many places, in reading order, have been filled in.
+pub type Depth = Int where 0 <= it <= 9
 
 // Each neighborhood of these classes, once.
 pub spec fn neighborhoods_of<Class: Owned + Key + Copy>(classes: [Class]) -> [Neighborhood<Class>] {
@@ -33,12 +36,12 @@ pub spec fn all_points(class_count: ClassCount, depth: Depth) -> [Point] {
   decreases 9 - depth
 
   if depth == 9 { return [[0; 9]] }
-  joined(places[depth], range_list(0, class_count).map(_ => all_points(class_count, depth + 1)))
+  joined(depth, range_list(0, class_count).map(_ => all_points(class_count, depth + 1)))
 }
 
 pub spec fn is_filling(point: Point, class_count: Int, depth: Depth) -> Bool {
   every d in 0..9 {
-    point[places[d]] < if d < depth { 1 } else { class_count }
+    point[d] < if d < depth { 1 } else { class_count }
   }
 }
 
@@ -60,122 +63,13 @@ pub spec fn joined(place: Place, parts: [List<Point>]) -> [Point] {
   joined(place, parts[..class]) + last.map(point => with_class(point, place, u8(class)))
 }
 
-// Whether this is the first of the points in dictionary order, or else is none and there are none.
-pub spec fn is_first_of(first: Point?, points: [Point]) -> Bool {
-  if first is some(least) {
-    points.has(least) and every point in points { least <= point }
-  } else {
-    points.size == 0
-  }
-}
-
-pub spec fn fits_from(depth: Depth, cube: Cube, point: Point) -> Bool {
-  every d in depth..9 { cube.takes(places[d], point[places[d]]) }
-}
-
-// The points that are inside the cube, or outside it, going by the places that are left.
-pub spec fn side_of(depth: Depth, cube: Cube, is_inside: Bool, points: [Point]) -> [Point] {
-  opaque
-
-  points.filter(point => fits_from(depth, cube, point) == is_inside)
-}
-
-// What a side keeps of the points that have one class at this depth's place.
-pub spec fn side_below(
-  depth: Place,
-  cube: Cube,
-  is_inside: Bool,
-  class: Int,
-  points: [Point],
-) -> [Point] {
-  require 0 <= class < max_classes
-
-  if cube.takes(places[depth], class) { return side_of(depth + 1, cube, is_inside, points) }
-  if is_inside { [] } else { points }
-}
-
-pub proof fn sides_are_joined(
-  depth: Place,
-  cube: Cube,
-  is_inside: Bool,
-  parts: [List<Point>],
-  kept: [List<Point>],
-) {
-  require kept.size == parts.size <= max_classes
-  require every class, part in parts {
-    kept[class] == side_below(depth, cube, is_inside, class, part)
-  }
-
-  claim joined(places[depth], kept) == side_of(depth, cube, is_inside, joined(places[depth], parts))
-
-  if parts.size > 0 {
-    class = parts.size - 1
-    sides_are_joined(depth, cube, is_inside, parts[..class], kept[..class])
-    side_with_class(depth, cube, is_inside, class, parts[class])
-  }
-}
-
-proof fn side_with_class(depth: Place, cube: Cube, is_inside: Bool, class: Int, points: [Point]) {
-  require 0 <= class < max_classes
-  claim side_below(depth, cube, is_inside, class, points)
-      .map(point => with_class(point, places[depth], u8(class)))
-    == side_of(
-      depth,
-      cube,
-      is_inside,
-      points.map(point => with_class(point, places[depth], u8(class))),
-    )
-
-  if points.last() is some(last) {
-    side_with_class(depth, cube, is_inside, class, points[..points.size - 1])
-    prove points == points[..points.size - 1] + [last]
-    prove fits_from(depth, cube, with_class(last, places[depth], u8(class)))
-      == (cube.takes(places[depth], class) and fits_from(depth + 1, cube, last))
-  }
-}
-
-pub proof fn joined_are_fillings(depth: Place, class_count: ClassCount, parts: [List<Point>]) {
+proof fn joined_are_fillings(depth: Place, class_count: ClassCount, parts: [List<Point>]) {
   require parts.size <= class_count
   require every part in parts {
     every point in part { is_filling(point, class_count, depth + 1) }
   }
 
-  claim every point in joined(places[depth], parts) { is_filling(point, class_count, depth) }
-}
-
-pub proof fn first_of_one_more(
-  depth: Place,
-  class_count: Int,
-  parts: [List<Point>],
-  first: Point?,
-  next: Point?,
-) {
-  require 0 < parts.size <= max_classes
-
-  spec class = parts.size - 1
-
-  require is_first_of(first, joined(places[depth], parts[..class]))
-    and is_first_of(next, parts[class])
-  require every point in parts[class] { is_filling(point, class_count, depth + 1) }
-
-  claim is_first_of(
-    earlier_of(first, next.map(point => with_class(point, places[depth], u8(class)))),
-    joined(places[depth], parts),
-  )
-
-  spec added = parts[class].map(point => with_class(point, places[depth], u8(class)))
-
-  first_of_both(
-    first,
-    joined(places[depth], parts[..class]),
-    next.map(point => with_class(point, places[depth], u8(class))),
-    added,
-  )
-}
-
-proof fn first_of_both(a: Point?, these: [Point], b: Point?, those: [Point]) {
-  require is_first_of(a, these) and is_first_of(b, those)
-  claim is_first_of(earlier_of(a, b), these + those)
+  claim every point in joined(depth, parts) { is_filling(point, class_count, depth) }
 }
 
 proof fn all_points_are_the_fillings(class_count: ClassCount, depth: Depth) {
@@ -192,18 +86,9 @@ proof fn all_points_are_the_fillings(class_count: ClassCount, depth: Depth) {
   prove every point: Point {
     if is_filling(point, class_count, depth) { all_points(class_count, depth).has(point) }
   } by {
-    spec below = with_class(point, places[depth], 0)
-    prove parts[point[places[depth]]].has(below)
+    spec below = with_class(point, depth, 0)
+    prove parts[point[depth]].has(below)
   }
-}
-
-pub proof fn sides_at_the_top(cube: Cube, points: [Point]) {
-  claim side_of(0, cube, true, points) == points.filter(point => cube.fits(point))
-  claim side_of(0, cube, false, points) == points.filter(point => not cube.fits(point))
-
-  // At the top every place is left, so going by those is the same as fitting the cube.
-  filter_same(points, point => fits_from(0, cube, point) == true, point => cube.fits(point))
-  filter_same(points, point => fits_from(0, cube, point) == false, point => not cube.fits(point))
 }
 
 pub proof fn all_points_are_made_of(class_count: ClassCount) {
@@ -226,10 +111,10 @@ pub proof fn all_points_are_different(class_count: ClassCount, depth: Depth, wan
   if depth == 9 { return }
 
   below = all_points(class_count, depth + 1)
-  all_points_are_different(class_count, depth + 1, with_class(wanted, places[depth], 0))
+  all_points_are_different(class_count, depth + 1, with_class(wanted, depth, 0))
   all_points_are_the_fillings(class_count, depth + 1)
   count_in_joined(
-    places[depth],
+    depth,
     range_list(0, class_count).map(_ => all_points(class_count, depth + 1)),
     below,
     wanted,

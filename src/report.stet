@@ -6,7 +6,6 @@ import ./cube {
   Cube, Point, are_checkable, is_covered, max_classes, neighborhood_for, pattern_for, point_for,
   points_are_neighborhoods,
 }
-import ./diagram { Diagram }
 import ./gaps { gaps_in, is_blocked, is_unhandled, is_widest_gap, times_covered }
 import ./orientation { Place }
 import ./pattern { Neighborhood, Pattern, is_among }
@@ -58,93 +57,88 @@ internal fn report_on<Class: Owned + Key + Copy, Outcome: Owned + Equal + Copy>(
   if classes.is_empty() { fail :no_classes }
   if classes.size > max_classes { fail :too_many_classes }
 
-  var diagram = Diagram.new(classes.size)
-  survey = Survey.new(edit diagram, rules, classes)
-  proof survey.say_who_is_idle()
+  survey = Survey.new(rules, classes)
+  proof survey.say_what_is_counted()
   Report {
-    unhandled_count: survey.unhandled.count,
+    unhandled_count: survey.unhandled_count,
     gaps: gaps(survey),
     wins: survey.wins,
-    idle_rules: idle_rules(edit diagram, survey),
-    ties: ties(edit diagram, survey),
+    idle_rules: idle_rules(survey),
+    ties: ties(survey),
   }
 }
 
 fn gaps<Class: Owned + Key + Copy, Outcome: Owned + Equal + Copy>(
   survey: Survey<Class, Outcome>,
 ) -> List<Pattern<Class>> {
-  claim are_gaps(result, survey.rules, survey.classes)
+  claim if is_reliable(survey) { are_gaps(result, survey.rules, survey.classes) }
 
-  proof survey.say_who_wins()
-  cubes = if survey.unhandled.count == 0 {
-    List<Cube>()
-  } else {
-    gaps_in(survey.cubes, survey.classes.size)
-  }
+  // A search that finds nothing could take far longer than the count did.
+  if survey.unhandled_count == 0 { return [] }
 
+  cubes = gaps_in(survey.cubes, survey.classes.size)
   patterns = cubes.map(cube => pattern_for(cube, survey.classes))
-  proof cubes_give_gaps(cubes, patterns, survey)
+  proof if survey.is_sound() { cubes_give_gaps(cubes, patterns, survey) }
   patterns
 }
 
 fn idle_rules<Class: Owned + Key + Copy, Outcome: Owned + Equal + Copy>(
-  edit diagram: Diagram,
   survey: Survey<Class, Outcome>,
 ) -> List<IdleRule> {
-  proved require survey.is_in(diagram) and has_wins_for_just_the_winners(survey)
-  claim survey.is_in(diagram)
-  claim are_idle_rules(result, survey.rules, survey.classes, survey.rules.rule_count)
+  claim if is_reliable(survey) {
+    are_idle_rules(result, survey.rules, survey.classes, survey.rules.rule_count)
+  }
 
   var idle = List<IdleRule>()
   for rule, wins in survey.wins {
-    invariant survey.is_in(diagram) and are_idle_rules(idle, survey.rules, survey.classes, rule)
+    invariant if is_reliable(survey) { are_idle_rules(idle, survey.rules, survey.classes, rule) }
 
     if wins > 0 { continue }
-    idle.push(IdleRule { rule, hidden_by: hiders(edit diagram, survey, rule) })
+    idle.push(IdleRule { rule, hidden_by: hiders(survey, rule) })
   }
 
   idle
 }
 
 fn hiders<Class: Owned + Key + Copy, Outcome: Owned + Equal + Copy>(
-  edit diagram: Diagram,
   survey: Survey<Class, Outcome>,
   hidden: Size,
 ) -> List<Size> {
-  proved require survey.is_in(diagram)
-    and has_wins_for_just_the_winners(survey)
-    and hidden < survey.rules.rule_count
-  claim survey.is_in(diagram)
-  claim are_hiders(result, hidden, survey.rules, survey.classes, survey.rules.rule_count)
+  require hidden < survey.rules.rule_count
+  claim if is_reliable(survey) {
+    are_hiders(result, hidden, survey.rules, survey.classes, survey.rules.rule_count)
+  }
 
   var found = List<Size>()
   for rule, wins in survey.wins {
-    invariant survey.is_in(diagram)
-      and are_hiders(found, hidden, survey.rules, survey.classes, rule)
+    invariant if is_reliable(survey) {
+      are_hiders(found, hidden, survey.rules, survey.classes, rule)
+    }
 
-    if wins > 0 and survey.hides(edit diagram, rule, hidden) { found.push(rule) }
+    if wins > 0 and survey.hides(rule, hidden) { found.push(rule) }
   }
 
   found
 }
 
 fn ties<Class: Owned + Key + Copy, Outcome: Owned + Equal + Copy>(
-  edit diagram: Diagram,
   survey: Survey<Class, Outcome>,
 ) -> List<Tie<Class>> {
-  proved require survey.is_in(diagram) and has_wins_for_just_the_winners(survey)
-  claim are_ties(result, survey.rules, survey.classes, survey.rules.rule_count, 0)
+  claim if is_reliable(survey) {
+    are_ties(result, survey.rules, survey.classes, survey.rules.rule_count, 0)
+  }
 
   var found = List<Tie<Class>>()
   for earlier, wins in survey.wins {
-    invariant survey.is_in(diagram) and are_ties(found, survey.rules, survey.classes, earlier, 0)
+    invariant if is_reliable(survey) { are_ties(found, survey.rules, survey.classes, earlier, 0) }
 
     if wins == 0 { continue }
     for later in earlier + 1..survey.wins.size {
-      invariant survey.is_in(diagram)
-        and are_ties(found, survey.rules, survey.classes, earlier, later)
+      invariant if is_reliable(survey) {
+        are_ties(found, survey.rules, survey.classes, earlier, later)
+      }
 
-      example = survey.first_tie(edit diagram, earlier, later) else continue
+      example = survey.first_tie(earlier, later) else continue
       found.push(Tie { earlier, later, example })
     }
   }
@@ -287,10 +281,13 @@ spec fn are_ties<Class: Owned + Key + Copy, Outcome: Owned + Equal + Copy>(
     }
 }
 
-spec fn has_wins_for_just_the_winners<Class: Owned + Key + Copy, Outcome: Owned + Equal + Copy>(
+// Whether the survey is sound, and a count is 0 only if there's nothing to find.
+spec fn is_reliable<Class: Owned + Key + Copy, Outcome: Owned + Equal + Copy>(
   survey: Survey<Class, Outcome>,
 ) -> Bool {
-  every rule, wins in survey.wins {
-    wins >= 0 and (wins > 0) == survey.rules.ever_wins(rule, survey.classes)
-  }
+  survey.is_sound()
+    and (every rule, wins in survey.wins {
+      wins >= 0 and (wins > 0) == survey.rules.ever_wins(rule, survey.classes)
+    })
+    and (survey.unhandled_count > 0 or are_gaps([], survey.rules, survey.classes))
 }

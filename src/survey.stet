@@ -3,122 +3,83 @@
 
 part lemmas/survey
 
+import ./counting { count_left, one_more_hole, size_among, size_among_fewer_classes, size_of }
 import ./cube {
-  Cube, Point, are_checkable, cube_of, earlier_of, is_made_of, max_classes, neighborhood_for,
-  points_are_neighborhoods,
+  ClassCount, Cube, Point, are_checkable, cube_of, earlier_of, everything, is_covered, is_made_of,
+  max_classes, neighborhood_for, points_are_neighborhoods,
 }
-import ./diagram { Diagram, Region }
-import ./gaps { is_unhandled }
 import ./pattern { Neighborhood, is_among }
 import ./points {
   all_points, all_points_are_made_of, neighborhoods_are_complete, neighborhoods_for,
 }
+import ./region { any_left, first_left, is_left }
 import ./rules { RuleSet, Variant }
 
-// Who wins each neighborhood of some classes. Its regions belong to the diagram that it was made
-// with.
+// Who wins each neighborhood of some classes.
 pub type Survey<Class: Owned + Key + Copy, Outcome: Owned + Equal + Copy> {
   pub readonly rules: RuleSet<Class, Outcome>,
   pub readonly classes: List<Class>,
-  // What each variant fits, and what it wins.
+  // What each variant fits. It wins what no earlier one does.
   pub readonly cubes: List<Cube>,
-  won: List<Region>,
-  pub readonly unhandled: Region,
+  pub readonly unhandled_count: Int,
   // Each rule's variants, in the order that they're tried, and how many neighborhoods they win.
   by_rule: List<List<Size>>,
   pub readonly wins: List<Int>,
 }
-  claim are_checkable(@classes)
-  claim @cubes.size == @rules.variants().size and @won.size == @cubes.size
-  claim every index, cube in @cubes { cube.stands_for(@rules.variants()[index].pattern, @classes) }
-  claim every index, region in @won { is_won_by(index, region, @cubes, @classes.size) }
-  claim is_won_by(none, @unhandled, @cubes, @classes.size)
-  claim @by_rule.size == @rules.rule_count and @wins.size == @rules.rule_count
-  claim are_grouped(@by_rule, @rules.variants())
+  where 1 <= classes.size <= max_classes
+    and cubes.size == rules.variants().size
+    and by_rule.size == rules.rule_count
+    and wins.size == rules.rule_count
+    and by_rule.all(group => group.all(index => index < cubes.size))
 
 // Gives each neighborhood to the first variant that it fits, as a pick does.
-internal fn Survey.new(
-  edit diagram: Diagram,
-  rules: RuleSet<Class, Outcome>,
-  classes: [Class],
-) -> Survey<Class, Outcome> {
-  proved require are_checkable(classes) and diagram.class_count == classes.size
-  claim diagram.keeps(old diagram) and result.is_in(diagram)
+pub fn Survey.new(rules: RuleSet<Class, Outcome>, classes: [Class]) -> Survey<Class, Outcome> {
+  require 1 <= classes.size <= max_classes
   claim identical(result.rules, rules) and result.classes == classes
-  claim result.unhandled.count == rules.count_won_by(none, classes)
+  claim if are_checkable(classes) { result.is_sound() }
+  claim result.unhandled_count == rules.count_won_by(none, classes)
   claim every rule, count in result.wins { count == rules.count_won_by(rule, classes) }
 
-  variants = rules.variants()
-  cubes = variants.map(variant => cube_of(variant.pattern, classes))
-  (won, unhandled) = share_out(edit diagram, cubes)
-  wins = wins_by_rule(won, rules, proof_only(cubes), proof_only(classes.size))
+  cubes = rules.variants().map(variant => cube_of(variant.pattern, classes))
+  (wins, unhandled_count) = share_out(rules, cubes, classes.size)
   proof counts_agree(rules, classes, cubes)
-  Survey { rules, classes, cubes, won, unhandled, by_rule: grouped(rules), wins }
+  Survey { rules, classes, cubes, unhandled_count, by_rule: grouped(rules), wins }
 }
 
-// Returns the neighborhoods that fit each cube and no earlier one, and those that fit none.
-fn share_out(edit diagram: Diagram, cubes: [Cube]) -> (List<Region>, Region) {
-  spec class_count = old diagram.class_count
-  claim diagram.keeps(old diagram) and result.0.size == cubes.size
-  claim every index, region in result.0 {
-    diagram.holds(region) and is_won_by(index, region, cubes, class_count)
-  }
-
-  claim diagram.holds(result.1) and is_won_by(none, result.1, cubes, class_count)
-
-  var won = List<Region>(), left = diagram.everything()
-  spec all = all_points(class_count, 0)
-  proof filter_all(all, point => is_left(point, cubes, 0))
-  for done, cube in cubes {
-    invariant diagram.keeps(old diagram) and diagram.holds(left) and won.size == done
-    invariant left.points == all.filter(point => is_left(point, cubes, done))
-    invariant every index, region in won {
-      diagram.holds(region) and is_won_by(index, region, cubes, class_count)
-    }
-
-    proof one_more_cube(all, cubes, done)
-    parts = diagram.split(left, cube)
-    won.push(parts.inside)
-    left = parts.outside
-  }
-
-  proof filter_same(
-    all,
-    point => is_left(point, cubes, cubes.size),
-    point => first_fit(point, cubes) == none,
-  )
-  (won, left)
-}
-
-fn wins_by_rule<Class: Owned + Key + Copy, Outcome: Owned + Equal + Copy>(
-  won: [Region],
+// Returns how many neighborhoods each rule wins, and how many are left.
+fn share_out<Class: Owned + Key + Copy, Outcome: Owned + Equal + Copy>(
   rules: RuleSet<Class, Outcome>,
-  cubes: ProofOnly<List<Cube>>,
-  class_count: ProofOnly<Int>,
-) -> List<Int> {
-  proved require 1 <= class_count <= max_classes
-    and won.size == rules.variants().size
-    and cubes.size == won.size
-  proved require every index, region in won { is_won_by(index, region, cubes, class_count) }
-  claim result.size == rules.rule_count
-  claim every rule, count in result {
-    count == wins_so_far(all_points(class_count, 0), rule, cubes, rules.variants(), won.size)
+  cubes: [Cube],
+  class_count: ClassCount,
+) -> (List<Int>, Int) {
+  require cubes.size == rules.variants().size
+
+  spec all = all_points(class_count, 0)
+  claim result.0.size == rules.rule_count
+  claim every rule, count in result.0 {
+    count == wins_so_far(all, rule, cubes, rules.variants(), cubes.size)
   }
 
-  var wins = List.filled(rules.rule_count, 0)
-  spec all = all_points(class_count, 0)
+  claim result.1 == all.filter(point => first_fit(point, cubes) == none).size
+
+  whole = everything(class_count)
+  var wins = List.filled(rules.rule_count, 0), left = count_left(whole, [])
   proof all_points_are_made_of(class_count)
   for done, variant in rules.variants() {
-    invariant wins.size == rules.rule_count
+    invariant wins.size == rules.rule_count and left == size_of(whole, cubes[..done])
     invariant every rule, count in wins {
       count == wins_so_far(all, rule, cubes, rules.variants(), done)
     }
 
+    proof one_more_cube(class_count, cubes, done)
     proof one_more_share(all, cubes, rules.variants(), done)
-    wins[variant.rule] += won[done].count
+    won = count_left(cubes[done].overlap(whole), cubes[..done])
+    wins[variant.rule] += won
+    left -= won
   }
 
-  wins
+  proof what_no_cube_fits(class_count, cubes)
+  (wins, left)
 }
 
 fn grouped<Class: Owned + Key + Copy, Outcome: Owned + Equal + Copy>(
@@ -137,48 +98,50 @@ fn grouped<Class: Owned + Key + Copy, Outcome: Owned + Equal + Copy>(
 }
 
 // Whether one rule wins a neighborhood that another fits.
-internal fn Survey.hides(self, edit diagram: Diagram, rule: Size, hidden: Size) -> Bool {
-  proved require @is_in(diagram) and rule < @rules.rule_count and hidden < @rules.rule_count
-  claim diagram.keeps(old diagram)
-  claim result == any around: Neighborhood<Class> {
-    is_among(around, @classes) and @rules.hides_at(around, rule, hidden)
+pub fn Survey.hides(self, rule: Size, hidden: Size) -> Bool {
+  require rule < @rules.rule_count and hidden < @rules.rule_count
+  claim if @is_sound() {
+    result == any around: Neighborhood<Class> {
+      is_among(around, @classes) and @rules.hides_at(around, rule, hidden)
+    }
   }
 
-  proof @say_what_hides(rule, hidden)
+  proof if @is_sound() { @say_what_hides(rule, hidden) }
   for i, winner in @by_rule[rule] {
     for j, loser in @by_rule[hidden] {
-      invariant diagram.keeps(old diagram)
       invariant every a in @by_rule[rule][..i] {
-        every b in @by_rule[hidden] { not @takes_from(a, b) }
+        every b in @by_rule[hidden] { not takes_from(@cubes, a, b) }
       }
 
-      invariant every b in @by_rule[hidden][..j] { not @takes_from(winner, b) }
+      invariant every b in @by_rule[hidden][..j] { not takes_from(@cubes, winner, b) }
 
-      if not @cubes[winner].meets(@cubes[loser]) { continue }
-      if diagram.split(@won[winner], @cubes[loser]).inside.count > 0 { return true }
+      if wins_any_of(@cubes, winner, loser) { return true }
     }
   }
 
   false
 }
 
+fn wins_any_of(cubes: [Cube], winner: Size, loser: Size) -> Bool {
+  require winner < cubes.size and loser < cubes.size
+  claim result == takes_from(cubes, winner, loser)
+
+  proof what_a_cube_wins(cubes, winner)
+  cubes[winner].meets(cubes[loser])
+    and any_left(cubes[winner].overlap(cubes[loser]), cubes[..winner]) is not none
+}
+
 // Returns the first neighborhood that the earlier rule wins, and to which the later, having the
 // same priority, would alone give a different pick.
-internal fn Survey.first_tie(
-  self,
-  edit diagram: Diagram,
-  earlier: Size,
-  later: Size,
-) -> Neighborhood<Class>? {
-  proved require @is_in(diagram) and earlier < later < @rules.rule_count
-  claim diagram.keeps(old diagram)
-  claim @rules.is_first_tie(result, @classes, earlier, later)
+pub fn Survey.first_tie(self, earlier: Size, later: Size) -> Neighborhood<Class>? {
+  require earlier < later < @rules.rule_count
+  claim if @is_sound() { @rules.is_first_tie(result, @classes, earlier, later) }
 
   var first: Point? = none
   for done, winner in @by_rule[earlier] {
-    invariant diagram.keeps(old diagram)
     invariant if first is some(least) {
-      any w in @by_rule[earlier] { @is_lost_to(w, @by_rule[later], least) }
+      is_made_of(least, @classes.size)
+        and any w in @by_rule[earlier] { @is_lost_to(w, @by_rule[later], least) }
     }
 
     invariant every w in @by_rule[earlier][..done] {
@@ -187,76 +150,73 @@ internal fn Survey.first_tie(
       }
     }
 
-    first = earlier_of(first, @first_lost_to(edit diagram, winner, @by_rule[later]))
+    first = earlier_of(first, @first_lost_to(winner, later))
   }
 
   prove every point: Point {
-    (is_made_of(point, @classes.size)
-        and @rules.ties_at(neighborhood_for(point, @classes), earlier, later))
-      == any w in @by_rule[earlier] { @is_lost_to(w, @by_rule[later], point) }
+    if @is_sound() {
+      (is_made_of(point, @classes.size)
+          and @rules.ties_at(neighborhood_for(point, @classes), earlier, later))
+        == any w in @by_rule[earlier] { @is_lost_to(w, @by_rule[later], point) }
+    }
   } by {
     @say_what_ties(point, earlier, later)
   }
 
-  proof points_are_neighborhoods(@classes)
+  proof if @is_sound() { points_are_neighborhoods(@classes) }
   neighborhood_for(try first, @classes)
 }
 
 // The rivals are one rule's variants, and alone it would give each neighborhood to the first that
 // fits. This returns the first neighborhood that the winner takes from a rival that it vies with.
-fn Survey.first_lost_to(self, edit diagram: Diagram, winner: Size, rivals: [Size]) -> Point? {
-  proved require @is_in(diagram)
-    and winner < @cubes.size
-    and every rival in rivals { rival < @cubes.size }
-  claim diagram.keeps(old diagram)
-  claim if result is some(least) { @is_lost_to(winner, rivals, least) }
-  claim every point: Point {
-    if @is_lost_to(winner, rivals, point) { result is some(least) and least <= point }
+fn Survey.first_lost_to(self, winner: Size, rule: Size) -> Point? {
+  require winner < @cubes.size and rule < @rules.rule_count
+  claim if result is some(least) {
+    is_made_of(least, @classes.size) and @is_lost_to(winner, @by_rule[rule], least)
   }
 
-  proof @say_who_wins()
+  claim every point: Point {
+    if @is_lost_to(winner, @by_rule[rule], point) { result is some(least) and least <= point }
+  }
 
-  // Most pairs of rules never meet, and this spares them the diagram.
+  // Most pairs of rules never meet, and this spares them the search.
+  rivals = @by_rule[rule]
   if not rivals.any(rival => @cubes[winner].meets(@cubes[rival]) and @vie(winner, rival)) {
     return none
   }
 
-  var first: Point? = none, left = @won[winner]
+  proof what_a_cube_wins(@cubes, winner)
+  bounds = @cubes[winner].overlap(everything(@classes.size))
+  var first: Point? = none, holes = copy @cubes[..winner]
   for done, rival in rivals {
-    invariant diagram.keeps(old diagram) and diagram.holds(left)
     invariant every point: Point {
-      left.points.has(point)
-        == (@won[winner].points.has(point)
-          and every i in 0..done { not @cubes[rivals[i]].fits(point) })
+      is_covered(point, holes)
+        == (is_covered(point, @cubes[..winner])
+          or any i in 0..done { @cubes[rivals[i]].fits(point) })
     }
 
     invariant if first is some(least) { @is_lost_to(winner, rivals, least) }
     invariant every point: Point {
-      if @is_lost_to(winner, rivals, point) and not left.points.has(point) {
+      if @is_lost_to(winner, rivals, point) and is_covered(point, holes) {
         first is some(least) and least <= point
       }
     }
 
-    parts = diagram.split(left, @cubes[rival])
-    prove every point in parts.inside.points {
-      @is_lost_to(winner, rivals, point) == @vie(winner, rival)
-    }
-
-    prove every point in left.points {
-      parts.inside.points.has(point) or parts.outside.points.has(point)
+    shared = bounds.overlap(@cubes[rival])
+    prove every point: Point {
+      if @cubes[rival].fits(point) and not is_covered(point, holes) {
+        @is_lost_to(winner, rivals, point)
+          == (is_left(point, shared, holes) and @vie(winner, rival))
+      }
     }
 
     spec before = first
-    if @vie(winner, rival) { first = earlier_of(first, parts.inside.first) }
-    prove every point in parts.inside.points {
-      if @vie(winner, rival) { first is some(least) and least <= point }
-    }
-
+    if @vie(winner, rival) { first = first_left(shared, holes, first) }
     prove every point: Point {
       if before is some(was) and was <= point { first is some(least) and least <= point }
     }
 
-    left = parts.outside
+    holes.push(@cubes[rival])
   }
 
   first
@@ -264,7 +224,7 @@ fn Survey.first_lost_to(self, edit diagram: Diagram, winner: Size, rivals: [Size
 
 // Whether only their order decides between two variants, and it makes a difference.
 fn Survey.vie(self, a: Size, b: Size) -> Bool {
-  proved require a < @cubes.size and b < @cubes.size
+  require a < @cubes.size and b < @cubes.size
 
   variants = @rules.variants()
   variants[a].priority == variants[b].priority and variants[a].pick != variants[b].pick
@@ -272,27 +232,15 @@ fn Survey.vie(self, a: Size, b: Size) -> Bool {
 
 // The claims above are written in terms of these definitions.
 
-pub spec fn Survey.is_in(self, diagram: Diagram) -> Bool {
-  diagram.class_count == @classes.size
-    and diagram.holds(@unhandled)
-    and every region in @won { diagram.holds(region) }
+// Whether the cubes and groups stand for the rules.
+pub spec fn Survey.is_sound(self) -> Bool {
+  are_checkable(@classes)
+    and stand_for(@cubes, @rules, @classes)
+    and are_grouped(@by_rule, @rules.variants())
 }
 
 spec fn first_fit(point: Point, cubes: [Cube]) -> Int? {
   cubes.find_where(cube => cube.fits(point))
-}
-
-// Whether it fits none of the first `done` cubes.
-spec fn is_left(point: Point, cubes: [Cube], done: Int) -> Bool {
-  not (first_fit(point, cubes) is some(index) and index < done)
-}
-
-spec fn is_won_by(winner: Int?, region: Region, cubes: [Cube], class_count: Int) -> Bool {
-  opaque
-
-  1 <= class_count <= max_classes
-    and region.points
-      == all_points(class_count, 0).filter(point => first_fit(point, cubes) == winner)
 }
 
 spec fn are_grouped<Class: Owned + Key + Copy, Outcome: Owned + Equal + Copy>(
@@ -328,19 +276,20 @@ spec fn wins_so_far<Class: Owned + Key + Copy, Outcome: Owned + Equal + Copy>(
   )
 }
 
-spec fn Survey.takes_from(self, winner: Size, loser: Size) -> Bool {
-  winner < @won.size
-    and loser < @cubes.size
-    and any point in @won[winner].points { @cubes[loser].fits(point) }
+spec fn takes_from(cubes: [Cube], winner: Size, loser: Size) -> Bool {
+  loser < cubes.size and any point: Point {
+    first_fit(point, cubes) == winner and cubes[loser].fits(point)
+  }
 }
 
 // Whether the winner wins it, and vies with the first of the rivals that fits it.
 spec fn Survey.is_lost_to(self, winner: Size, rivals: [Size], point: Point) -> Bool {
   opaque
 
-  winner < @won.size
+  winner < @cubes.size
     and (every rival in rivals { rival < @cubes.size })
-    and @won[winner].points.has(point)
+    and is_made_of(point, @classes.size)
+    and first_fit(point, @cubes) == winner
     and any j, rival in rivals {
       @cubes[rival].fits(point)
         and @vie(winner, rival)

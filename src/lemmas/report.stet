@@ -10,7 +10,8 @@ proof fn cubes_give_gaps<Class: Owned + Key + Copy, Outcome: Owned + Equal + Cop
 ) {
   spec classes = survey.classes
 
-  require patterns.size == cubes.size
+  require survey.is_sound()
+    and patterns.size == cubes.size
     and every index, cube in cubes { cube.is_written_as(patterns[index], classes) }
   require every point: Point {
     if is_unhandled(point, survey.cubes, classes.size) { is_covered(point, cubes) }
@@ -63,7 +64,8 @@ proof fn blocked_class_is_refused<Class: Owned + Key + Copy, Outcome: Owned + Eq
 ) {
   spec classes = survey.classes
 
-  require 0 <= k < classes.size
+  require survey.is_sound()
+    and 0 <= k < classes.size
     and cube.is_written_as(gap, classes)
     and is_blocked(k, place, cube, survey.cubes)
 

@@ -2,19 +2,42 @@
 
 part of survey
 
-proof fn one_more_cube(points: [Point], cubes: [Cube], done: Int) {
+proof fn what_a_cube_wins(cubes: [Cube], index: Int) {
+  require 0 <= index < cubes.size
+  claim every point: Point {
+    (first_fit(point, cubes) == index) == is_left(point, cubes[index], cubes[..index])
+  }
+}
+
+proof fn one_more_cube(class_count: ClassCount, cubes: [Cube], done: Int) {
   require 0 <= done < cubes.size
 
-  spec left = points.filter(point => is_left(point, cubes, done))
-  claim left.filter(point => cubes[done].fits(point))
-    == points.filter(point => first_fit(point, cubes) == done)
-  claim left.filter(point => not cubes[done].fits(point))
-    == points.filter(point => is_left(point, cubes, done + 1))
+  spec all = all_points(class_count, 0)
+  spec whole = everything(class_count)
+  spec bounds = cubes[done].overlap(whole)
+  spec won = size_of(bounds, cubes[..done])
+  claim won == all.filter(point => first_fit(point, cubes) == done).size
+  claim won == size_of(whole, cubes[..done]) - size_of(whole, cubes[..done + 1])
 
-  if points.last() is some(last) {
-    one_more_cube(points[..points.size - 1], cubes, done)
-    prove points == points[..points.size - 1] + [last]
-  }
+  all_points_are_made_of(class_count)
+  what_a_cube_wins(cubes, done)
+  one_more_hole(whole, cubes, done)
+  size_among_fewer_classes(class_count, bounds, cubes[..done])
+  count_same(
+    all,
+    point => is_left(point, bounds, cubes[..done]),
+    point => first_fit(point, cubes) == done,
+  )
+}
+
+proof fn what_no_cube_fits(class_count: ClassCount, cubes: [Cube]) {
+  spec all = all_points(class_count, 0)
+  spec whole = everything(class_count)
+  claim size_of(whole, cubes) == all.filter(point => first_fit(point, cubes) == none).size
+
+  all_points_are_made_of(class_count)
+  size_among_fewer_classes(class_count, whole, cubes)
+  count_same(all, point => is_left(point, whole, cubes), point => first_fit(point, cubes) == none)
 }
 
 proof fn one_more_share<Class: Owned + Key + Copy, Outcome: Owned + Equal + Copy>(
@@ -113,41 +136,20 @@ proof fn counts_agree_on<Class: Owned + Key + Copy, Outcome: Owned + Equal + Cop
   }
 }
 
-pub proof fn Survey.say_who_wins(self) {
-  claim every index, region in @won {
-    every point: Point {
-      region.points.has(point) == (first_fit(point, @cubes) == index)
-    }
-  }
-
-  claim every point: Point {
-    @unhandled.points.has(point) == is_unhandled(point, @cubes, @classes.size)
-  }
-
-  all_points_are_made_of(@classes.size)
-}
-
 proof fn Survey.say_what_hides(self, rule: Size, hidden: Size) {
-  require rule < @rules.rule_count and hidden < @rules.rule_count
+  require @is_sound() and rule < @rules.rule_count and hidden < @rules.rule_count
   claim (any a in @by_rule[rule] {
-    any b in @by_rule[hidden] { @takes_from(a, b) }
+    any b in @by_rule[hidden] { takes_from(@cubes, a, b) }
   })
     == any around: Neighborhood<Class> {
       is_among(around, @classes) and @rules.hides_at(around, rule, hidden)
     }
 
-  claim every a in 0..@cubes.size {
-    every b in 0..@cubes.size {
-      if @takes_from(a, b) { @cubes[a].meets(@cubes[b]) }
-    }
-  }
-
-  @say_who_wins()
   points_are_neighborhoods(@classes)
   prove every point: Point {
     (is_made_of(point, @classes.size)
         and @rules.hides_at(neighborhood_for(point, @classes), rule, hidden))
-      == ((any a in @by_rule[rule] { @won[a].points.has(point) })
+      == ((any a in @by_rule[rule] { first_fit(point, @cubes) == a })
         and any b in @by_rule[hidden] { @cubes[b].fits(point) })
   } by {
     @say_what_happens_at(point, rule, hidden)
@@ -156,7 +158,7 @@ proof fn Survey.say_what_hides(self, rule: Size, hidden: Size) {
 
 // Puts what the rules do with one neighborhood in the survey's terms.
 proof fn Survey.say_what_happens_at(self, point: Point, rule: Size, other: Size) {
-  require rule < @rules.rule_count and other < @rules.rule_count
+  require @is_sound() and rule < @rules.rule_count and other < @rules.rule_count
 
   spec is_listed = is_made_of(point, @classes.size)
   spec winner = if is_listed {
@@ -171,10 +173,9 @@ proof fn Survey.say_what_happens_at(self, point: Point, rule: Size, other: Size)
     none
   }
 
-  claim every index, region in @won { region.points.has(point) == (winner == index) }
+  claim first_fit(point, @cubes) == winner
   claim if winner is some(index) {
-    @won[index].points.has(point)
-      and @by_rule[rule].has(index) == (@rules.variants()[index].rule == rule)
+    @by_rule[rule].has(index) == (@rules.variants()[index].rule == rule)
   }
 
   claim if alone is some(index) {
@@ -187,14 +188,13 @@ proof fn Survey.say_what_happens_at(self, point: Point, rule: Size, other: Size)
     every rival in @by_rule[other] { not @cubes[rival].fits(point) }
   }
 
-  @say_who_wins()
   first_fits_agree(@rules, @classes, @cubes)
 
   if alone is some(index) { prove @by_rule[other].has(index) }
 }
 
 proof fn Survey.say_what_ties(self, point: Point, earlier: Size, later: Size) {
-  require earlier < later < @rules.rule_count
+  require @is_sound() and earlier < later < @rules.rule_count
   claim (is_made_of(point, @classes.size)
       and @rules.ties_at(neighborhood_for(point, @classes), earlier, later))
     == any w in @by_rule[earlier] { @is_lost_to(w, @by_rule[later], point) }
@@ -209,9 +209,14 @@ proof fn Survey.say_what_ties(self, point: Point, earlier: Size, later: Size) {
   }
 }
 
-pub proof fn Survey.say_who_is_idle(self) {
+pub proof fn Survey.say_what_is_counted(self) {
+  require @is_sound()
   claim every rule in 0..@rules.rule_count {
     (@rules.count_won_by(rule, @classes) > 0) == @rules.ever_wins(rule, @classes)
+  }
+
+  claim @rules.count_won_by(none, @classes) > 0 or every around: Neighborhood<Class> {
+    if is_among(around, @classes) { @rules.winning_rule(around) is not none }
   }
 
   neighborhoods_are_complete(@classes)
