@@ -15,8 +15,8 @@ None.
 9. Nothing panics unless I break a requirement that README.md names.
 10. I can release my program whatever types I use for classes and outcomes, without proving any of the package's claims unless a claim of mine rests on them.
 11. If a picture is accepted, each character that I see in it is exactly one cell, in its place.
-12. A check agrees with the picks. A neighborhood of my classes fits a gap just when no rule fits it, and every count is exact. So adding the gaps as rules leaves no cell without an outcome, in any grid whose cells and filled edges use only my classes.
-13. Each gap is as wide as it can be, and none is spare.
+12. A check agrees with the picks. Every count is exact, every listed gap fits only unhandled neighborhoods of my classes, and the report says that those are all covered just when they are. With no limit they are, so adding the gaps as rules leaves no cell without an outcome, in any grid whose cells and filled edges use only my classes.
+13. Each gap is as wide as it can be, and none is spare. I get no more than I allowed, and fewer only if they cover everything. The counts, idle rules and ties are the same whatever the limit.
 14. Deleting all the idle rules changes no pick among my classes.
 15. If there are no ties, listing my rules in any other order changes no pick among my classes.
 16. When I replace a class, just the cells and filled edges that had the old class take the new one. Every other cell and edge is as it was.
@@ -35,7 +35,8 @@ None.
 - `Grid.new` refuses a side that's negative or over 2^56 with `:wrong_cell_count`, even if the other side is 0.
 - In a grid's picture a space is a cell, and rows of different lengths are refused.
 - A code point that has nothing to join, such as an accent at the start of a row or half a flag, is a character of its own, and so is a cell.
-- A check counts a repeated class once, in its first position, and that's so for its limit of 64 too. The same rules and classes always give the same report.
+- A check counts a repeated class once, in its first position, and that's so for its limit of 64 too. The same rules, classes and limit always give the same report.
+- The gaps under a limit needn't be among those that a higher limit gives, or none. So a limit that's the size of the full list may not cover everything.
 - A check of a single class ignores every place of its gap, since each takes all the classes.
 - Ties compare outcomes by `==`, as edits do. So 0.0 and -0.0 don't tie, and two rules that both give NaN do.
 - An idle rule can also be the later rule of a tie, and a rule never ties with itself.

@@ -47,7 +47,7 @@ Classes and outcomes are your own types, such as variants, numbers or texts. A c
 | `rules.variants()` | Lists each rule in each orientation that gives a different pattern. |
 | `rules.pick(neighborhood)` | Returns the outcome and orientation for nine classes in reading order, or none. |
 | `rules.unhandled(a, b)` | Lists the neighborhoods of those two classes that no rule fits. |
-| `rules.check(classes)` | Reports the gaps, wins, idle rules and ties among up to 64 classes. See "Checking a rule set". |
+| `rules.check(classes)`, `rules.check(classes, max_gaps: 20)` | Reports the gaps, wins, idle rules and ties among up to 64 classes. See "Checking a rule set". |
 | `Grid.new(width, height, cells)`, `Grid.of_rows`, `Grid.filled`, `parse_grid` | Make a grid. `grid.map(f)` turns its cells into other classes. |
 | `Tiling.new(rules, grid, edges)` | Processes a whole grid, and keeps its own copy as `tiling.grid`. |
 | `tiling.pick(x, y)`, `tiling.picks()` | Return one cell's outcome and orientation, or every cell's. A cell that no rule fits has none. |
@@ -118,10 +118,13 @@ A repeated class counts once, in its first position. The check fails with `:no_c
 | In the `Report` | What it is |
 |-|-|
 | `unhandled_count` | The exact number of neighborhoods that no rule fits. |
-| `gaps` | Patterns that together fit just those, and that you can use in rules as they are. Each is as wide as it can be, and none is spare, though they may overlap and a shorter list may exist. Those that fit the most come first. A place that takes all your classes is `:anything`, and any other is `:one_of` those that it takes, in your list's order. |
+| `gaps` | Patterns that fit only those, and that you can use in rules as they are. Each is as wide as it can be, and none is spare, though they may overlap and a shorter list may exist. Those that fit the most come first. A place that takes all your classes is `:anything`, and any other is `:one_of` those that it takes, in your list's order. |
+| `gaps_cover_all` | Whether every unhandled neighborhood fits one of the gaps. It's always true if you gave no limit. |
 | `wins` | For each rule, the exact number of neighborhoods that it wins, in any orientation. |
 | `idle_rules` | An `IdleRule { rule, hidden_by }` for each rule that wins none, in order. `hidden_by` has the rules that win a neighborhood that it fits, in order. |
 | `ties` | A `Tie { earlier, later, example }` for each pair of rules of equal priority where the earlier wins a neighborhood to which the later alone would give a different outcome or orientation. They're in order of `earlier`, and then `later`. The example is the first such neighborhood in dictionary order, by your list of classes. |
+
+A half-written set can have tens of thousands of gaps. To get just a few, and not wait for the rest, give `max_gaps`, from 0 up. You get fewer than that only if they cover everything. They still come largest first, but needn't be the largest that exist. The rest of the report is the same whatever the limit.
 
 The report says nothing about a neighborhood that has any other class. A gap's ignored places accept such classes too, so a rule that you make from it may win some of those.
 
@@ -137,6 +140,7 @@ These are checked at run time:
 - The sides that are given to `Grid.filled` have to be `Size`s, from 0 to 2^56. If they make more than 2^48 cells, it fails with `:too_many_cells`. A smaller grid can still be too large for your memory.
 - An orientation's `turns` has to be from 0 to 3, and `orientation.move` can't be given `Int.min_value()`, which has no negative.
 - `RuleSet.new` takes at most 2^29 rules.
+- A check's `max_gaps` has to be a `Size`, so it can't be negative.
 
 `stet add` also says that the package has "32 unproved guards that could panic", and two loops that may not terminate. Its quick check doesn't use the package's claims, which prove that none of those guards can fail, and that both loops end. Nor does a `must not panic` line in your program, so it refuses most calls of a rule set or a tiling. `must only panic explicitly` allows them.
 
@@ -165,9 +169,10 @@ Nothing panics, apart from what's listed under "What can panic". That and the ru
 **Checks**
 - `unhandled` lists just the neighborhoods of its two classes that no rule fits, once each. If it lists none, every cell of a grid of those classes gets an outcome, provided that no edge is filled with a third class.
 - A check's `unhandled_count` and `wins` are exact. It fails just when it has no classes, or more than 64 different ones.
-- A neighborhood of the checked classes fits a gap just when no rule fits it. No gap could take another of those classes at any place without overlapping a rule. No gap is spare: each fits a neighborhood that no other gap does.
+- A neighborhood of the checked classes fits a gap only if no rule fits it, and `gaps_cover_all` is true just when each such neighborhood fits one. There are never more gaps than `max_gaps`. If there are fewer, or you gave no limit, they cover everything.
+- No gap could take another of those classes at any place without overlapping a rule. No gap is spare: each fits a neighborhood that no other gap does.
 - A check lists just the idle rules, with just the rules that hide each, and just the ties, with the first example of each. They're all in order, once each.
-- Adding the gaps as rules leaves no cell without an outcome, if the grid's cells and filled edges have only the checked classes. Deleting all the idle rules changes no pick among those classes, and nor does reordering the rules if there are no ties.
+- With no limit, adding the gaps as rules leaves no cell without an outcome, if the grid's cells and filled edges have only the checked classes. Deleting all the idle rules changes no pick among those classes, and nor does reordering the rules if there are no ties.
 
 ## Where the proofs stop
 - They're for Int as the class and the outcome, and Char for `parse_grid`. What each call does by itself is also proved for Bool and Text. The code is the same for your types.

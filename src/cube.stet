@@ -129,7 +129,8 @@ pub fn Cube.only(self, place: Place, mask: u64) -> Cube {
 
   var part = self
   part.masks[place] &= mask
-  prove part.breadth() == @breadth() - (@masks[place] & ~mask).count_ones()
+  proof fewer_classes_are_narrower(self, part, place)
+  proof masking_counts_down(@masks[place], mask)
   part
 }
 
@@ -345,4 +346,20 @@ spec fn common_class(a: u64, b: u64) -> ClassIndex {
   }
 
   if a & b == 0 { 0 } else { u8((a & b).trailing_zeros()) }
+}
+
+proof fn masking_counts_down(classes: u64, mask: u64) {
+  claim if classes & ~mask == 0 {
+    classes & mask == classes
+  } else {
+    (classes & mask).count_ones() < classes.count_ones()
+  }
+}
+
+proof fn fewer_classes_are_narrower(cube: Cube, part: Cube, place: Place) {
+  require every other in 0..9 { other == place or part.masks[other] == cube.masks[other] }
+  claim part.breadth() - part.masks[place].count_ones()
+      == cube.breadth() - cube.masks[place].count_ones() by {
+    cases place
+  }
 }

@@ -11,57 +11,120 @@ import ./cube_index { CubeIndex }
 import ./orientation { Place }
 import ./region { Region, any_left, divides, is_left, only_cut_places_matter }
 
+// Some gaps, and whether they cover all that they were sought for.
+pub data Found { gaps: List<Cube>, is_complete: Bool }
+
 // The unhandled neighborhoods are those that fit none of the cubes in `handled`.
-pub fn gaps_in(handled: [Cube], class_count: ClassCount) -> List<Cube> {
-  claim every point: Point {
-    if is_unhandled(point, handled, class_count) { is_covered(point, result) }
-  }
+pub fn gaps_in(handled: [Cube], class_count: ClassCount, limit: Size) -> Found {
+  claim terminates
+  claim result.is_complete == covers_unhandled(result.gaps, handled, class_count)
+  claim result.gaps.size <= limit and (result.is_complete or result.gaps.size == limit)
+  claim every gap in result.gaps { is_widest_gap(gap, handled, class_count) }
+  claim has_no_spares(result.gaps)
 
-  claim every gap in result { is_widest_gap(gap, handled, class_count) }
-  claim has_no_spares(result)
+  var found = enough_gaps(handled, class_count, limit)
+  spec unsorted = found.gaps
+  found.gaps.sort_by_int(gap => -gap.count())
+  proof order_does_not_matter(found.gaps, unsorted)
+  if found.gaps.size <= limit { return found }
 
-  var gaps = without_spares(gaps_within(everything(class_count), handled, handled, class_count))
-  spec unsorted = gaps
-  gaps.sort_by_int(gap => -gap.count())
-  proof order_does_not_matter(gaps, unsorted)
-  gaps
+  proof fewer_gaps_miss_something(found.gaps, limit)
+  Found { gaps: found.gaps[..limit], is_complete: false }
 }
 
-// Returns gaps that cover what's left of the bounds, which has to be unhandled. Each becomes a hole
-// for the rest of the search.
+// Returns at least as many gaps as are wanted, unless fewer cover everything. Later gaps can make
+// earlier ones spare, so that may take several rounds.
+fn enough_gaps(handled: [Cube], class_count: ClassCount, wanted: Size) -> Found {
+  claim terminates
+  claim result.is_complete == covers_unhandled(result.gaps, handled, class_count)
+  claim result.is_complete or result.gaps.size >= wanted
+  claim every gap in result.gaps { is_widest_gap(gap, handled, class_count) }
+  claim has_no_spares(result.gaps)
+
+  whole = everything(class_count)
+  var gaps = List<Cube>()
+  loop {
+    decreases size_of(whole, handled + gaps)
+    invariant every gap in gaps { is_widest_gap(gap, handled, class_count) }
+
+    spec before = gaps
+
+    // allow(repeated-copy): there are few rounds, and each does far more than this with every gap.
+    more = gaps_within(whole, copy handled + gaps, handled, class_count, wanted)
+    gaps.extend(more.gaps)
+    gaps = without_spares(gaps)
+    prove every point: Point {
+      is_covered(point, gaps) == (is_covered(point, before) or is_covered(point, more.gaps))
+    }
+
+    if more.is_complete or gaps.size >= wanted {
+      return Found { gaps, is_complete: more.is_complete }
+    }
+
+    proof a_round_leaves_less(whole, handled, before, gaps, more.gaps)
+  }
+}
+
+// Returns gaps that cover what's left of the bounds, which has to be unhandled, or else as many as
+// there's room for. Each becomes a hole for the rest of the search.
 fn gaps_within(
   bounds: Cube,
   holes: [Cube],
   handled: [Cube],
   class_count: ClassCount,
+  room: Size,
   levels: Breadth = max_breadth,
-) -> List<Cube> {
+) -> Found {
   decreases levels
   require bounds.breadth() <= levels
+  claim result.gaps.size <= room and (result.is_complete or result.gaps.size == room)
+  claim result.is_complete == covers_the_rest(result.gaps, bounds, holes)
+  claim result.gaps.size == 0 or covers_more(result.gaps, bounds, holes)
   claim if leaves_only_unhandled(bounds, holes, handled, class_count) {
-    (every gap in result { is_widest_gap(gap, handled, class_count) }) and every point: Point {
-      not is_left(point, bounds, holes) or is_covered(point, result)
-    }
+    every gap in result.gaps { is_widest_gap(gap, handled, class_count) }
   }
 
-  var region = Region.of(bounds, holes) else return []
+  var region = Region.of(bounds, holes) else return Found { gaps: [], is_complete: true }
   var gaps = List<Cube>()
+  spec start = region
   first = region.bounds.first()
   if not region.holes.any(hole => hole.fits(first)) {
+    prove is_left(first, bounds, holes)
+    if room == 0 { return Found { gaps, is_complete: false } }
+
     gap = widened(first, handled, class_count)
     gaps.push(gap)
-    if gap.cut_places(region.bounds) == 0 { return gaps }
+    proof only_cut_places_matter(gap, region.bounds)
+    if gap.cut_places(region.bounds) == 0 { return Found { gaps, is_complete: true } }
+    prove divides(gap, region.bounds)
     region.holes.push(gap)
   }
 
   halves = region.halves()
-  for half in [halves.outside, halves.inside] {
-    found = gaps_within(half, region.holes, handled, class_count, levels - 1)
-    region.holes.extend(found)
-    gaps.append(found)
+  for done, half in [halves.outside, halves.inside] {
+    invariant gaps.size <= room and region.holes == start.holes + gaps
+    invariant gaps.size == 0 or covers_more(gaps, bounds, holes)
+    invariant done < 1 or covers_the_rest(gaps, halves.outside, start.holes)
+    invariant done < 2 or covers_the_rest(gaps, halves.inside, start.holes)
+    invariant if leaves_only_unhandled(bounds, holes, handled, class_count) {
+      every gap in gaps { is_widest_gap(gap, handled, class_count) }
+    }
+
+    proof either_list_covers(start.holes, gaps)
+    prove every point: Point {
+      if is_left(point, half, region.holes) {
+        is_left(point, bounds, holes) and not is_covered(point, gaps)
+      }
+    }
+
+    found = gaps_within(half, region.holes, handled, class_count, room - gaps.size, levels - 1)
+    proof either_list_covers(gaps, found.gaps)
+    region.holes.extend(found.gaps)
+    gaps.extend(found.gaps)
+    if not found.is_complete { return Found { gaps, is_complete: false } }
   }
 
-  gaps
+  Found { gaps, is_complete: true }
 }
 
 const widening_order: [Place; 9] = [8, 6, 2, 0, 7, 5, 3, 1, 4]
@@ -184,6 +247,20 @@ fn own_point(gap: Cube, index: CubeIndex, remains: [Bool]) -> Point? {
 }
 
 // The claims above are written in terms of these definitions.
+
+pub spec fn covers_unhandled(gaps: [Cube], handled: [Cube], class_count: Int) -> Bool {
+  every point: Point {
+    is_covered(point, gaps) or not is_unhandled(point, handled, class_count)
+  }
+}
+
+spec fn covers_the_rest(gaps: [Cube], bounds: Cube, holes: [Cube]) -> Bool {
+  every point: Point { is_covered(point, gaps) or not is_left(point, bounds, holes) }
+}
+
+spec fn covers_more(gaps: [Cube], bounds: Cube, holes: [Cube]) -> Bool {
+  any point: Point { is_covered(point, gaps) and is_left(point, bounds, holes) }
+}
 
 spec fn leaves_only_unhandled(
   bounds: Cube,

@@ -3,10 +3,13 @@
 part lemmas/report
 
 import ./cube {
-  Cube, Point, are_checkable, is_covered, max_classes, neighborhood_for, pattern_for, point_for,
-  points_are_neighborhoods,
+  Cube, Point, are_checkable, is_covered, is_made_of, max_classes, neighborhood_for, pattern_for,
+  point_for, points_are_neighborhoods,
 }
-import ./gaps { gaps_in, is_blocked, is_unhandled, is_widest_gap, times_covered }
+import ./gaps {
+  Found, covers_unhandled, gaps_in, has_no_spares, is_blocked, is_unhandled, is_widest_gap,
+  times_covered,
+}
 import ./orientation { Place }
 import ./pattern { Neighborhood, Pattern, is_among }
 import ./rules { RuleSet }
@@ -16,9 +19,11 @@ import ./survey { Survey }
 pub data Report<Class: Owned + Key + Copy> {
   // How many neighborhoods no rule fits.
   unhandled_count: Int,
-  // Patterns that together fit just those. Each is as wide as it can be, none is spare, and those
-  // that fit the most come first.
+  // Patterns that fit only those. Each is as wide as it can be, none is spare, and those that fit
+  // the most come first.
   gaps: List<Pattern<Class>>,
+  // Whether every unhandled neighborhood fits one of the gaps. Only a limit can make it false.
+  gaps_cover_all: Bool,
   // How many neighborhoods each rule wins, in the order that the rules were listed.
   wins: List<Int>,
   idle_rules: List<IdleRule>,
@@ -47,11 +52,14 @@ CheckError is Shown {
 internal fn report_on<Class: Owned + Key + Copy, Outcome: Owned + Equal + Copy>(
   rules: RuleSet<Class, Outcome>,
   listed: [Class],
+  max_gaps: Size?,
 ) -> Report<Class> fails CheckError {
   spec different = Set.of(listed).keys()
   claim (fails :no_classes) == listed.is_empty()
   claim (fails :too_many_classes) == (different.size > max_classes)
-  claim if succeeds { result.is_right_for(rules, different) }
+  claim if succeeds {
+    result.is_right_for(rules, different) and result.keeps_to(max_gaps)
+  }
 
   classes = Set.of(listed).keys()
   if classes.is_empty() { fail :no_classes }
@@ -59,27 +67,32 @@ internal fn report_on<Class: Owned + Key + Copy, Outcome: Owned + Equal + Copy>(
 
   survey = Survey.new(rules, classes)
   proof survey.say_what_is_counted()
+  (gaps, gaps_cover_all) = gaps_of(survey, max_gaps else Size.largest())
   Report {
     unhandled_count: survey.unhandled_count,
-    gaps: gaps(survey),
+    gaps,
+    gaps_cover_all,
     wins: survey.wins,
     idle_rules: idle_rules(survey),
     ties: ties(survey),
   }
 }
 
-fn gaps<Class: Owned + Key + Copy, Outcome: Owned + Equal + Copy>(
+// Returns the gaps, and whether they cover everything that's unhandled.
+fn gaps_of<Class: Owned + Key + Copy, Outcome: Owned + Equal + Copy>(
   survey: Survey<Class, Outcome>,
-) -> List<Pattern<Class>> {
-  claim if is_reliable(survey) { are_gaps(result, survey.rules, survey.classes) }
+  limit: Size,
+) -> (List<Pattern<Class>>, Bool) {
+  claim result.0.size <= limit and (result.1 or result.0.size == limit)
+  claim if is_reliable(survey) { are_gaps(result.0, result.1, survey.rules, survey.classes) }
 
   // A search that finds nothing could take far longer than the count did.
-  if survey.unhandled_count == 0 { return [] }
+  if survey.unhandled_count == 0 { return ([], true) }
 
-  cubes = gaps_in(survey.cubes, survey.classes.size)
-  patterns = cubes.map(cube => pattern_for(cube, survey.classes))
-  proof if survey.is_sound() { cubes_give_gaps(cubes, patterns, survey) }
-  patterns
+  Found { gaps, is_complete } = gaps_in(survey.cubes, survey.classes.size, limit)
+  patterns = gaps.map(gap => pattern_for(gap, survey.classes))
+  proof if survey.is_sound() { cubes_give_gaps(gaps, is_complete, patterns, survey) }
+  (patterns, is_complete)
 }
 
 fn idle_rules<Class: Owned + Key + Copy, Outcome: Owned + Equal + Copy>(
@@ -155,24 +168,37 @@ pub spec fn Report.is_right_for<Class: Owned + Key + Copy, Outcome: Owned + Equa
 ) -> Bool {
   are_checkable(classes)
     and @unhandled_count == rules.count_won_by(none, classes)
-    and are_gaps(@gaps, rules, classes)
+    and are_gaps(@gaps, @gaps_cover_all, rules, classes)
     and @wins.size == rules.rule_count
     and (every rule, count in @wins { count == rules.count_won_by(rule, classes) })
     and are_idle_rules(@idle_rules, rules, classes, rules.rule_count)
     and are_ties(@ties, rules, classes, rules.rule_count, 0)
 }
 
-// Whether they fit just what's unhandled, each is as wide as it can be, and none is spare.
+// Whether it has no more gaps than are allowed, and fewer only if they cover everything.
+pub spec fn Report.keeps_to(self, max_gaps: Size?) -> Bool {
+  limit = max_gaps else return @gaps_cover_all
+  @gaps.size == limit or @gaps.size < limit and @gaps_cover_all
+}
+
+// Whether they fit only what's unhandled, `cover_all` says if they fit all of it, each is as wide
+// as it can be, and none is spare.
 spec fn are_gaps<Class: Owned + Key + Copy, Outcome: Owned + Equal + Copy>(
   patterns: [Pattern<Class>],
+  cover_all: Bool,
   rules: RuleSet<Class, Outcome>,
   classes: [Class],
 ) -> Bool {
   (every around: Neighborhood<Class> {
-    if is_among(around, classes) {
-      patterns.any(gap => gap.fits(around)) == (rules.plain_pick(around) is none)
+    if is_among(around, classes) and patterns.any(gap => gap.fits(around)) {
+      rules.plain_pick(around) is none
     }
   })
+    and cover_all == (every around: Neighborhood<Class> {
+      if is_among(around, classes) and rules.plain_pick(around) is none {
+        patterns.any(gap => gap.fits(around))
+      }
+    })
     and (every gap in patterns { is_widest(gap, rules, classes) })
     and every index in 0..patterns.size { is_needed(index, patterns, classes) }
 }
@@ -289,5 +315,5 @@ spec fn is_reliable<Class: Owned + Key + Copy, Outcome: Owned + Equal + Copy>(
     and (every rule, wins in survey.wins {
       wins >= 0 and (wins > 0) == survey.rules.ever_wins(rule, survey.classes)
     })
-    and (survey.unhandled_count > 0 or are_gaps([], survey.rules, survey.classes))
+    and (survey.unhandled_count > 0 or are_gaps([], true, survey.rules, survey.classes))
 }

@@ -4,8 +4,8 @@ import ./pattern { Want, all_neighborhoods }
 import ./rules { Pick, Rule }
 import ./samples { neighborhood_of, pattern_of, random_class, random_rules, rule_of, tile_set }
 
-fn report_for(rules: [Rule<Char, Int>], classes: Str) -> Report<Char> {
-  RuleSet.new(rules).check(classes.char_list())
+fn report_for(rules: [Rule<Char, Int>], classes: Str, max_gaps: Size? = none) -> Report<Char> {
+  RuleSet.new(rules).check(classes.char_list(), max_gaps)
 }
 
 // Whether the gaps are just these, in any order.
@@ -42,10 +42,24 @@ test "a check of no classes, or of more than 64, is refused" {
   expect "{CheckError.too_many_classes}" == "a check takes at most 64 different classes"
 }
 
-test "one rule leaves two gaps" {
-  report = report_for([rule_of("?#? ?#? ???", 0)], "#.")
+test "one rule leaves two gaps, which cover everything if there's room for both" {
+  report =
+    report_for([rule_of("?#? ?#? ???", 0)], "#.", each(none, Size(2), Size(5), Size.largest()))
   expect report.wins == [128] and report.unhandled_count == 384
-  expect has_gaps(report, ["?.? ??? ???", "??? ?.? ???"])
+  expect has_gaps(report, ["?.? ??? ???", "??? ?.? ???"]) and report.gaps_cover_all
+}
+
+test "a lower limit gives that many of them, and the same counts" {
+  limit = each(0, 1)
+  report = report_for([rule_of("?#? ?#? ???", 0)], "#.", limit)
+  expect report.wins == [128] and report.unhandled_count == 384
+  expect report.gaps.size == limit and not report.gaps_cover_all
+  expect report.gaps.all(gap => [pattern_of("?.? ??? ???"), pattern_of("??? ?.? ???")].has(gap))
+}
+
+test "if nothing is unhandled, no gaps cover everything" {
+  report = report_for([rule_of("?#? ?#? ???", 0), rule_of("??? ??? ???", 1)], "#.", 0)
+  expect report.gaps == [] and report.gaps_cover_all
 }
 
 test "a rule that may turn wins in any orientation" {
@@ -183,10 +197,11 @@ test "a rule that one of twelve terrains lacks is found" {
 }
 
 // Several lists of gaps may do, so this tests each thing that's asked of them.
-fn expect_right_gaps(gaps: [Pattern<Char>], contests: [model.Contest], listed: [Char]) {
+fn expect_right_gaps(report: Report<Char>, contests: [model.Contest], listed: [Char]) {
+  gaps = report.gaps
   classes = model.different(listed)
   var sizes = List.filled(gaps.size, 0), is_needed = List.filled(gaps.size, false)
-  var blocked = Set<(Int, Int, Char)>()
+  var blocked = Set<(Int, Int, Char)>(), are_all_covered = true
   for contest in contests {
     var fitting = List<Int>()
     for index, gap in gaps {
@@ -197,11 +212,13 @@ fn expect_right_gaps(gaps: [Pattern<Char>], contests: [model.Contest], listed: [
       }
     }
 
-    expect fitting.is_empty() == (contest.winner is not none)
+    expect fitting.is_empty() or contest.winner is none
+    if fitting.is_empty() and contest.winner is none { are_all_covered = false }
     for index in fitting { sizes[index] += 1 }
     if fitting is [only] { is_needed[only] = true }
   }
 
+  expect report.gaps_cover_all == are_all_covered
   expect not is_needed.has(false) and sizes.reversed().is_sorted()
   for index, gap in gaps {
     for place, want in gap.wants {
@@ -211,27 +228,33 @@ fn expect_right_gaps(gaps: [Pattern<Char>], contests: [model.Contest], listed: [
   }
 }
 
-fn expect_as_model(rules: [Rule<Char, Int>], classes: [Char]) {
+fn expect_as_model(rules: [Rule<Char, Int>], classes: [Char], limit: Size) {
   report = RuleSet.new(rules).check(classes)
   contests = model.contests(rules, classes)
   expect report.unhandled_count == contests.count(contest => contest.winner is none)
-  expect_right_gaps(report.gaps, contests, classes)
+  expect report.gaps_cover_all
+  expect_right_gaps(report, contests, classes)
   expect report.wins == model.wins(rules, contests)
   expect report.idle_rules == model.idle_rules(rules, contests)
   expect report.ties == model.ties(rules, contests)
+
+  limited = RuleSet.new(rules).check(classes, max_gaps: limit)
+  expect_right_gaps(limited, contests, classes)
+  expect limited.gaps.size == limit or limited.gaps.size < limit and limited.gaps_cover_all
+  expect Report { ..limited, gaps: report.gaps, gaps_cover_all: true } == report
 }
 
 test "a check of one or two classes finds what the model does" (seed: u64) {
   var rng = random.new(seed)
   (a, b) = (random_class(edit rng), random_class(edit rng))
-  expect_as_model(random_rules(edit rng, rng.below(8)), [a, b, a])
+  expect_as_model(random_rules(edit rng, rng.below(8)), [a, b, a], rng.below(8))
 }
 
 test "a check of three classes finds what the model does" {
   var rng = random.new(u64(each(0..8)))
   var classes = "#.~z".char_list()
   rng.shuffle(edit classes)
-  expect_as_model(random_rules(edit rng, 2 + rng.below(5)), classes[..3])
+  expect_as_model(random_rules(edit rng, 2 + rng.below(5)), classes[..3], rng.below(12))
 }
 
 test "deleting the idle rules changes no pick" (seed: u64) {

@@ -136,14 +136,18 @@ pub fn RuleSet.unhandled(self, a: Class, b: Class) -> List<Neighborhood<Class>> 
 }
 
 // Checks the rules against every neighborhood that's made of these classes. A repeated class counts
-// once, and there have to be from 1 to 64 different ones.
-pub fn RuleSet.check(self, classes: [Class]) -> Report<Class> fails CheckError {
+// once, and there have to be from 1 to 64 different ones. The report lists at most `max_gaps` gaps,
+// if that's given.
+pub fn RuleSet.check(self, classes: [Class], max_gaps: Size? = none) -> Report<Class>
+    fails CheckError {
   spec different = Set.of(classes).keys()
   claim (fails :no_classes) == classes.is_empty()
   claim (fails :too_many_classes) == (different.size > 64)
-  claim if succeeds { result.is_right_for(self, different) }
+  claim if succeeds {
+    result.is_right_for(self, different) and result.keeps_to(max_gaps)
+  }
 
-  report_on(self, classes)
+  report_on(self, classes, max_gaps)
 }
 
 // The index of the variant that wins, or none. It's kept for each cell, so it's narrow.

@@ -43,6 +43,8 @@ pub fn Survey.new(rules: RuleSet<Class, Outcome>, classes: [Class]) -> Survey<Cl
   cubes = rules.variants().map(variant => cube_of(variant.pattern, classes))
   (wins, unhandled_count) = share_out(rules, cubes, classes.size)
   proof counts_agree(rules, classes, cubes)
+
+  // allow(slow-guard): it's tested once for each check.
   Survey { rules, classes, cubes, unhandled_count, by_rule: grouped(rules), wins }
 }
 
@@ -164,6 +166,8 @@ pub fn Survey.first_tie(self, earlier: Size, later: Size) -> Neighborhood<Class>
   }
 
   proof if @is_sound() { points_are_neighborhoods(@classes) }
+
+  // allow(slow-guard): it tests nine classes, once for each tie.
   neighborhood_for(try first, @classes)
 }
 

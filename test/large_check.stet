@@ -1,5 +1,6 @@
 // Checks 47-tile sets for twelve terrains and for 64, both finished and half written, and compares
-// each report with picks. It prints how long each check took.
+// each report with picks. It also asks for a few of the very many gaps that some shores leave. It
+// prints how long each check took.
 
 import gridrules { Legend, Pattern, Report, Rule, RuleSet }
 import random
@@ -56,7 +57,32 @@ fn is_checked(name: Str, rules: List<Rule<Int, Int>>, terrains: [Int]) -> Bool {
     and filled.check(terrains).unhandled_count == 0
 }
 
+fn few_gaps_are_quick(count: Size, unhandled_count: Int, tie_count: Int, first_wins: Int) -> Bool {
+  terrains = List.filled_by(count, terrain => terrain)
+  rules = terrains[1..].map(terrain => {
+    var legend = Legend<Int>()
+    legend['#'] = :one_of([terrain])
+    legend['o'] = :one_of([0])
+    legend['?'] = :anything
+    Rule { pattern: Pattern.parse("### ?o? ???", legend), outcome: terrain, symmetry: :turn }
+  })
+
+  start = Clock.monotonic()
+  report = RuleSet.new(rules).check(terrains, max_gaps: 20)
+  elapsed = Clock.monotonic() - start
+  Console.print("{count} terrains, shores: {report.gaps.size} gaps in {elapsed}")
+
+  elapsed < 1s
+    and report.gaps.size == 20
+    and not report.gaps_cover_all
+    and (report.unhandled_count, report.ties.size, report.wins[0])
+      == (unhandled_count, tie_count, first_wins)
+}
+
 fn main() -> u8 {
+  if not few_gaps_are_quick(12, 5_148_942_107, 55, 988_175) { return 1 }
+  if not few_gaps_are_quick(16, 68_656_922_191, 105, 4_177_471) { return 1 }
+
   var rng = random.new(1)
   for count in [12, 64] {
     terrains = List.filled_by(count, terrain => terrain)

@@ -95,3 +95,49 @@ proof fn order_does_not_matter(a: [Cube], b: [Cube]) {
   claim every point: Point { times_covered(point, a) == times_covered(point, b) }
   claim every point: Point { is_covered(point, a) == is_covered(point, b) }
 }
+
+proof fn either_list_covers(a: [Cube], b: [Cube]) {
+  claim every point: Point {
+    is_covered(point, a + b) == (is_covered(point, a) or is_covered(point, b))
+  }
+}
+
+proof fn a_round_leaves_less(
+  whole: Cube,
+  handled: [Cube],
+  before: [Cube],
+  after: [Cube],
+  added: [Cube],
+) {
+  require covers_more(added, whole, handled + before)
+  require every point: Point {
+    is_covered(point, after) == (is_covered(point, before) or is_covered(point, added))
+  }
+
+  claim size_of(whole, handled + after) < size_of(whole, handled + before)
+
+  either_list_covers(handled, before)
+  either_list_covers(handled, after)
+  prove every point: Point {
+    if is_covered(point, added) and is_left(point, whole, handled + before) {
+      size_of(whole, handled + after) < size_of(whole, handled + before)
+    }
+  } by {
+    more_holes_leave_less(whole, handled + before, handled + after, point)
+  }
+}
+
+// The first gap that's left out had a neighborhood to itself.
+proof fn fewer_gaps_miss_something(gaps: [Cube], end: Int) {
+  require has_no_spares(gaps) and 0 <= end < gaps.size
+  claim has_no_spares(gaps[..end])
+  claim any point: Point { gaps[end].fits(point) and not is_covered(point, gaps[..end]) }
+
+  prove every point: Point {
+    times_covered(point, gaps[..end]) + Int(gaps[end].fits(point)) <= times_covered(point, gaps)
+  }
+
+  prove every point: Point {
+    is_covered(point, gaps[..end]) == (times_covered(point, gaps[..end]) > 0)
+  }
+}

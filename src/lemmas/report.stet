@@ -5,6 +5,7 @@ part of report
 // What gaps.stet proves of cubes and points holds of their patterns and neighborhoods.
 proof fn cubes_give_gaps<Class: Owned + Key + Copy, Outcome: Owned + Equal + Copy>(
   cubes: [Cube],
+  cover_all: Bool,
   patterns: [Pattern<Class>],
   survey: Survey<Class, Outcome>,
 ) {
@@ -13,23 +14,20 @@ proof fn cubes_give_gaps<Class: Owned + Key + Copy, Outcome: Owned + Equal + Cop
   require survey.is_sound()
     and patterns.size == cubes.size
     and every index, cube in cubes { cube.is_written_as(patterns[index], classes) }
-  require every point: Point {
-    if is_unhandled(point, survey.cubes, classes.size) { is_covered(point, cubes) }
-  }
-
+  require cover_all == covers_unhandled(cubes, survey.cubes, classes.size) and has_no_spares(cubes)
   require every cube in cubes { is_widest_gap(cube, survey.cubes, classes.size) }
-  require every cube in cubes {
-    any point: Point { cube.fits(point) and times_covered(point, cubes) == 1 }
-  }
 
-  claim are_gaps(patterns, survey.rules, classes)
+  claim are_gaps(patterns, cover_all, survey.rules, classes)
 
   points_are_neighborhoods(classes)
 
   prove every index, cube in cubes { cube.stands_for(patterns[index], classes) }
-  prove every around: Neighborhood<Class> {
-    if is_among(around, classes) {
-      patterns.any(gap => gap.fits(around)) == (survey.rules.plain_pick(around) is none)
+  prove every point: Point {
+    if is_made_of(point, classes.size) {
+      around = neighborhood_for(point, classes)
+      is_covered(point, cubes) == patterns.any(gap => gap.fits(around))
+        and is_unhandled(point, survey.cubes, classes.size)
+          == (survey.rules.plain_pick(around) is none)
     }
   }
 
