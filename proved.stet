@@ -385,16 +385,26 @@ pub fn order_only_matters_in_ties(
 }
 
 // A user whose claim rests on one of ours proves it again for their own types, and a search that
-// succeeds for one type may give up for another. So each call's claims are proved for three.
-pub fn make_every_call_with_three_types(picture: Str) {
-  make_every_call(picture, Int(0), Int(1))
-  make_every_call(picture, false, true)
-  make_every_call<Text>(picture, "floor", "wall")
+// succeeds for one type may give up for another. So each call's claims are proved for several. The
+// floats show that none relies on an outcome being equal to itself, which NaN isn't.
+pub fn make_every_call_with_several_types(picture: Str, float: F64, tile: Tile) {
+  make_every_call(picture, Int(0), Int(1), Int(0))
+  make_every_call(picture, false, true, false)
+  make_every_call<Text, Text>(picture, "floor", "wall", "floor")
+  make_every_call(picture, false, true, float)
+  make_every_call(picture, false, true, tile)
 }
 
-fn make_every_call<T: Owned + Key + Copy>(picture: Str, a: T, b: T) {
+pub data Tile { sprite: Int, friction: F32 }
+
+fn make_every_call<T: Owned + Key + Copy, Outcome: Owned + Equal + Copy>(
+  picture: Str,
+  a: T,
+  b: T,
+  outcome: Outcome,
+) {
   pattern = Pattern.parse(picture, Legend<T>())
-  rules = RuleSet<T, T>.new([Rule { pattern, outcome: a }])
+  rules = RuleSet<T, Outcome>.new([Rule { pattern, outcome }])
   edges = Edges<T>.all(:wrap)
   _ = rules.pick(Grid<T>.filled(1, 1, a).neighborhood(0, 0, edges))
   _ = rules.unhandled(a, b)
