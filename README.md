@@ -175,15 +175,15 @@ Nothing panics, apart from what's listed under "What can panic". That and the ru
 - With no limit, adding the gaps as rules leaves no cell without an outcome, if the grid's cells and filled edges have only the checked classes. Deleting all the idle rules changes no pick among those classes, and nor does reordering the rules if there are no ties.
 
 ## Where the proofs stop
-- They're for Int as the class and the outcome, and Char for `parse_grid`. What each call does by itself is also proved for Bool and Text. The code is the same for your types.
-- Outcomes are compared by `==`, and the proofs rely on each being equal to itself, which NaN isn't. Going from 0.0 to -0.0 isn't listed as a change, and those two don't tie.
-- Your release repeats none of them, unless a claim of yours rests on one. Then it's proved again for your types, which can take a minute. **That fails for float outcomes,** so a claim of yours about such a tiling can stop your release, even if it's only about the cells.
+- They're for Int as the class and the outcome, and Char for `parse_grid`. What each call does by itself is also proved for Bool and Text, and for outcomes that are F64s or have an F32. The code is the same for your types.
+- Changes and ties compare outcomes by `==`. So going from 0.0 to -0.0 isn't listed as a change, and those two don't tie. Going from one rule's NaN to another's is listed, and those do tie.
+- Your release repeats none of them, unless a claim of yours rests on one. Then it's proved again for your types, which can take a minute.
 - They take the claims of Stet's standard library as given, including how it splits a picture into lines, words and characters.
 - They're about calls that return, and say nothing about time or memory. A grid or a check that runs out of memory stops your program.
 - `grid.map` is proved to keep each cell in its place only for the functions that this project passes to it.
 
 ## What's only tested
-- Other types of class and outcome, such as float outcomes.
+- Other types of class and outcome.
 - That `parse_grid` finds just the compound and invisible characters, reports the first, and names a compound one's column. It's compared with Stet's `unicode.graphemes` and Unicode's categories on random pictures, and on every code point beside each kind of neighbor. So each character that you see in an accepted picture is one cell, in its place.
 - That the gaps that fit the most come first, and how their places are written: as `:anything`, or with their classes in your list's order.
 - A rule's default symmetry and priority, the order of the unhandled list, and the wording of errors.

@@ -115,7 +115,7 @@ fn Rule.variants(self, index: Size) -> List<Variant<Class, Outcome>> {
 // Returns what the cell at the center of a neighborhood gets, or none if no rule fits.
 pub fn RuleSet.pick(self, neighborhood: Neighborhood<Class>) -> read Pick<Outcome>? {
   from self
-  claim result == @plain_pick(neighborhood)
+  claim identical(result, @plain_pick(neighborhood))
 
   @pick_of(@winner(neighborhood))
 }
@@ -292,7 +292,7 @@ internal spec fn RuleSet.are_winners(
 pub spec fn Rule.gives(self, variant: Variant<Class, Outcome>) -> Bool {
   @symmetry.allows(variant.pick.orientation)
     and variant.pattern == @pattern.oriented(variant.pick.orientation)
-    and variant.pick.outcome == @outcome
+    and identical(variant.pick.outcome, @outcome)
     and variant.priority == @priority
 }
 

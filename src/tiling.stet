@@ -29,7 +29,7 @@ pub fn Tiling.new(
 // Returns a cell's outcome and orientation, or none if no rule fits it.
 pub fn Tiling.pick(self, x: Int, y: Int) -> read Pick<Outcome>? {
   require @grid.has(x, y)
-  claim result == @rules.plain_pick(@grid.neighborhood(x, y, @edges))
+  claim identical(result, @rules.plain_pick(@grid.neighborhood(x, y, @edges)))
 
   @rules.pick_of(@winners[@grid.index_of(x, y)])
 }
@@ -38,7 +38,7 @@ pub fn Tiling.pick(self, x: Int, y: Int) -> read Pick<Outcome>? {
 pub fn Tiling.picks(self) -> List<Pick<Outcome>?> {
   claim result.size == @grid.cells.size
   claim every index, pick in result {
-    pick == @rules.plain_pick(@grid.neighborhood_at(index, @edges))
+    identical(pick, @rules.plain_pick(@grid.neighborhood_at(index, @edges)))
   }
 
   @winners.map(winner => copy @rules.pick_of(winner))
@@ -276,6 +276,9 @@ fn refresh<Class: Owned + Key + Copy, Outcome: Owned + Equal + Copy>(
       }
     }
 
+    invariant are_right_changes(changes, rules, grid, old winners, winners)
+    invariant every change in changes { stale[..done].has(grid.index_of(change.x, change.y)) }
+
     (x, y) = grid.position_of(index)
     winner = rules.winner(grid.neighborhood(x, y, edges))
     if winner == winners[index] { continue }
@@ -389,7 +392,8 @@ spec fn has_cells_near<Class: Owned + Key + Copy>(
   }
 }
 
-// Whether the changes are just the cells whose picks differ, each once and in reading order.
+// Whether the changes are just the cells whose picks differ, each once and in reading order. A cell
+// that keeps its winner hasn't changed, even if its outcome is NaN.
 spec fn are_changes<Class: Owned + Key + Copy, Outcome: Owned + Equal + Copy>(
   changes: [Change<Outcome>],
   rules: RuleSet<Class, Outcome>,
@@ -397,16 +401,10 @@ spec fn are_changes<Class: Owned + Key + Copy, Outcome: Owned + Equal + Copy>(
   before: [Winner],
   after: [Winner],
 ) -> Bool {
-  before.size == grid.cells.size
-    and after.size == grid.cells.size
-    and (every change in changes {
-      grid.has(change.x, change.y)
-        and change.before == rules.plain_pick_of(before[grid.index_of(change.x, change.y)])
-        and change.after == rules.plain_pick_of(after[grid.index_of(change.x, change.y)])
-        and change.before != change.after
-    })
+  are_right_changes(changes, rules, grid, before, after)
     and (every index in 0..grid.cells.size {
-      rules.plain_pick_of(before[index]) == rules.plain_pick_of(after[index])
+      before[index] == after[index]
+        or rules.plain_pick_of(before[index]) == rules.plain_pick_of(after[index])
         or any change in changes { change.y * grid.width + change.x == index }
     })
     and every j, later in changes {
@@ -414,6 +412,22 @@ spec fn are_changes<Class: Owned + Key + Copy, Outcome: Owned + Equal + Copy>(
         earlier.y * grid.width + earlier.x < later.y * grid.width + later.x
       }
     }
+}
+
+// Whether each change has its cell's picks, and they differ.
+spec fn are_right_changes<Class: Owned + Key + Copy, Outcome: Owned + Equal + Copy>(
+  changes: [Change<Outcome>],
+  rules: RuleSet<Class, Outcome>,
+  grid: Grid<Class>,
+  before: [Winner],
+  after: [Winner],
+) -> Bool {
+  before.size == grid.cells.size and after.size == grid.cells.size and every change in changes {
+    grid.has(change.x, change.y)
+      and identical(change.before, rules.plain_pick_of(before[grid.index_of(change.x, change.y)]))
+      and identical(change.after, rules.plain_pick_of(after[grid.index_of(change.x, change.y)]))
+      and change.before != change.after
+  }
 }
 
 proof fn far_cells_see_no_edit<Class: Owned + Key + Copy>(
