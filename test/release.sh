@@ -1,8 +1,19 @@
 #!/bin/sh
 # Releases a user's program that makes every call in README.md's table. The release must have
-# nothing to prove. Whatever it did prove would be searched for again with each user's own types,
-# and for some of them the search would be slow or give up.
+# nothing of ours to prove. Whatever it did prove would be searched for again with each user's own
+# types, and for some of them the search would be slow or give up.
 . test/new_project.sh
+
+# A program that has any claim proves each `proved require` and each type's claim that it reaches,
+# and its summary doesn't always count them. So no choice of types below could rule them out.
+if grep -rn --include='*.stet' '^ *proved require' "$package/src" "$package/gridrules.stet" ||
+  awk '/^[a-z]/ { is_type = /^((pub|internal) )?(type|data) / }
+    is_type && /^ *claim / && !/claim every (pub )?method/ { print FILENAME ": " $0; found = 1 }
+    END { exit !found }' "$package"/src/*.stet "$package/gridrules.stet"
+then
+  echo "Every user who has a claim would have to prove those lines again."
+  exit 1
+fi
 
 # Takes the type of class, two classes, the type of outcome and an outcome.
 release_with() {
@@ -48,6 +59,7 @@ END
     exit 1
   fi
 
+  release_with_own_claim
   out/main > printed.txt
   diff - printed.txt <<END
 4 variants, 32 unhandled
@@ -61,3 +73,5 @@ END
 
 release_with Text '"wall"' '"floor"' F64 0.5
 release_with Bool true false Int 1
+release_with '[u8; 3]' '[0, 0, 0]' '[255, 255, 255]' '(Int, F32)' '(7, 0.5)'
+release_with 'Int where 1 <= it <= 5' 1 2 'List<F64?>' '[0.5, none]'
