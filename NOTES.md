@@ -13,7 +13,7 @@ None.
 7. The list of unhandled neighborhoods has every two-class neighborhood that no rule fits, and no other.
 8. Each cell and want that I supply lands where I put it, and an edit changes the class of no other cell.
 9. Nothing panics unless I break a requirement that README.md names.
-10. I can release my program whatever types I use for classes and outcomes, without proving any of the package's claims unless a claim of mine rests on them.
+10. I can release my program whatever types I use for classes and outcomes, without proving any of the package's claims unless a claim of mine rests on them. So a claim that has nothing to do with the package never blocks my release, and nor do float outcomes block one about my cells.
 11. If a picture is accepted, each character that I see in it is exactly one cell, in its place.
 12. A check agrees with the picks. Every count is exact, every listed gap fits only unhandled neighborhoods of my classes, and the report says that those are all covered just when they are. With no limit they are, so adding the gaps as rules leaves no cell without an outcome, in any grid whose cells and filled edges use only my classes.
 13. Each gap is as wide as it can be, and none is spare. I get no more than I allowed, and fewer only if they cover everything. The counts, idle rules and ties are the same whatever the limit.

@@ -142,7 +142,7 @@ These are checked at run time:
 - `RuleSet.new` takes at most 2^29 rules.
 - A check's `max_gaps` has to be a `Size`, so it can't be negative.
 
-`stet add` also says that the package has "32 unproved guards that could panic", and two loops that may not terminate. Its quick check doesn't use the package's claims, which prove that none of those guards can fail, and that both loops end. Nor does a `must not panic` line in your program, so it refuses most calls of a rule set or a tiling. `must only panic explicitly` allows them.
+`stet add` also says that the package has "29 unproved guards that could panic", and five loops that may not terminate. Its quick check doesn't use the package's claims, which prove that none of those guards can fail, and that those loops end. Nor does a `must not panic` line in your program, so it refuses most calls of a rule set or a tiling. `must only panic explicitly` allows them.
 
 ## What's proved
 Nothing panics, apart from what's listed under "What can panic". That and the rules below are proved, within the limits under "Where the proofs stop".
@@ -178,6 +178,7 @@ Nothing panics, apart from what's listed under "What can panic". That and the ru
 - They're for Int as the class and the outcome, and Char for `parse_grid`. What each call does by itself is also proved for Bool and Text, and for outcomes that are F64s or have an F32. The code is the same for your types.
 - Changes and ties compare outcomes by `==`. So going from 0.0 to -0.0 isn't listed as a change, and those two don't tie. Going from one rule's NaN to another's is listed, and those do tie.
 - Your release repeats none of them, unless a claim of yours rests on one. Then it's proved again for your types, which can take a minute.
+- The claims about picks hold if `rules.is_sound()` or `tiling.is_sound()`. That's proved of every rule set and tiling that you can make, but a proof of yours doesn't know it of a parameter. There, write `claim if tiling.is_sound() { … }`, or give your function a `proved require`. Claims about cells, changes and checks don't need it.
 - They take the claims of Stet's standard library as given, including how it splits a picture into lines, words and characters.
 - They're about calls that return, and say nothing about time or memory. A grid or a check that runs out of memory stops your program.
 - `grid.map` is proved to keep each cell in its place only for the functions that this project passes to it.

@@ -1,4 +1,5 @@
 // Laws about several calls. This file is only here for its proofs, and users can't import it.
+// Some are about a rule set that `is_sound`, which `RuleSet.new` claims of every one.
 
 // This covers the whole package. It isn't in gridrules.stet, because each user would then have to
 // repeat the proofs for their own types, and `stet add` refuses the package.
@@ -83,6 +84,7 @@ pub fn pick_by_rules(rules: [Rule<Int, Int>], around: Neighborhood<Int>) -> Pick
 // as they were written. A check's claims name the rules in these two ways.
 fn rule_set_for(rules: [Rule<Int, Int>], around: Neighborhood<Int>) -> RuleSet<Int, Int> {
   require rules.size <= max_rules
+  claim result.is_sound()
   claim if result.winning_variant(around) is some(first) {
     is_best_of(result.variants()[first], rules, around)
       and is_unbeaten(rules, result.variants()[first].rule, around)
@@ -164,7 +166,7 @@ pub fn updating_matches_starting_over(
   edges: Edges<Int>,
   batches: [List<Edit<Int>>],
 ) -> Bool {
-  claim result
+  claim if rules.is_sound() { result }
 
   var tiling = Tiling.new(rules, grid, edges)
   for edits in batches {
@@ -208,7 +210,7 @@ pub fn replacing_matches_starting_over(
   y: Int,
 ) -> Bool {
   require grid.has(x, y)
-  claim result
+  claim if rules.is_sound() { result }
 
   var tiling = Tiling.new(rules, grid, edges)
   before = copy tiling.pick(x, y)
@@ -255,7 +257,7 @@ pub fn no_gaps_means_no_holes(
   require grid.cells.all(class => class == a or class == b)
   require if edges.left_right is :fill(class) { class == a or class == b } else { true }
   require if edges.top_bottom is :fill(class) { class == a or class == b } else { true }
-  claim result
+  claim if rules.is_sound() { result }
 
   rules.unhandled(a, b).size > 0
     or Tiling.new(rules, grid, edges).picks().all(pick => pick is not none)

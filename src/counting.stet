@@ -21,6 +21,7 @@ const many_classes = 6
 pub fn count_left(bounds: Cube, holes: [Cube], levels: Breadth = max_breadth) -> Int {
   decreases levels
   require bounds.breadth() <= levels
+  claim terminates
   claim result == size_of(bounds, holes)
 
   proof same_points_same_size(bounds, holes, Region.of(bounds, holes))
@@ -73,7 +74,6 @@ fn factors_of(region: Region) -> (Region, Region)? {
 
 // Returns some places, such that each hole cuts only those or only others, and some do each.
 fn unlinked_places(cuts: [u64]) -> u64? {
-  claim terminates
   claim if result is some(places) {
     cuts.all(cut => cut & places == 0 or cut & ~places == 0)
       and cuts.any(cut => cut & places == 0)

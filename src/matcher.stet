@@ -15,6 +15,7 @@ pub const max_patterns = 1 << 32
 
 pub type Matcher<Class: Owned + Key + Copy> { named: Set<Class>, blocks: List<Block> }
   where blocks.size <= max_patterns / 64
+    and blocks.all(block => block.all(masks => masks.size == named.size + 1))
 
 pub fn Matcher.new(patterns: [Pattern<Class>]) -> Matcher<Class> {
   require patterns.size <= max_patterns
@@ -48,8 +49,10 @@ fn named_classes<Class: Owned + Key + Copy>(patterns: [Pattern<Class>]) -> Set<C
 
 fn block_of<Class: Owned + Key + Copy>(patterns: [Pattern<Class>], named: Set<Class>) -> Block {
   require patterns.size <= 64
-  proved require every pattern in patterns { has_all_named(named, pattern) }
-  claim every place in 0..9 { are_masks_for(result[place], patterns, place, named) }
+  claim every place in 0..9 { result[place].size == named.size + 1 }
+  claim if every pattern in patterns { has_all_named(named, pattern) } {
+    every place in 0..9 { are_masks_for(result[place], patterns, place, named) }
+  }
 
   square_of(place => masks_by_code(patterns, place, named))
 }
@@ -60,8 +63,10 @@ fn masks_by_code<Class: Owned + Key + Copy>(
   named: Set<Class>,
 ) -> List<u64> {
   require patterns.size <= 64
-  proved require every pattern in patterns { has_all_named(named, pattern) }
-  claim are_masks_for(result, patterns, place, named)
+
+  spec are_named = every pattern in patterns { has_all_named(named, pattern) }
+  claim result.size == named.size + 1
+  claim if are_named { are_masks_for(result, patterns, place, named) }
 
   var unnamed: u64 = 0
   proof zero_has_no_bits()
@@ -77,7 +82,7 @@ fn masks_by_code<Class: Owned + Key + Copy>(
   var masks = List.filled(named.size + 1, unnamed)
   for k, pattern in patterns {
     invariant masks.size == named.size + 1
-    invariant every class: Class {
+    invariant not are_named or every class: Class {
       every j in 0..64 {
         has_bit(masks[code_in(named, class)], j)
           == if j < k { patterns[j].wants[place].accepts(class) } else { has_bit(unnamed, j) }
@@ -88,7 +93,7 @@ fn masks_by_code<Class: Owned + Key + Copy>(
     spec before = masks
     for done, class in want.named() {
       invariant masks.size == named.size + 1
-      invariant every other: Class {
+      invariant not are_named or every other: Class {
         every j in 0..64 {
           has_bit(masks[code_in(named, other)], j)
             == if j == k and want.named()[..done].has(other) {
@@ -125,9 +130,8 @@ fn code_in<Class: Owned + Key + Copy>(named: Set<Class>, class: Class) -> Code {
 pub fn Matcher.code_of(self, class: Class) -> Code { code_in(@named, class) }
 
 // Returns the index of the first pattern that fits the neighborhood that has these codes.
-// If this were `pub`, each user's release would have to prove its requirement for their own types.
-internal fn Matcher.first_fit(self, codes: [Code; 9]) -> u32? {
-  proved require @has_masks_for(codes)
+pub fn Matcher.first_fit(self, codes: [Code; 9]) -> u32? {
+  require codes.all(code => code <= @named.size)
   claim if result is some(n) { n < @blocks.size * 64 and @has_bits(n, codes) }
   claim every n in 0..@blocks.size * 64 {
     if @has_bits(n, codes) { result is some(first) and first <= n }
@@ -202,12 +206,6 @@ spec fn are_masks_for<Class: Owned + Key + Copy>(
   }
 }
 
-pub spec fn Matcher.has_masks_for(self, codes: [Code; 9]) -> Bool {
-  every block in @blocks {
-    every place in 0..9 { codes[place] < block[place].size }
-  }
-}
-
 // Whether pattern n's bit is set for the code at every place.
 spec fn Matcher.has_bits(self, n: Int, codes: [Code; 9]) -> Bool {
   0 <= n < @blocks.size * 64 and every place in 0..9 {
@@ -224,7 +222,6 @@ pub proof fn Matcher.bits_say_what_fits(
 ) {
   require @is_for(patterns)
   require every place in 0..9 { codes[place] == @code_of(neighborhood[place]) }
-  claim @has_masks_for(codes)
   claim every n in 0..@blocks.size * 64 {
     @has_bits(n, codes) == (n < patterns.size and patterns[n].fits(neighborhood))
   }

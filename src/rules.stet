@@ -2,7 +2,7 @@
 
 import ./cube { comes_no_later, max_classes }
 import ./grid { Edges, Grid }
-import ./matcher { Matcher, max_patterns }
+import ./matcher { Code, Matcher, max_patterns }
 import ./orientation { Orientation, Symmetry, square_of }
 import ./pattern { Neighborhood, Pattern, all_neighborhoods, has_only, is_among }
 import ./points { neighborhoods_of }
@@ -32,15 +32,14 @@ pub type RuleSet<Class: Owned + Key + Copy, Outcome: Owned + Equal + Copy> {
   variants: Frozen<List<Variant<Class, Outcome>>>,
   matcher: Frozen<Matcher<Class>>,
   internal readonly rule_count: Size,
-}
-  claim @matcher.is_for(@variants.map(variant => variant.pattern))
-  claim @rule_count <= max_rules and every variant in @variants.value { variant.rule < @rule_count }
+} where rule_count <= max_rules and variants.value.all(variant => variant.rule < rule_count)
 
 // A rule has up to eight variants.
 pub const max_rules = max_patterns / 8
 
 pub fn RuleSet.new(rules: [Rule<Class, Outcome>]) -> RuleSet<Class, Outcome> {
   require rules.size <= max_rules
+  claim result.is_sound()
   claim every variant in result.variants() {
     variant.rule < rules.size and rules[variant.rule].gives(variant)
   }
@@ -76,6 +75,8 @@ pub fn RuleSet.new(rules: [Rule<Class, Outcome>]) -> RuleSet<Class, Outcome> {
   // The sort is stable, which is what settles ties.
   variants.sort_with((a, b) => a.priority > b.priority)
   matcher = Matcher.new(variants.map(variant => variant.pattern))
+
+  // allow(slow-guard): it's tested once for each rule set.
   RuleSet { variants: Frozen.of(variants), matcher: Frozen.of(matcher), rule_count: rules.size }
 }
 
@@ -115,7 +116,7 @@ fn Rule.variants(self, index: Size) -> List<Variant<Class, Outcome>> {
 // Returns what the cell at the center of a neighborhood gets, or none if no rule fits.
 pub fn RuleSet.pick(self, neighborhood: Neighborhood<Class>) -> read Pick<Outcome>? {
   from self
-  claim identical(result, @plain_pick(neighborhood))
+  claim if @is_sound() { identical(result, @plain_pick(neighborhood)) }
 
   @pick_of(@winner(neighborhood))
 }
@@ -123,9 +124,11 @@ pub fn RuleSet.pick(self, neighborhood: Neighborhood<Class>) -> read Pick<Outcom
 // Returns each neighborhood of these two classes that no rule fits, once. They're in the order of a
 // dictionary in which `a` comes before `b`.
 pub fn RuleSet.unhandled(self, a: Class, b: Class) -> List<Neighborhood<Class>> {
-  claim every around in result { @plain_pick(around) is none and has_only(around, a, b) }
+  claim every around in result { has_only(around, a, b) }
   claim every around: Neighborhood<Class> {
-    if @plain_pick(around) is none and has_only(around, a, b) { result.has(around) }
+    if @is_sound() and has_only(around, a, b) {
+      result.has(around) == (@plain_pick(around) is none)
+    }
   }
 
   claim every j in 0..result.size {
@@ -154,35 +157,41 @@ pub fn RuleSet.check(self, classes: [Class], max_gaps: Size? = none) -> Report<C
 internal type Winner = u32?
 
 internal fn RuleSet.winner(self, neighborhood: Neighborhood<Class>) -> Winner {
-  claim @is_winner(result, neighborhood)
+  claim if @is_sound() { @is_winner(result, neighborhood) }
 
   codes = square_of(place => @matcher.code_of(neighborhood[place]))
-  proof @matcher.bits_say_what_fits(@variants.map(variant => variant.pattern), neighborhood, codes)
+  proof @codes_find_the_winner(neighborhood, codes)
   @matcher.first_fit(codes)
 }
 
 // Returns each cell's winner, in reading order. It looks up each cell's code once, where calling
 // `winner` for each would do so nine times.
 internal fn RuleSet.winners(self, grid: Grid<Class>, edges: Edges<Class>) -> List<Winner> {
-  claim @are_winners(result, grid, edges)
+  claim result.size == grid.cells.size
+  claim if @is_sound() { @are_winners(result, grid, edges) }
 
   codes = grid.map(class => @matcher.code_of(class))
   code_edges = edges.map(class => @matcher.code_of(class))
   List.filled_by(codes.cells.size, index => {
     around = codes.neighborhood_at(index, code_edges)
-    proof @matcher.bits_say_what_fits(
-      @variants.map(variant => variant.pattern),
-      grid.neighborhood_at(index, edges),
-      around,
-    )
+    proof @codes_find_the_winner(grid.neighborhood_at(index, edges), around)
+
+    // allow(slow-guard): testing nine codes once saves testing them in each block.
     @matcher.first_fit(around)
   })
 }
 
+// A sound rule set's winners are all among its variants. Requiring that here would take a claim on
+// Tiling, which every user's release would have to prove again.
 internal fn RuleSet.pick_of(self, winner: Winner) -> read Pick<Outcome>? {
-  proved require @has_variant_for(winner)
+  (try @variants.get(try winner)).pick
+}
 
-  @variants[try winner].pick
+// Whether the matcher stands for the variants. That's so of every rule set, since `new` claims it.
+pub spec fn RuleSet.is_sound(self) -> Bool {
+  opaque
+
+  @matcher.is_for(@variants.map(variant => variant.pattern))
 }
 
 // What a search of the variants from the start finds.
@@ -258,10 +267,6 @@ internal spec fn RuleSet.plain_pick_of(self, winner: Winner) -> Pick<Outcome>? {
   (try @variants.get(try winner)).pick
 }
 
-internal spec fn RuleSet.has_variant_for(self, winner: Winner) -> Bool {
-  if winner is some(index) { index < @variants.size } else { true }
-}
-
 // Whether this is the first variant that fits, or else is none and no variant does.
 internal spec fn RuleSet.is_winner(
   self,
@@ -335,5 +340,14 @@ spec fn has_no_repeats<Class: Owned + Key + Copy, Outcome: Owned + Equal + Copy>
     every j, b in variants {
       i == j or a.rule != b.rule or not a.pattern.is_like(b.pattern)
     }
+  }
+}
+
+proof fn RuleSet.codes_find_the_winner(self, around: Neighborhood<Class>, codes: [Code; 9]) {
+  require every place in 0..9 { codes[place] == @matcher.code_of(around[place]) }
+  claim if @is_sound() { @is_winner(@matcher.first_fit(codes), around) }
+
+  if @is_sound() {
+    @matcher.bits_say_what_fits(@variants.map(variant => variant.pattern), around, codes)
   }
 }

@@ -10,9 +10,11 @@ pub type Tiling<Class: Owned + Key + Copy, Outcome: Owned + Equal + Copy> {
   pub readonly grid: Grid<Class>,
   pub readonly edges: Edges<Class>,
   winners: List<Winner>,
-}
+} where winners.size == grid.cells.size
   // No cell's winner is ever out of date.
-  claim @rules.are_winners(@winners, @grid, @edges)
+  claim every pub method {
+    if (old self).is_sound() { @is_sound() }
+  }
 
 // Processes the whole grid.
 pub fn Tiling.new(
@@ -21,6 +23,7 @@ pub fn Tiling.new(
   take edges: Edges<Class>,
 ) -> Tiling<Class, Outcome> {
   claim identical((result.rules, result.grid, result.edges), (old rules, old grid, old edges))
+  claim if (old rules).is_sound() { result.is_sound() }
 
   winners = rules.winners(grid, edges)
   Tiling { rules, grid, edges, winners }
@@ -29,7 +32,9 @@ pub fn Tiling.new(
 // Returns a cell's outcome and orientation, or none if no rule fits it.
 pub fn Tiling.pick(self, x: Int, y: Int) -> read Pick<Outcome>? {
   require @grid.has(x, y)
-  claim identical(result, @rules.plain_pick(@grid.neighborhood(x, y, @edges)))
+  claim if @is_sound() {
+    identical(result, @rules.plain_pick(@grid.neighborhood(x, y, @edges)))
+  }
 
   @rules.pick_of(@winners[@grid.index_of(x, y)])
 }
@@ -38,7 +43,9 @@ pub fn Tiling.pick(self, x: Int, y: Int) -> read Pick<Outcome>? {
 pub fn Tiling.picks(self) -> List<Pick<Outcome>?> {
   claim result.size == @grid.cells.size
   claim every index, pick in result {
-    identical(pick, @rules.plain_pick(@grid.neighborhood_at(index, @edges)))
+    if @is_sound() {
+      identical(pick, @rules.plain_pick(@grid.neighborhood_at(index, @edges)))
+    }
   }
 
   @winners.map(winner => copy @rules.pick_of(winner))
@@ -97,6 +104,7 @@ pub fn Tiling.update(edit self, edits: [Edit<Class>]) -> List<Change<Outcome>> f
     far_cells_see_no_edit(@grid, unedited, @edges, edits, index % @grid.width, index / @grid.width)
   }
 
+  // allow(slow-guard): testing each stale index costs far less than picking for it.
   refresh(edit @winners, stale, @rules, @grid, @edges)
 }
 
@@ -139,11 +147,12 @@ pub fn Tiling.replace(edit self, old_class: Class, new_class: Class) -> List<Cha
     inner_cells_see_no_refill(@grid, @edges, old_edges, old_class, new_class, x, y)
   }
 
+  // allow(slow-guard): testing each stale index costs far less than picking for it.
   refresh(edit @winners, stale, @rules, @grid, @edges)
 }
 
 fn apply_edits<Class: Owned + Key + Copy>(edit grid: Grid<Class>, edits: [Edit<Class>]) {
-  proved require every e in edits { grid.has(e.x, e.y) }
+  require every e in edits { grid.has(e.x, e.y) }
   claim is_edited(grid, old grid, edits)
 
   for e in edits { grid.set(e.x, e.y, e.class) }
@@ -157,8 +166,8 @@ fn stale_cells<Class: Owned + Key + Copy>(
   edits: [Edit<Class>],
   take others: List<Size>,
 ) -> List<Size> {
-  proved require every e in edits { grid.has(e.x, e.y) }
-  proved require every index in others { index < grid.cells.size }
+  require every e in edits { grid.has(e.x, e.y) }
+  require every index in others { index < grid.cells.size }
   claim every index in result { index < grid.cells.size }
   claim every j in 0..result.size {
     every i in 0..j { result[i] < result[j] }
@@ -252,32 +261,33 @@ fn refresh<Class: Owned + Key + Copy, Outcome: Owned + Equal + Copy>(
   grid: Grid<Class>,
   edges: Edges<Class>,
 ) -> List<Change<Outcome>> {
-  proved require winners.size == grid.cells.size
-  proved require every index in stale { index < grid.cells.size }
-  proved require every j in 0..stale.size {
+  require winners.size == grid.cells.size
+  require every index in stale { index < grid.cells.size }
+
+  spec is_in_order = every j in 0..stale.size {
     every i in 0..j { stale[i] < stale[j] }
   }
 
-  proved require every winner in winners { rules.has_variant_for(winner) }
-  proved require every index, winner in winners {
+  spec are_others_fresh = every index, winner in old winners {
     stale.has(index) or rules.is_winner(winner, grid.neighborhood_at(index, edges))
   }
 
-  claim rules.are_winners(winners, grid, edges)
-  claim are_changes(result, rules, grid, old winners, winners)
+  claim winners.size == grid.cells.size
+  claim if rules.is_sound() and are_others_fresh { rules.are_winners(winners, grid, edges) }
+  claim if is_in_order { are_changes(result, rules, grid, old winners, winners) }
 
   var changes = List<Change<Outcome>>()
   for done, index in stale {
     invariant every i, winner in winners {
       if stale[..done].has(i) {
-        rules.is_winner(winner, grid.neighborhood_at(i, edges))
+        not rules.is_sound() or rules.is_winner(winner, grid.neighborhood_at(i, edges))
       } else {
         winner == (old winners)[i]
       }
     }
 
-    invariant are_right_changes(changes, rules, grid, old winners, winners)
-    invariant every change in changes { stale[..done].has(grid.index_of(change.x, change.y)) }
+    invariant if is_in_order { are_changes(changes, rules, grid, old winners, winners) }
+    invariant every change in changes { stale[..done].has(change.y * grid.width + change.x) }
 
     (x, y) = grid.position_of(index)
     winner = rules.winner(grid.neighborhood(x, y, edges))
@@ -294,6 +304,12 @@ fn refresh<Class: Owned + Key + Copy, Outcome: Owned + Equal + Copy>(
 }
 
 // The claims above are written in terms of these definitions.
+
+// Whether each cell's winner is up to date. That's so of every tiling, since `new` claims it and
+// each method keeps it.
+pub spec fn Tiling.is_sound(self) -> Bool {
+  @rules.is_sound() and @rules.are_winners(@winners, @grid, @edges)
+}
 
 // Whether each cell has the class of its last edit, or else the one that it had before.
 spec fn is_edited<Class: Owned + Key + Copy>(
