@@ -12,7 +12,7 @@ import ./region { Halves, Region, divides, has_just, is_left, only_cut_places_ma
 import ./twins { are_twins, swapped, swapped_class, swapping_twice_changes_nothing, twins_of }
 
 // These only affect speed. Up to this many holes, trying each of their overlaps beats dividing.
-const few_holes = 6
+const few_holes = 14
 
 // With fewer holes than this, or fewer classes at a place, twins aren't worth looking for.
 const many_holes = 16
