@@ -68,7 +68,7 @@ A row can't have an invisible character either: a control character (a tab or a 
 
 To use compound characters, make each cell a Text, as in `Grid<Text>.of_rows([["🇫🇷", "🌊"], ["🌊", "👍🏽"]])`. To get those rows from a picture, `import unicode` and write `picture.lines().map(line => unicode.graphemes(line).map(c => "{c}"))`.
 
-**Cost.** With 400 variants, four million cells take about 0.3 s, and an edit about 3 µs. Both grow with the number of variants. `replace` searches the grid once, so on four million cells it takes about 2 ms if a hundred have the class, and up to a second if many do. A rule set's lookup tables take nine bits for each pair of a variant and a named class, so 16,000 rules that turn and each name a class of their own take over a gigabyte. `parse_grid` reads four million cells in 5 to 20 ms. A row with a code point that could join another but doesn't, such as half a flag, takes about four times as long as others. Its Unicode tables add about 160 KB to a program, and `stet release` then writes a licenses.txt to ship with it.
+**Cost.** With 400 variants, four million cells take about 0.3 s, and an edit about 3 µs. Both grow with the number of variants. `replace` searches the grid once, so on four million cells it takes about 2 ms if a hundred have the class, and up to a second if many do. A rule set's lookup tables take nine bits for each pair of a variant and a named class, so 16,000 rules that turn and each name a class of their own take over a gigabyte. `parse_grid` reads four million cells in 5 to 20 ms. A row with a code point that could join another but doesn't, such as half a flag, takes about four times as long as others. Its Unicode tables add about 180 KB to a program, and `stet release` then writes a licenses.txt to ship with it.
 
 ## Checking a rule set
 `rules.check(classes)` covers every neighborhood that's made of those classes, with symmetries, priorities and ties working as they do for a pick. **If an edge is filled, list the class that fills it too,** since the cells along that edge see it.
@@ -128,9 +128,10 @@ A half-written set can have tens of thousands of gaps. To get just a few, and no
 
 The report says nothing about a neighborhood that has any other class. A gap's ignored places accept such classes too, so a rule that you make from it may win some of those.
 
-**What makes a check slow.** It doesn't visit each neighborhood, so their number hardly matters. Twelve terrains with a 47-tile set each take about 5 ms, finished or half written, and 64 take about 0.1 s. These do matter:
-- **Many gaps.** Rules that overlap, and that name different classes at many places, can leave a number of gaps that grows exponentially, and the time grows faster than they do. Thirty turning rules with random wants over five classes left 12,000 gaps, in a second and 100 MB. Ten over eight classes left 34,000, in half a minute and 1.6 GB. To get the rest of the report quickly, add a rule of the lowest priority that ignores every place. Its wins are then the number that were unhandled.
-- **Many variants.** Each pair of them is compared, and that's slowest for those of equal priority that overlap. A 47-tile set for each ordered pair of twelve terrains has 6,204, and takes about half a second.
+**What makes a check slow.** It doesn't visit each neighborhood, and what it counts for one class serves for all those that your rules treat alike. 64 terrains with a 47-tile set each take about 20 ms, finished or half written. Transition tiles that draw each of 64 terrains over any other take under a second with a few rules each, and from one to seven seconds with 46 tiles each. None of those needs 100 MB. These are still slow:
+- **Listing many gaps.** Rules that overlap, and that name different classes at many places, can leave a number of gaps that grows exponentially. Eleven shore rules for twelve terrains leave 48,000, in six seconds. Fifteen for sixteen leave 172,000, in half a minute and 300 MB. With `max_gaps: 20`, each takes about a millisecond.
+- **Many classes that are all treated differently,** by rules that overlap and that link most of the nine places. Those 46-tile transitions for 24 terrains take 40 seconds if each terrain lacks a different quarter of its rules. Whole edges and corners for 64 terrains take 20 seconds if each is drawn only over the lower ones. Eight turning rules with wide random wants over 64 classes take half a minute. They need little memory, but the time rises steeply with more classes or rules, and `max_gaps` doesn't help.
+- **Many variants.** Each pair of them is compared, and that's slowest for those that overlap. A 47-tile set for each ordered pair of twelve terrains has 6,204, and takes a quarter of a second. Checking again after adding 21,000 gaps as rules takes seven seconds.
 
 A check has no limit on its time or memory. Nothing is worked out for one until you ask for it.
 
@@ -142,7 +143,7 @@ These are checked at run time:
 - `RuleSet.new` takes at most 2^29 rules.
 - A check's `max_gaps` has to be a `Size`, so it can't be negative.
 
-`stet add` also says that the package has "29 unproved guards that could panic", and five loops that may not terminate. Its quick check doesn't use the package's claims, which prove that none of those guards can fail, and that those loops end. Nor does a `must not panic` line in your program, so it refuses most calls of a rule set or a tiling. `must only panic explicitly` allows them.
+`stet add` also says that the package has "29 unproved guards that could panic", and five loops that may not terminate. Its quick check doesn't use the package's claims, which prove that none of those guards can fail, and that those loops end. Nor does a `must not panic` line in your program, so it refuses a call of `check`. `must only panic explicitly` allows it.
 
 ## What's proved
 Nothing panics, apart from what's listed under "What can panic". That and the rules below are proved, within the limits under "Where the proofs stop".
@@ -188,6 +189,6 @@ Nothing panics, apart from what's listed under "What can panic". That and the ru
 - That `parse_grid` finds just the compound and invisible characters, reports the first, and names a compound one's column. It's compared with Stet's `unicode.graphemes` and Unicode's categories on random pictures, and on every code point beside each kind of neighbor. So each character that you see in an accepted picture is one cell, in its place.
 - That the gaps that fit the most come first, and how their places are written: as `:anything`, or with their classes in your list's order.
 - A rule's default symmetry and priority, the order of the unhandled list, and the wording of errors.
-- That another project can run the examples above, release a program, prove a claim about a tiling and look up each method. Scripts in test/ try those.
+- That another project can run the examples above, release a program without repeating any of these proofs, release a claim about a tiling's cells and look up each method. Scripts in test/ try those.
 
-The tests also compare the package with a separate plain version on random rules, grids, edits, replacements and checks. test/large.stet reads and edits grids of four million cells, and tests that replacing a few of them takes under a tenth as long as processing them all. test/large_check.stet checks twelve terrains and 64.
+The tests also compare the package with a separate plain version on random rules, grids, edits, replacements and checks. test/large.stet reads and edits grids of four million cells, and tests that replacing a few of them takes under a tenth as long as processing them all. test/large_check.stet checks 47-tile sets for twelve terrains and 64, and times a limit on gaps. test/transitions.stet times several styles of transition tile for up to 64 terrains. Memory was only measured by hand.
