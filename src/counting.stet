@@ -47,6 +47,7 @@ fn count_by_overlaps(bounds: Cube, holes: [Cube]) -> Int {
   proof cubes_are_counted(bounds)
   var count = bounds.count()
   for done, hole in holes {
+    // Overlaps aren't taken twice, since the count has already lost what earlier holes cover.
     invariant count == size_of(bounds, holes[..done])
 
     proof one_more_hole(bounds, holes, done)

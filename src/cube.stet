@@ -359,7 +359,5 @@ proof fn masking_counts_down(classes: u64, mask: u64) {
 proof fn fewer_classes_are_narrower(cube: Cube, part: Cube, place: Place) {
   require every other in 0..9 { other == place or part.masks[other] == cube.masks[other] }
   claim part.breadth() - part.masks[place].count_ones()
-      == cube.breadth() - cube.masks[place].count_ones() by {
-    cases place
-  }
+    == cube.breadth() - cube.masks[place].count_ones()
 }

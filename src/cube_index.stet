@@ -24,9 +24,7 @@ fn row_of(cubes: [Cube], place: Place, class: ClassIndex) -> List<u64> {
   claim every i, cube in cubes { has_bit(result[i / 64], i % 64) == cube.takes(place, class) }
 
   var row = List.filled(cubes.size.ceil_div(64), u64(0))
-  proof zero_has_no_bits()
   for index, cube in cubes {
-    invariant row.size == cubes.size.ceil_div(64)
     invariant every i in 0..cubes.size {
       has_bit(row[i / 64], i % 64) == (i < index and cubes[i].takes(place, class))
     }

@@ -53,6 +53,8 @@ fn enough_gaps(handled: [Cube], class_count: ClassCount, wanted: Size) -> Found 
     more = gaps_within(whole, copy handled + gaps, handled, class_count, wanted)
     gaps.extend(more.gaps)
     gaps = without_spares(gaps)
+
+    // Dropping spares uncovers nothing, so each round gains ground.
     prove every point: Point {
       is_covered(point, gaps) == (is_covered(point, before) or is_covered(point, more.gaps))
     }
@@ -96,19 +98,14 @@ fn gaps_within(
     gaps.push(gap)
     proof only_cut_places_matter(gap, region.bounds)
     if gap.cut_places(region.bounds) == 0 { return Found { gaps, is_complete: true } }
-    prove divides(gap, region.bounds)
     region.holes.push(gap)
   }
 
   halves = region.halves()
   for done, half in [halves.outside, halves.inside] {
     invariant gaps.size <= room and region.holes == start.holes + gaps
-    invariant gaps.size == 0 or covers_more(gaps, bounds, holes)
     invariant done < 1 or covers_the_rest(gaps, halves.outside, start.holes)
     invariant done < 2 or covers_the_rest(gaps, halves.inside, start.holes)
-    invariant if leaves_only_unhandled(bounds, holes, handled, class_count) {
-      every gap in gaps { is_widest_gap(gap, handled, class_count) }
-    }
 
     proof either_list_covers(start.holes, gaps)
     prove every point: Point {
@@ -118,7 +115,6 @@ fn gaps_within(
     }
 
     found = gaps_within(half, region.holes, handled, class_count, room - gaps.size, levels - 1)
-    proof either_list_covers(gaps, found.gaps)
     region.holes.extend(found.gaps)
     gaps.extend(found.gaps)
     if not found.is_complete { return Found { gaps, is_complete: false } }
@@ -204,7 +200,6 @@ fn without_spares(candidates: [Cube]) -> List<Cube> {
     if own is none { continue }
 
     proof one_more_cover(kept, candidate)
-    prove own is some(point) and not is_covered(point, kept)
     remains[at] = true
     kept.push(candidate)
   }

@@ -107,7 +107,6 @@ pub proof fn all_points_are_different(class_count: ClassCount, depth: Depth, wan
   claim all_points(class_count, depth).count(point => point == wanted)
     == Int(is_filling(wanted, class_count, depth))
 
-  all_points_are_the_fillings(class_count, depth)
   if depth == 9 { return }
 
   below = all_points(class_count, depth + 1)
@@ -134,23 +133,6 @@ proof fn count_in_joined(place: Place, parts: [List<Point>], below: [Point], wan
 
   if parts.size > 0 {
     count_in_joined(place, parts[..parts.size - 1], below, wanted)
-    count_in_part(place, u8(parts.size - 1), below, wanted)
-  }
-}
-
-proof fn count_in_part(place: Place, class: ClassIndex, below: [Point], wanted: Point) {
-  require every point in below { point[place] == 0 }
-  claim below.map(point => with_class(point, place, class)).count(point => point == wanted)
-    == if wanted[place] == class {
-      below.count(point => point == with_class(wanted, place, 0))
-    } else {
-      0
-    }
-
-  if below.last() is some(last) {
-    count_in_part(place, class, below[..below.size - 1], wanted)
-    prove (with_class(last, place, class) == wanted)
-      == (wanted[place] == class and last == with_class(wanted, place, 0))
   }
 }
 

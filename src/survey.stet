@@ -128,7 +128,6 @@ fn wins_any_of(cubes: [Cube], winner: Size, loser: Size) -> Bool {
   require winner < cubes.size and loser < cubes.size
   claim result == takes_from(cubes, winner, loser)
 
-  proof what_a_cube_wins(cubes, winner)
   cubes[winner].meets(cubes[loser])
     and any_left(cubes[winner].overlap(cubes[loser]), cubes[..winner]) is not none
 }

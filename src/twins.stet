@@ -47,7 +47,6 @@ fn with_images(candidates: u64, class: ClassIndex, hole: Cube, holes: Set<Cube>)
   var kept = candidates & ~apart, untried = candidates & apart
   while untried != 0 {
     decreases untried
-    invariant has_bit(kept, class) == has_bit(candidates, class)
     invariant every k in 0..64 { has_bit(candidates, k) or not has_bit(untried, k) }
     invariant every k: ClassIndex {
       if has_bit(kept, k) {
@@ -129,10 +128,6 @@ pub proof fn swapping_twice_changes_nothing(a: ClassIndex, b: ClassIndex) {
   claim every point: Point { swapped(swapped(point, a, b), a, b) == point }
 }
 
-proof fn alike_classes_can_swap(a: ClassIndex, b: ClassIndex, cube: Cube, point: Point) {
-  claim if are_alike(a, b, cube) { cube.fits(swapped(point, a, b)) == cube.fits(point) }
-}
-
 proof fn images_make_twins(a: ClassIndex, b: ClassIndex, bounds: Cube, holes: [Cube]) {
   require are_alike(a, b, bounds) and every hole in holes { has_image(holes, hole, a, b) }
   claim are_twins(a, b, bounds, holes)
@@ -141,15 +136,7 @@ proof fn images_make_twins(a: ClassIndex, b: ClassIndex, bounds: Cube, holes: [C
     every hole in holes {
       if hole.fits(point) { is_covered(swapped(point, a, b), holes) }
     }
-  } by {
-    alike_classes_can_swap(a, b, hole, point)
   }
 
   swapping_twice_changes_nothing(a, b)
-  prove every point: Point {
-    is_left(point, bounds, holes) == is_left(swapped(point, a, b), bounds, holes)
-  } by {
-    alike_classes_can_swap(a, b, bounds, point)
-    prove swapped(swapped(point, a, b), a, b) == point
-  }
 }

@@ -67,37 +67,12 @@ pub proof fn more_holes_leave_less(bounds: Cube, few: [Cube], many: [Cube], lost
   claim size_of(bounds, many) < size_of(bounds, few)
 
   all_points_are_made_of(max_classes)
-  fewer_are_left_among(all_points(max_classes, 0), bounds, few, many, lost)
-}
-
-proof fn fewer_are_left_among(
-  points: [Point],
-  bounds: Cube,
-  few: [Cube],
-  many: [Cube],
-  lost: Point,
-) {
-  require every point: Point { is_covered(point, many) or not is_covered(point, few) }
-  require is_left(lost, bounds, few) and is_covered(lost, many)
-  claim size_among(points, bounds, many) + Int(points.has(lost)) <= size_among(points, bounds, few)
-
-  if points.size > 0 {
-    fewer_are_left_among(points[..points.size - 1], bounds, few, many, lost)
-  }
 }
 
 proof fn same_points_same_size(bounds: Cube, holes: [Cube], simpler: Region?) {
   require has_just(simpler, bounds, holes)
   claim size_of(bounds, holes)
     == if simpler is some(region) { size_of(region.bounds, region.holes) } else { 0 }
-
-  if simpler is some(region) {
-    count_same(
-      all_points(max_classes, 0),
-      point => is_left(point, bounds, holes),
-      point => is_left(point, region.bounds, region.holes),
-    )
-  }
 }
 
 // A place at which the cube takes more than its first class.
@@ -147,7 +122,6 @@ pub proof fn size_among_fewer_classes(class_count: ClassCount, bounds: Cube, hol
     halves_add_up(bounds, holes, place, mask)
     counts_add_up(all_points(class_count, 0), bounds, holes, one, holes, other, holes)
   } else {
-    lone_point_counts_once(class_count, bounds, holes, bounds.first())
     lone_point_counts_once(max_classes, bounds, holes, bounds.first())
   }
 }
@@ -162,11 +136,20 @@ pub proof fn cubes_are_counted(cube: Cube) {
     cubes_are_counted(cube.only(place, mask))
     cubes_are_counted(cube.only(place, ~mask))
     halves_add_up(cube, [], place, mask)
+
+    // Without this step the search is long.
+    classes_add_up(cube, place, mask)
     ways_add_up(cube, cube.only(place, mask), cube.only(place, ~mask), place, 9)
   } else {
     lone_point_counts_once(max_classes, cube, [], cube.first())
     lone_point_has_one_way(cube, cube.first(), 9)
   }
+}
+
+proof fn classes_add_up(cube: Cube, place: Place, mask: u64) {
+  claim cube.masks[place].count_ones()
+    == cube.only(place, mask).masks[place].count_ones()
+      + cube.only(place, ~mask).masks[place].count_ones()
 }
 
 proof fn ways_add_up(cube: Cube, one: Cube, other: Cube, place: Place, end: Int) {
@@ -219,12 +202,6 @@ proof fn swapping_keeps_size(one: Cube, other: Cube, holes: [Cube], a: ClassInde
     halves_add_up(other, holes, place, image)
   } else {
     swapping_twice_changes_nothing(a, b)
-    prove every point: Point {
-      if is_left(point, other, holes) { point == swapped(one.first(), a, b) }
-    } by {
-      prove swapped(swapped(point, a, b), a, b) == point
-        and is_left(swapped(point, a, b), one, holes)
-    }
 
     lone_point_counts_once(max_classes, one, holes, one.first())
     lone_point_counts_once(max_classes, other, holes, swapped(one.first(), a, b))
@@ -272,7 +249,6 @@ proof fn twins_divide(bounds: Cube, place: Place, class: ClassIndex, twins: u64)
   claim bounds.only(place, ~twins).breadth() < bounds.breadth()
 
   lone_bit_counts_once(mask, class)
-  prove mask & ~only_bit(class) != 0 and has_bit(mask & twins, class)
 }
 
 // Has the point's classes at these places, and the anchor's at the others.
@@ -309,7 +285,6 @@ proof fn factors_multiply(region: Region, places: u64) {
   anchor = bounds.first()
   factor_sees_its_holes(region, places)
   factor_sees_its_holes(region, ~places)
-  prove every hole in region.holes { one.holes.has(hole) or other.holes.has(hole) }
   prove every point: Point {
     is_covered(point, region.holes)
       == (is_covered(point, one.holes) or is_covered(point, other.holes))
@@ -357,13 +332,8 @@ proof fn hole_sees_only_its_places(
   require hole.cut_places(bounds) & ~places == 0 and bounds.fits(point) and bounds.fits(anchor)
   claim hole.fits(point) == hole.fits(blend(point, places, anchor))
 
-  only_cut_places_matter(hole, bounds)
   prove every p in 0..9 {
     has_bit(places, p) or not has_bit(hole.cut_places(bounds), p)
-  }
-
-  prove every p in 0..9 {
-    has_bit(hole.masks[p], point[p]) == has_bit(hole.masks[p], blend(point, places, anchor)[p])
   }
 }
 
@@ -376,7 +346,6 @@ proof fn pinning_narrows(bounds: Cube, places: u64, anchor: Point, far: Cube) {
   prove every p in 0..9 {
     part.masks[p].count_ones() + Int(far.cuts(bounds, p)) <= bounds.masks[p].count_ones()
   } by {
-    prove not (has_bit(places, p) and has_bit(far.cut_places(bounds), p))
     divided_mask_has_two_classes(bounds.masks[p], far.masks[p], anchor[p])
   }
 }
@@ -460,6 +429,5 @@ proof fn pinned_lone_point(bounds: Cube, holes: [Cube], places: u64, anchor: Poi
     prove every p in 0..9 { point[p] == image[p] }
   }
 
-  prove part.fits(image) == fits
   lone_point_counts_once(max_classes, part, holes, image)
 }

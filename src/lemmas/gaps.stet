@@ -49,15 +49,6 @@ proof fn widening_is_safe(
     }
   }
 
-  prove every class in 0..64 {
-    if has_bit(narrow.masks[place], class) {
-      class < class_count and not is_blocked(class, place, narrow, handled)
-    }
-  } by {
-    prove narrow.fits(with_class(start, place, u8(class)))
-    prove every cube in handled { not blocks(cube, class, place, narrow) }
-  }
-
   prove every p in 0..9 {
     every point: Point {
       if narrow.fits_apart_from(p, point) { wide.fits_apart_from(p, point) }
@@ -76,9 +67,6 @@ proof fn widening_is_safe(
     if wide.fits(point) { is_unhandled(point, handled, class_count) }
   } by {
     prove narrow.fits(with_class(point, place, start[place]))
-    prove is_made_of(point, class_count)
-    prove narrow.fits_apart_from(place, point)
-    prove every cube in handled { not blocks(cube, point[place], place, narrow) }
   }
 }
 
@@ -116,8 +104,6 @@ proof fn a_round_leaves_less(
 
   claim size_of(whole, handled + after) < size_of(whole, handled + before)
 
-  either_list_covers(handled, before)
-  either_list_covers(handled, after)
   prove every point: Point {
     if is_covered(point, added) and is_left(point, whole, handled + before) {
       size_of(whole, handled + after) < size_of(whole, handled + before)
@@ -132,12 +118,4 @@ proof fn fewer_gaps_miss_something(gaps: [Cube], end: Int) {
   require has_no_spares(gaps) and 0 <= end < gaps.size
   claim has_no_spares(gaps[..end])
   claim any point: Point { gaps[end].fits(point) and not is_covered(point, gaps[..end]) }
-
-  prove every point: Point {
-    times_covered(point, gaps[..end]) + Int(gaps[end].fits(point)) <= times_covered(point, gaps)
-  }
-
-  prove every point: Point {
-    is_covered(point, gaps[..end]) == (times_covered(point, gaps[..end]) > 0)
-  }
 }

@@ -188,8 +188,6 @@ proof fn Survey.say_what_happens_at(self, point: Point, rule: Size, other: Size)
     every rival in @by_rule[other] { not @cubes[rival].fits(point) }
   }
 
-  first_fits_agree(@rules, @classes, @cubes)
-
   if alone is some(index) { prove @by_rule[other].has(index) }
 }
 
