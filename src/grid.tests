@@ -105,6 +105,17 @@ test "a size that doesn't match the cells is refused" {
   expect Grid<Int>.new(width, height, [1, 2, 3, 4]) fails :wrong_cell_count
 }
 
+test "a side has to be from 0 to 2^56, even if the other is 0" {
+  expect Grid<Int>.new(1 << 56, 0, []).width == 1 << 56
+  expect Grid<Int>.new((1 << 56) + 1, 0, []) fails :wrong_cell_count
+  expect Grid<Int>.new(0, -1, []) fails :wrong_cell_count
+}
+
+test "a wrong size and a stray position are explained" {
+  expect "{GridError.wrong_cell_count}" == "the number of cells isn't the width times the height"
+  expect "{GridError.outside(3, -1)}" == "(3, -1) is outside the grid"
+}
+
 test "a filled grid with more cells than a list can hold is refused" {
   (width, height) = each((1 << 40, 1 << 40), (1 << 24, (1 << 24) + 1), (Size.largest(), 1))
   expect Grid<Int>.filled(width, height, 0) fails :too_many_cells

@@ -42,6 +42,7 @@ test "a symbol may be any character" {
 test "a picture of the wrong shape is refused" {
   picture = each("", "??? ???", "?????????", "??? ???? ??", "??? ??? ??? ???")
   expect pattern_of(picture) fails :not_three_by_three
+  expect "{PatternError.not_three_by_three}" == "a pattern needs three rows of three symbols"
 }
 
 test "a symbol that isn't in the legend is refused" {

@@ -155,6 +155,17 @@ test "ties compare outcomes by `==`" {
   expect RuleSet.new(rules).check(['#']).ties.size == count
 }
 
+test "two rules with one pattern are both kept, and the later is idle and ties" {
+  rules = [rule_of("??? ?#? ???", 1), rule_of("??? ?#? ???", 2)]
+  expect RuleSet.new(rules).variants().size == 2
+
+  report = report_for(rules, ".#", max_gaps: 0)
+  expect report.wins == [256, 0] and report.unhandled_count == 256
+  expect report.gaps == [] and not report.gaps_cover_all
+  expect report.idle_rules == [IdleRule { rule: 1, hidden_by: [0] }]
+  expect report.ties == [tie(0, 1, "... .#. ...")]
+}
+
 test "there's no tie where a rule of higher priority wins" {
   report = report_for(wall_rules() + [rule_of("?.? ?#? ???", 2, priority: 1)], "#.")
   expect report.wins == [128, 0, 128]

@@ -1,6 +1,7 @@
 import random
 import ./model
 import ./orientation { square_of }
+import ./pattern { Legend }
 import ./samples { neighborhood_of, random_class, random_rules, rule_of }
 
 fn outcome_for(rules: [Rule<Char, Int>], picture: Str) -> Int? {
@@ -104,6 +105,18 @@ test "a pattern is symmetric however its classes were written" {
   rule.pattern.wants[7] = :one_of(['.', '#', '.'])
   rule.pattern.wants[3] = :none_of([])
   expect RuleSet.new([rule]).variants().size == 1
+}
+
+test "requiring one Bool isn't the same as forbidding the other, but gives the same picks" {
+  var legend = Legend<Bool>()
+  legend['#'] = :one_of([true])
+  legend['x'] = :none_of([false])
+  legend['?'] = :anything
+  pattern = Pattern.parse("?#? x#x ?#?", legend)
+  rules = RuleSet.new([Rule { pattern, outcome: 1, symmetry: :turn }])
+  expect rules.variants().map(variant => variant.pick.orientation.turns) == [0, 1]
+  expect rules.pick([true; 9])?.orientation.turns == 0
+  expect rules.check([false, true]).wins == [16]
 }
 
 test "variants are listed in the order that they're tried" {

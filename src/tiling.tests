@@ -3,7 +3,7 @@ import ./grid { parse_grid }
 import ./model
 import ./orientation { Orientation, Symmetry }
 import ./rules { Rule }
-import ./samples { random_class, random_edges, random_grid, random_rules, rule_of }
+import ./samples { pattern_of, random_class, random_edges, random_grid, random_rules, rule_of }
 
 // Tiles a picture with one rule, whose outcome is 1 for the end of a wall.
 fn wall_ends(picture: Str, edges: Edges<Char>) -> Tiling<Char, Int> {
@@ -102,6 +102,17 @@ test "a cell that gets the same pick from another rule hasn't changed" {
   rules = RuleSet.new([rule_of("??? ?#? ???", 1), rule_of("??? ?.? ???", 1)])
   var tiling = Tiling.new(rules, parse_grid("#"), Edges<Char>.all(:extend))
   expect tiling.set(0, 0, '.') == []
+}
+
+test "changes compare outcomes by `==`" {
+  (a, b, count) = each((0.0, -0.0, 0), (0.0 / 0.0, 0.0 / 0.0, 1))
+  rules = RuleSet.new([
+    Rule { pattern: pattern_of("??? ?#? ???"), outcome: a },
+    Rule { pattern: pattern_of("??? ?.? ???"), outcome: b },
+  ])
+
+  var tiling = Tiling.new(rules, parse_grid("#"), Edges<Char>.all(:extend))
+  expect tiling.set(0, 0, '.').map(change => (change.x, change.y)) == List.filled(count, (0, 0))
 }
 
 test "an edit outside the grid is refused, along with its batch" {
@@ -247,6 +258,28 @@ test "a grid with no cells lists nothing, however long its other side is, but is
   grid = Grid<Char>.new(width, height, [])
   var tiling = Tiling<Char, Int>.new(RuleSet.new([]), grid, Edges.all(before))
   expect tiling.replace('~', '*') == [] and tiling.edges == Edges.all(after)
+}
+
+fn outcomes(tiling: Tiling<Char, Int>) -> List<Int?> { tiling.picks().map(pick => pick?.outcome) }
+
+test "a gap that's added as a rule gives nothing to a cell whose class wasn't checked" {
+  wall = rule_of("??? ?#? ???", 1)
+  gaps = RuleSet.new([wall]).check(['#', '.']).gaps
+  expect gaps == [pattern_of("??? ?.? ???")]
+
+  rules = RuleSet.new([wall, Rule { pattern: gaps[0], outcome: 2 }])
+  expect outcomes(Tiling.new(rules, parse_grid("#.~"), Edges.all(:fill('~')))) == [1, 2, none]
+}
+
+test "a tiling and a copy that's kept for undo don't see each other's edits" {
+  rules = RuleSet.new([rule_of("??? ?#? ???", 1), rule_of("??? ?.? ???", 2)])
+  var tiling = Tiling.new(rules, parse_grid("#."), Edges.all(:fill('#'))), kept = copy tiling
+  expect tiling.replace('#', '.') == [Change<Int> { x: 0, y: 0, before: tile(1), after: tile(2) }]
+  expect kept.grid.cells == ['#', '.'] and kept.edges == Edges.all(:fill('#'))
+  expect outcomes(kept) == [1, 2]
+
+  expect positions(kept.set(1, 0, '#')) == [(1, 0)]
+  expect tiling.grid.cells == ['.', '.'] and outcomes(tiling) == [2, 2]
 }
 
 test "after each replacement, the cells, edges, picks and changes are the model's" (seed: u64) {
