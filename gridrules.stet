@@ -5,7 +5,7 @@ pub module
 import ./src/grid
 import ./src/orientation
 import ./src/pattern
-import ./src/report
+import ./src/check/report
 import ./src/rules
 import ./src/tiling
 

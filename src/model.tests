@@ -2,11 +2,11 @@
 // but calls none of its code.
 
 import unicode
-import ./cube { Cube, Point }
+import ./check/cube { Cube, Point }
 import ./grid { Edge, Edges, GridError }
 import ./orientation { Orientation, Symmetry }
 import ./pattern { Want }
-import ./report { IdleRule, Tie }
+import ./check/report { IdleRule, Tie }
 import ./rules { Pick, Rule }
 
 // Returns the mirrorings and turns that a symmetry allows, with the preferred ones first.

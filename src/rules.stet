@@ -1,12 +1,12 @@
 // Rules, the variants that their symmetries give, and the choice among those that fit.
 
-import ./cube { comes_no_later, max_classes }
+import ./check/cube { comes_no_later, max_classes }
 import ./grid { Edges, Grid }
 import ./matcher { Code, Matcher, max_patterns }
 import ./orientation { Orientation, Symmetry, square_of }
 import ./pattern { Neighborhood, Pattern, all_neighborhoods, has_only, is_among }
-import ./points { neighborhoods_of }
-import ./report { CheckError, Report, report_on }
+import ./check/points { neighborhoods_of }
+import ./check/report { CheckError, Report, report_on }
 
 // Of the rules that fit a cell, the one with the highest priority wins, and then the earliest.
 pub data Rule<Class: Owned + Key + Copy, Outcome: Owned + Equal + Copy> {

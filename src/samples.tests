@@ -1,7 +1,7 @@
 // Helpers that the other tests share. Their classes are Chars, so that pictures can show them.
 
 import random
-import ./cube { Cube }
+import ./check/cube { Cube }
 import ./grid { Edge, Edges, Grid }
 import ./orientation { Symmetry, square_of }
 import ./pattern { Legend, Neighborhood, Pattern, Want }

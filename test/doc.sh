@@ -10,7 +10,7 @@ test -n "$types"
 # The aliases in gridrules.stet don't count, so this looks only at what's shown from src/.
 sed -n '/gridrules\/src\//,$p' doc.txt > shown.txt
 for type in $types; do
-  grep -ohE "^pub ((type|data) $type[< ]|fn $type\.[a-z_]+[<(])" "$package"/src/*.stet
+  grep -rohE --include='*.stet' "^pub ((type|data) $type[< ]|fn $type\.[a-z_]+[<(])" "$package/src"
 done > declared.txt
 
 status=0

@@ -6,10 +6,11 @@
 
 # A program that has any claim proves each `proved require` and each type's claim that it reaches,
 # and its summary doesn't always count them. So no choice of types below could rule them out.
-if grep -rn --include='*.stet' '^ *proved require' "$package/src" "$package/gridrules.stet" ||
+sources=$(find deps/local.gridrules -name '*.stet')
+if grep -n '^ *proved require' $sources ||
   awk '/^[a-z]/ { is_type = /^((pub|internal) )?(type|data) / }
     is_type && /^ *claim / && !/claim every (pub )?method/ { print FILENAME ": " $0; found = 1 }
-    END { exit !found }' "$package"/src/*.stet "$package/gridrules.stet"
+    END { exit !found }' $sources
 then
   echo "Every user who has a claim would have to prove those lines again."
   exit 1

@@ -2,7 +2,7 @@
 // terrain, so what's counted for one terrain then holds for many.
 
 import ./cube { ClassIndex, Cube, Point, first_class, is_covered, only_bit }
-import ./orientation { square_of }
+import ../orientation { square_of }
 import ./region { Region, is_left }
 
 // Returns a mask of classes, each of which can swap with this one and leave the region as it was.

@@ -1,4 +1,20 @@
-// Checks a rule set against every neighborhood that's made of some classes.
+// Checks a rule set against every neighborhood that's made of some classes. This is the way into
+// the check, and `RuleSet.check` is its only caller.
+//
+// There are up to 64^9 neighborhoods, so a check never visits them. It numbers the classes, which
+// makes each neighborhood a *point* and each pattern a *cube*, and then counts and searches by
+// dividing cubes. Each module in this folder builds only on those that are listed below it:
+//
+//   report      Puts the answer together, from a survey and the gaps.
+//   survey      Counts what each rule wins, and finds where one rule hides another or ties with it.
+//   gaps        Widens unhandled points into *gaps*, which are the patterns that a report lists.
+//   counting    Counts the points of a region.
+//   twins       Finds the classes that a region treats alike, so that one is counted for all.
+//   region      Simplifies, divides and searches a *region*, which is what's left of one cube once
+//               some others, its *holes*, are taken away.
+//   cube_index  Finds which of many cubes fit a point, for dropping the gaps that are spare.
+//   points      Lists every point, to say what a count means. Only proofs use it.
+//   cube        Has points and cubes, and translates to and from a user's classes.
 
 part lemmas/report
 
@@ -10,9 +26,9 @@ import ./gaps {
   Found, covers_unhandled, gaps_in, has_no_spares, is_blocked, is_unhandled, is_widest_gap,
   times_covered,
 }
-import ./orientation { Place }
-import ./pattern { Neighborhood, Pattern, is_among }
-import ./rules { RuleSet }
+import ../orientation { Place }
+import ../pattern { Neighborhood, Pattern, is_among }
+import ../rules { RuleSet }
 import ./survey { Survey }
 
 // What a check found. It only covers the neighborhoods that are made of the classes it was given.
@@ -49,7 +65,7 @@ CheckError is Shown {
   }
 }
 
-internal fn report_on<Class: Owned + Key + Copy, Outcome: Owned + Equal + Copy>(
+pub fn report_on<Class: Owned + Key + Copy, Outcome: Owned + Equal + Copy>(
   rules: RuleSet<Class, Outcome>,
   listed: [Class],
   max_gaps: Size?,

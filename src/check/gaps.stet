@@ -8,7 +8,7 @@ import ./cube {
 }
 import ./counting { more_holes_leave_less, size_of }
 import ./cube_index { CubeIndex }
-import ./orientation { Place }
+import ../orientation { Place }
 import ./region { Region, any_left, divides, is_left, only_cut_places_matter }
 
 // Some gaps, and whether they cover all that they were sought for.

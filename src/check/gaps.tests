@@ -1,6 +1,6 @@
 import random
-import ./model
-import ./samples { random_cube }
+import ../model
+import ../samples { random_cube }
 
 // The report's tests seldom have enough gaps for some to turn out spare, and so need a second
 // round.

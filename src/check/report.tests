@@ -1,8 +1,8 @@
 import random
-import ./model
-import ./pattern { Want, all_neighborhoods }
-import ./rules { Pick, Rule }
-import ./samples { neighborhood_of, pattern_of, random_class, random_rules, rule_of, tile_set }
+import ../model
+import ../pattern { Want, all_neighborhoods }
+import ../rules { Pick, Rule }
+import ../samples { neighborhood_of, pattern_of, random_class, random_rules, rule_of, tile_set }
 
 fn report_for(rules: [Rule<Char, Int>], classes: Str, max_gaps: Size? = none) -> Report<Char> {
   RuleSet.new(rules).check(classes.char_list(), max_gaps)

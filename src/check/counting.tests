@@ -1,6 +1,6 @@
 import random
-import ./model
-import ./samples { random_cube }
+import ../model
+import ../samples { random_cube }
 
 test "every neighborhood is counted, up to the most classes" {
   class_count = each(1, 2, 12, 64)

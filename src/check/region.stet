@@ -2,7 +2,7 @@
 // There are too many to list, so a search divides the bounds until few holes are left in each part.
 
 import ./cube { Breadth, max_breadth, Cube, Point, earlier_of, first_class, is_covered }
-import ./orientation { Place }
+import ../orientation { Place }
 
 pub data Region { bounds: Cube, holes: List<Cube> }
 

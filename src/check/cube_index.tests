@@ -1,5 +1,5 @@
 import random
-import ./samples { random_cube }
+import ../samples { random_cube }
 
 test "a wanted cube that fits is found, if there is one" (seed: u64) {
   var rng = random.new(seed)

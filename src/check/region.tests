@@ -1,6 +1,6 @@
 import random
-import ./model
-import ./samples { random_cube }
+import ../model
+import ../samples { random_cube }
 
 test "bounds that take no class at some place have nothing left" {
   nothing = Cube { masks: [7; 9] }.only(each(0..9), 0)

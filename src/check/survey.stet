@@ -8,12 +8,12 @@ import ./cube {
   ClassCount, Cube, Point, are_checkable, cube_of, earlier_of, everything, is_covered, is_made_of,
   max_classes, neighborhood_for, points_are_neighborhoods,
 }
-import ./pattern { Neighborhood, is_among }
+import ../pattern { Neighborhood, is_among }
 import ./points {
   all_points, all_points_are_made_of, neighborhoods_are_complete, neighborhoods_for,
 }
 import ./region { any_left, first_left, is_left }
-import ./rules { RuleSet, Variant }
+import ../rules { RuleSet, Variant }
 
 // Who wins each neighborhood of some classes.
 pub type Survey<Class: Owned + Key + Copy, Outcome: Owned + Equal + Copy> {

@@ -1,8 +1,8 @@
 // Patterns and neighborhoods as a check sees them, with each class replaced by its position in the
 // list that's being checked.
 
-import ./orientation { Place, square_of }
-import ./pattern { Neighborhood, Pattern, Want, is_among }
+import ../orientation { Place, square_of }
+import ../pattern { Neighborhood, Pattern, Want, is_among }
 
 // A set of classes has to fit in a u64.
 pub const max_classes = 64

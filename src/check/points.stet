@@ -5,8 +5,8 @@ import ./cube {
   ClassCount, ClassIndex, Point, are_checkable, is_made_of, max_classes, neighborhood_for,
   points_are_neighborhoods, with_class,
 }
-import ./orientation { Place }
-import ./pattern { Neighborhood, is_among }
+import ../orientation { Place }
+import ../pattern { Neighborhood, is_among }
 
 // How many places, in reading order, have been filled in.
 pub type Depth = Int where 0 <= it <= 9
