@@ -1,12 +1,12 @@
 // Rules, the variants that their symmetries give, and the choice among those that fit.
 
-import ./check/cube { comes_no_later, max_classes }
+part check/terms
+
+import ./check/report { CheckError, Report, report_on }
 import ./grid { Edges, Grid }
 import ./matcher { Code, Matcher, max_patterns }
 import ./orientation { Orientation, Symmetry, square_of }
-import ./pattern { Neighborhood, Pattern, all_neighborhoods, has_only, is_among }
-import ./check/points { neighborhoods_of }
-import ./check/report { CheckError, Report, report_on }
+import ./pattern { Neighborhood, Pattern, all_neighborhoods, has_only }
 
 // Of the rules that fit a cell, the one with the highest priority wins, and then the earliest.
 pub data Rule<Class: Owned + Key + Copy, Outcome: Owned + Equal + Copy> {
@@ -187,6 +187,8 @@ internal fn RuleSet.pick_of(self, winner: Winner) -> read Pick<Outcome>? {
   (try @variants.get(try winner)).pick
 }
 
+// The claims above are written in terms of these definitions.
+
 // Whether the matcher stands for the variants. That's so of every rule set, since `new` claims it.
 pub spec fn RuleSet.is_sound(self) -> Bool {
   opaque
@@ -197,70 +199,6 @@ pub spec fn RuleSet.is_sound(self) -> Bool {
 // What a search of the variants from the start finds.
 pub spec fn RuleSet.plain_pick(self, neighborhood: Neighborhood<Class>) -> Pick<Outcome>? {
   @variants[try @variants.find_where(variant => variant.pattern.fits(neighborhood))].pick
-}
-
-// The position of the variant that such a search finds, and the rule that it came from.
-pub spec fn RuleSet.winning_variant(self, around: Neighborhood<Class>) -> Int? {
-  @variants.find_where(variant => variant.pattern.fits(around))
-}
-
-pub spec fn RuleSet.winning_rule(self, around: Neighborhood<Class>) -> Int? {
-  Int(@variants[try @winning_variant(around)].rule)
-}
-
-// The position of the variant that would win if this were the only rule.
-pub spec fn RuleSet.variant_alone(self, rule: Int, around: Neighborhood<Class>) -> Int? {
-  @variants.find_where(variant => variant.rule == rule and variant.pattern.fits(around))
-}
-
-// How many neighborhoods of these classes the rule wins, or for none, how many no rule fits.
-pub spec fn RuleSet.count_won_by(self, rule: Int?, classes: [Class]) -> Int {
-  require 1 <= classes.size <= max_classes
-
-  neighborhoods_of(classes).count(around => @winning_rule(around) == rule)
-}
-
-pub spec fn RuleSet.ever_wins(self, rule: Int, classes: [Class]) -> Bool {
-  any around: Neighborhood<Class> { is_among(around, classes) and @winning_rule(around) == rule }
-}
-
-// Whether one rule wins this neighborhood, and the other fits it.
-pub spec fn RuleSet.hides_at(self, around: Neighborhood<Class>, rule: Int, hidden: Int) -> Bool {
-  opaque
-
-  @winning_rule(around) == rule and @variant_alone(hidden, around) is not none
-}
-
-// Whether one rule wins it, and the other has the same priority and would alone give another pick.
-pub spec fn RuleSet.ties_at(self, around: Neighborhood<Class>, earlier: Int, later: Int) -> Bool {
-  opaque
-
-  @winning_variant(around) is some(winner)
-    and @variant_alone(later, around) is some(rival)
-    and @variants[winner].rule == earlier
-    and @variants[winner].priority == @variants[rival].priority
-    and @variants[winner].pick != @variants[rival].pick
-}
-
-// Whether this is the first neighborhood of these classes where the two tie, or else is none and
-// they never do.
-pub spec fn RuleSet.is_first_tie(
-  self,
-  first: Neighborhood<Class>?,
-  classes: [Class],
-  earlier: Int,
-  later: Int,
-) -> Bool {
-  (if first is some(least) {
-    is_among(least, classes) and @ties_at(least, earlier, later)
-  } else {
-    true
-  })
-    and every around: Neighborhood<Class> {
-      if is_among(around, classes) and @ties_at(around, earlier, later) {
-        first is some(least) and comes_no_later(least, around, classes)
-      }
-    }
 }
 
 internal spec fn RuleSet.plain_pick_of(self, winner: Winner) -> Pick<Outcome>? {

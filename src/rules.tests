@@ -1,6 +1,5 @@
 import random
 import ./model
-import ./orientation { square_of }
 import ./pattern { Legend }
 import ./samples { neighborhood_of, random_class, random_rules, rule_of }
 

@@ -3,7 +3,8 @@
 //
 // There are up to 64^9 neighborhoods, so a check never visits them. It numbers the classes, which
 // makes each neighborhood a *point* and each pattern a *cube*, and then counts and searches by
-// dividing cubes. Each module in this folder builds only on those that are listed below it:
+// dividing cubes. terms.stet says what its answers mean. Each other module in this folder builds on
+// those that are listed below it:
 //
 //   report      Puts the answer together, from a survey and the gaps.
 //   survey      Counts what each rule wins, and finds where one rule hides another or ties with it.
