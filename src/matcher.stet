@@ -1,7 +1,9 @@
 // Finds the first of many patterns that fits a neighborhood, by testing 64 of them at a time.
 
+part lemmas/matcher
+
 import ./orientation { Place, square_of }
-import ./pattern { Neighborhood, Pattern }
+import ./pattern { Pattern }
 
 // Stands for a class. Those that patterns name count from 1, and all the others share 0.
 pub type Code = u32
@@ -210,27 +212,5 @@ spec fn are_masks_for<Class: Owned + Key + Copy>(
 spec fn Matcher.has_bits(self, n: Int, codes: [Code; 9]) -> Bool {
   0 <= n < @blocks.size * 64 and every place in 0..9 {
     @blocks[n / 64][place].get(codes[place]) is some(mask) and has_bit(mask, n % 64)
-  }
-}
-
-// For a neighborhood's own codes, a pattern's bits are set just when it fits.
-pub proof fn Matcher.bits_say_what_fits(
-  self,
-  patterns: [Pattern<Class>],
-  neighborhood: Neighborhood<Class>,
-  codes: [Code; 9],
-) {
-  require @is_for(patterns)
-  require every place in 0..9 { codes[place] == @code_of(neighborhood[place]) }
-  claim every n in 0..@blocks.size * 64 {
-    @has_bits(n, codes) == (n < patterns.size and patterns[n].fits(neighborhood))
-  }
-
-  // Without this step the search is long, and for Bool classes it may give up.
-  prove every n in 0..@blocks.size * 64 {
-    every place in 0..9 {
-      has_bit(@blocks[n / 64][place][codes[place]], n % 64)
-        == (n < patterns.size and patterns[n].wants[place].accepts(neighborhood[place]))
-    }
   }
 }

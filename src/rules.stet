@@ -1,10 +1,10 @@
 // Rules, the variants that their symmetries give, and the choice among those that fit.
 
-part check/terms
+part check/terms, lemmas/rules
 
 import ./check/report { CheckError, Report, report_on }
 import ./grid { Edges, Grid }
-import ./matcher { Code, Matcher, max_patterns }
+import ./matcher { Matcher, max_patterns }
 import ./orientation { Orientation, Symmetry, square_of }
 import ./pattern { Neighborhood, Pattern, all_neighborhoods, has_only }
 
@@ -278,14 +278,5 @@ spec fn has_no_repeats<Class: Owned + Key + Copy, Outcome: Owned + Equal + Copy>
     every j, b in variants {
       i == j or a.rule != b.rule or not a.pattern.is_like(b.pattern)
     }
-  }
-}
-
-proof fn RuleSet.codes_find_the_winner(self, around: Neighborhood<Class>, codes: [Code; 9]) {
-  require every place in 0..9 { codes[place] == @matcher.code_of(around[place]) }
-  claim if @is_sound() { @is_winner(@matcher.first_fit(codes), around) }
-
-  if @is_sound() {
-    @matcher.bits_say_what_fits(@variants.map(variant => variant.pattern), around, codes)
   }
 }

@@ -1,5 +1,7 @@
 // A grid together with what the rules pick for each of its cells, which edits keep up to date.
 
+part lemmas/tiling
+
 import ./grid { Edge, Edges, Grid, GridError }
 import ./orientation { square_of, steps_to }
 import ./rules { Pick, RuleSet, Winner }
@@ -443,34 +445,5 @@ spec fn are_right_changes<Class: Owned + Key + Copy, Outcome: Owned + Equal + Co
       and identical(change.before, rules.plain_pick_of(before[grid.index_of(change.x, change.y)]))
       and identical(change.after, rules.plain_pick_of(after[grid.index_of(change.x, change.y)]))
       and change.before != change.after
-  }
-}
-
-proof fn far_cells_see_no_edit<Class: Owned + Key + Copy>(
-  grid: Grid<Class>,
-  before: Grid<Class>,
-  edges: Edges<Class>,
-  edits: [Edit<Class>],
-  x: Int,
-  y: Int,
-) {
-  require is_edited(grid, before, edits) and grid.has(x, y)
-  claim if every e in edits { not is_near(grid, edges, e, x, y) } {
-    grid.neighborhood(x, y, edges) == before.neighborhood(x, y, edges)
-  }
-}
-
-proof fn inner_cells_see_no_refill<Class: Owned + Key + Copy>(
-  grid: Grid<Class>,
-  edges: Edges<Class>,
-  before: Edges<Class>,
-  old_class: Class,
-  new_class: Class,
-  x: Int,
-  y: Int,
-) {
-  require are_refilled(edges, before, old_class, new_class) and grid.has(x, y)
-  claim if not is_beside_fill(grid, before, old_class, x, y) {
-    grid.neighborhood(x, y, edges) == grid.neighborhood(x, y, before)
   }
 }

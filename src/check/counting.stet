@@ -2,14 +2,11 @@
 
 part lemmas/counting
 
-import ./cube {
-  Breadth, max_breadth, ClassCount, ClassIndex, Cube, Point, cube_at, first_class, is_covered,
-  is_made_of, max_classes, only_bit, with_class,
-}
-import ../orientation { Place, square_of }
-import ./points { all_points, all_points_are_made_of, all_points_are_different }
-import ./region { Halves, Region, divides, has_just, is_left, only_cut_places_matter }
-import ./twins { are_twins, swapped, swapped_class, swapping_twice_changes_nothing, twins_of }
+import ../orientation { square_of }
+import ./cube { Breadth, Cube, Point, first_class, max_breadth, max_classes, only_bit }
+import ./points { all_points, all_points_are_made_of }
+import ./region { Halves, Region, is_left }
+import ./twins { twins_of }
 
 // These only affect speed. Up to this many holes, trying each of their overlaps beats dividing.
 const few_holes = 14

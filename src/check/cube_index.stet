@@ -1,8 +1,8 @@
 // Finds which of many cubes fit a neighborhood, by testing 64 of them at a time.
 
-import ./cube { ClassIndex, Cube, Point, max_classes, only_bit }
 import ../matcher { common_bits }
 import ../orientation { Place, square_of }
+import ./cube { ClassIndex, Cube, Point, max_classes, only_bit }
 
 // There's a row for each class at each place. Bit k of its word n is set if cube 64n + k takes
 // that.

@@ -2,14 +2,14 @@
 
 part lemmas/gaps
 
-import ./cube {
-  Breadth, max_breadth, ClassCount, Cube, Point, all_but, cube_at, everything, is_covered,
-  is_made_of, with_class,
-}
-import ./counting { more_holes_leave_less, size_of }
-import ./cube_index { CubeIndex }
 import ../orientation { Place }
-import ./region { Region, any_left, divides, is_left, only_cut_places_matter }
+import ./counting { more_holes_leave_less, size_of }
+import ./cube {
+  Breadth, ClassCount, Cube, Point, all_but, cube_at, everything, is_covered, is_made_of,
+  max_breadth,
+}
+import ./cube_index { CubeIndex }
+import ./region { Region, any_left, is_left, only_cut_places_matter }
 
 // Some gaps, and whether they cover all that they were sought for.
 pub data Found { gaps: List<Cube>, is_complete: Bool }

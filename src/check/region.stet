@@ -1,8 +1,10 @@
 // Searches the neighborhoods that fit one cube, the bounds, and none of some others, the holes.
 // There are too many to list, so a search divides the bounds until few holes are left in each part.
 
-import ./cube { Breadth, max_breadth, Cube, Point, earlier_of, first_class, is_covered }
+part lemmas/region
+
 import ../orientation { Place }
+import ./cube { Breadth, Cube, Point, earlier_of, first_class, is_covered, max_breadth }
 
 pub data Region { bounds: Cube, holes: List<Cube> }
 
@@ -182,22 +184,4 @@ pub spec fn Region.is_tidy(self) -> Bool {
 
 spec fn Region.is_trimmed_from(self, before: Cube) -> Bool {
   @bounds.breadth() < before.breadth() or @bounds == before and @is_tidy()
-}
-
-pub proof fn only_cut_places_matter(hole: Cube, bounds: Cube) {
-  claim every point: Point {
-    every place in 0..9 {
-      if bounds.fits(point) and not hole.cuts(bounds, place) {
-        has_bit(hole.masks[place], point[place])
-      }
-    }
-  }
-}
-
-proof fn when_few_bits_are_set(bits: u64) {
-  claim every k in 0..64 {
-    if has_bit(bits, k) {
-      bits != 0 and (bits & (bits - 1) != 0 or k == first_class(bits))
-    }
-  }
 }

@@ -19,17 +19,10 @@
 
 part lemmas/report
 
-import ./cube {
-  Cube, Point, are_checkable, is_covered, is_made_of, max_classes, neighborhood_for, pattern_for,
-  point_for, points_are_neighborhoods,
-}
-import ./gaps {
-  Found, covers_unhandled, gaps_in, has_no_spares, is_blocked, is_unhandled, is_widest_gap,
-  times_covered,
-}
-import ../orientation { Place }
 import ../pattern { Neighborhood, Pattern, is_among }
 import ../rules { RuleSet }
+import ./cube { are_checkable, max_classes, pattern_for }
+import ./gaps { Found, gaps_in }
 import ./survey { Survey }
 
 // What a check found. It only covers the neighborhoods that are made of the classes it was given.

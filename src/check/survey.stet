@@ -3,17 +3,15 @@
 
 part lemmas/survey
 
-import ./counting { count_left, one_more_hole, size_among, size_among_fewer_classes, size_of }
+import ../pattern { Neighborhood, is_among }
+import ../rules { RuleSet, Variant }
+import ./counting { count_left, size_of }
 import ./cube {
   ClassCount, Cube, Point, are_checkable, cube_of, earlier_of, everything, is_covered, is_made_of,
   max_classes, neighborhood_for, points_are_neighborhoods,
 }
-import ../pattern { Neighborhood, is_among }
-import ./points {
-  all_points, all_points_are_made_of, neighborhoods_are_complete, neighborhoods_for,
-}
+import ./points { all_points, all_points_are_made_of }
 import ./region { any_left, first_left, is_left }
-import ../rules { RuleSet, Variant }
 
 // Who wins each neighborhood of some classes.
 pub type Survey<Class: Owned + Key + Copy, Outcome: Owned + Equal + Copy> {
@@ -240,6 +238,16 @@ pub spec fn Survey.is_sound(self) -> Bool {
   are_checkable(@classes)
     and stand_for(@cubes, @rules, @classes)
     and are_grouped(@by_rule, @rules.variants())
+}
+
+// Whether there's a cube for each variant, which fits just what that does.
+spec fn stand_for<Class: Owned + Key + Copy, Outcome: Owned + Equal + Copy>(
+  cubes: [Cube],
+  rules: RuleSet<Class, Outcome>,
+  classes: [Class],
+) -> Bool {
+  cubes.size == rules.variants().size
+    and every index, cube in cubes { cube.stands_for(rules.variants()[index].pattern, classes) }
 }
 
 spec fn first_fit(point: Point, cubes: [Cube]) -> Int? {

@@ -1,8 +1,10 @@
 // Finds the classes that a region treats alike. Rule sets often repeat the same rules for each
 // terrain, so what's counted for one terrain then holds for many.
 
-import ./cube { ClassIndex, Cube, Point, first_class, is_covered, only_bit }
+part lemmas/twins
+
 import ../orientation { square_of }
+import ./cube { ClassIndex, Cube, Point, first_class, only_bit }
 import ./region { Region, is_left }
 
 // Returns a mask of classes, each of which can swap with this one and leave the region as it was.
@@ -122,21 +124,4 @@ spec fn are_alike(a: ClassIndex, b: ClassIndex, cube: Cube) -> Bool {
 // Whether the swap leaves the hole as it is, or turns it into one of the holes.
 spec fn has_image(holes: [Cube], hole: Cube, a: ClassIndex, b: ClassIndex) -> Bool {
   are_alike(a, b, hole) or holes.has(swapped_cube(hole, a, b))
-}
-
-pub proof fn swapping_twice_changes_nothing(a: ClassIndex, b: ClassIndex) {
-  claim every point: Point { swapped(swapped(point, a, b), a, b) == point }
-}
-
-proof fn images_make_twins(a: ClassIndex, b: ClassIndex, bounds: Cube, holes: [Cube]) {
-  require are_alike(a, b, bounds) and every hole in holes { has_image(holes, hole, a, b) }
-  claim are_twins(a, b, bounds, holes)
-
-  prove every point: Point {
-    every hole in holes {
-      if hole.fits(point) { is_covered(swapped(point, a, b), holes) }
-    }
-  }
-
-  swapping_twice_changes_nothing(a, b)
 }

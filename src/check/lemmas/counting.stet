@@ -3,6 +3,12 @@
 
 part of counting
 
+import ../../orientation { Place }
+import ../cube { ClassCount, ClassIndex, is_covered, is_made_of }
+import ../points { all_points_are_different }
+import ../region { divides, has_just }
+import ../twins { are_twins, swapped, swapped_class, swapping_twice_changes_nothing }
+
 proof fn counts_add_up(
   points: [Point],
   a: Cube,

@@ -2,6 +2,8 @@
 
 part of gaps
 
+import ../cube { with_class }
+
 // A cube's places are independent, so it blocks either all the classes that it takes there or none.
 proof fn what_a_cube_blocks(cube: Cube, place: Place, gap: Cube, opened: Cube) {
   require every p in 0..9 {

@@ -2,6 +2,12 @@
 
 part of report
 
+import ../../orientation { Place }
+import ../cube { Cube, Point, is_covered, is_made_of, neighborhood_for, points_are_neighborhoods }
+import ../gaps {
+  covers_unhandled, has_no_spares, is_blocked, is_unhandled, is_widest_gap, times_covered,
+}
+
 // What gaps.stet proves of cubes and points holds of their patterns and neighborhoods.
 proof fn cubes_give_gaps<Class: Owned + Key + Copy, Outcome: Owned + Equal + Copy>(
   cubes: [Cube],

@@ -2,6 +2,9 @@
 
 part of survey
 
+import ../counting { one_more_hole, size_among_fewer_classes }
+import ../points { neighborhoods_are_complete, neighborhoods_for }
+
 proof fn what_a_cube_wins(cubes: [Cube], index: Int) {
   require 0 <= index < cubes.size
   claim every point: Point {
@@ -60,15 +63,6 @@ proof fn one_more_share<Class: Owned + Key + Copy, Outcome: Owned + Equal + Copy
   if points.last() is some(last) {
     one_more_share(points[..points.size - 1], cubes, variants, done)
   }
-}
-
-spec fn stand_for<Class: Owned + Key + Copy, Outcome: Owned + Equal + Copy>(
-  cubes: [Cube],
-  rules: RuleSet<Class, Outcome>,
-  classes: [Class],
-) -> Bool {
-  cubes.size == rules.variants().size
-    and every index, cube in cubes { cube.stands_for(rules.variants()[index].pattern, classes) }
 }
 
 proof fn first_fits_agree<Class: Owned + Key + Copy, Outcome: Owned + Equal + Copy>(
