@@ -2,6 +2,7 @@
 
 part lemmas/matcher
 
+import ./bits { common_bits, lowest_bit, with_bit }
 import ./orientation { Place, square_of }
 import ./pattern { Pattern }
 
@@ -114,15 +115,6 @@ fn masks_by_code<Class: Owned + Key + Copy>(
   masks
 }
 
-fn with_bit(mask: u64, k: Int, is_set: Bool) -> u64 {
-  require 0 <= k < 64
-  claim every j in 0..64 {
-    has_bit(result, j) == if j == k { is_set } else { has_bit(mask, j) }
-  }
-
-  if is_set { mask | (u64(1) << k) } else { mask & ~(u64(1) << k) }
-}
-
 fn code_in<Class: Owned + Key + Copy>(named: Set<Class>, class: Class) -> Code {
   claim result <= named.size
 
@@ -144,29 +136,10 @@ pub fn Matcher.first_fit(self, codes: [Code; 9]) -> u32? {
     invariant every n in 0..index * 64 { not @has_bits(n, codes) }
 
     fitting = common_bits(square_of(place => block[place][codes[place]]))
-    if lowest_bit(fitting) is some(k) { return u32(index * 64 + k) }
+    if fitting != 0 { return u32(index * 64 + lowest_bit(fitting)) }
   }
 
   none
-}
-
-pub inline fn common_bits(masks: [u64; 9]) -> u64 {
-  claim every k in 0..64 {
-    has_bit(result, k) == every place in 0..9 { has_bit(masks[place], k) }
-  }
-
-  var common = u64.max_value()
-  for place in 0..9 { common &= masks[place] }
-  common
-}
-
-inline fn lowest_bit(mask: u64) -> Int? {
-  claim if result is some(k) { 0 <= k < 64 and has_bit(mask, k) }
-  claim every j in 0..64 {
-    if has_bit(mask, j) { result is some(k) and k <= j }
-  }
-
-  if mask == 0 { none } else { mask.trailing_zeros() }
 }
 
 // The claims above are written in terms of these definitions.

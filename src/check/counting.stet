@@ -2,8 +2,9 @@
 
 part lemmas/counting
 
+import ../bits { is_set, lowest_bit, only_bit }
 import ../orientation { square_of }
-import ./cube { Breadth, Cube, Point, first_class, max_breadth, max_classes, only_bit }
+import ./cube { Breadth, Cube, Point, max_breadth, max_classes }
 import ./points { all_points, all_points_are_made_of }
 import ./region { Halves, Region, is_left }
 import ./twins { twins_of }
@@ -105,7 +106,7 @@ fn pinned(cube: Cube, places: u64, anchor: Point) -> Cube {
 
   Cube {
     masks: square_of(place => {
-      if (places >> place) & 1 == 1 { cube.masks[place] } else { only_bit(anchor[place]) }
+      if is_set(places, place) { cube.masks[place] } else { only_bit(anchor[place]) }
     }),
   }
 }
@@ -136,7 +137,7 @@ fn parts_of(region: Region) -> Parts {
     return Parts { repeated: inside, times: 1, rest: outside }
   }
 
-  class = first_class(lone)
+  class = lowest_bit(lone)
   twins = twins_of(class, region)
   proof twins_divide(region.bounds, place, class, twins)
   proof twins_have_equal_shares(region.bounds, region.holes, place, class, twins)

@@ -3,6 +3,7 @@
 
 part lemmas/cube
 
+import ../bits { Bit, all_but, is_set, lowest_bit, only_bit }
 import ../orientation { Place, square_of }
 import ../pattern { Neighborhood, Pattern, Want }
 
@@ -10,7 +11,7 @@ import ../pattern { Neighborhood, Pattern, Want }
 pub const max_classes = 64
 
 pub type ClassCount = Int where 1 <= it <= max_classes
-pub type ClassIndex = u8 where it < max_classes
+pub type ClassIndex = Bit
 
 // A neighborhood. Comparing two with `<` gives their dictionary order.
 pub type Point = [ClassIndex; 9]
@@ -41,7 +42,7 @@ pub fn Cube.takes(self, place: Place, class: Int) -> Bool {
   require 0 <= class < max_classes
   claim result == has_bit(@masks[place], class)
 
-  (@masks[place] >> class) & 1 == 1
+  is_set(@masks[place], class)
 }
 
 pub fn Cube.fits(self, point: Point) -> Bool {
@@ -102,17 +103,7 @@ pub fn Cube.first(self) -> Point {
     if @fits(point) { @fits(result) and result <= point }
   }
 
-  square_of(place => first_class(@masks[place]))
-}
-
-// Returns the first class that a mask takes, or 0 if it takes none.
-pub fn first_class(mask: u64) -> ClassIndex {
-  claim if mask != 0 { has_bit(mask, result) }
-  claim every k in 0..64 {
-    if has_bit(mask, k) { has_bit(mask, result) and result <= k }
-  }
-
-  if mask == 0 { 0 } else { u8(mask.trailing_zeros()) }
+  square_of(place => lowest_bit(@masks[place]))
 }
 
 pub fn Cube.overlap(self, other: Cube) -> Cube {
@@ -162,21 +153,6 @@ pub fn cube_at(point: Point) -> Cube {
   claim every other: Point { result.fits(other) == (other == point) }
 
   Cube { masks: square_of(place => only_bit(point[place])) }
-}
-
-pub fn only_bit(class: ClassIndex) -> u64 {
-  claim every k in 0..64 { has_bit(result, k) == (k == class) }
-
-  u64(1) << class
-}
-
-// Returns the mask that takes every class but those that are in `left_out`.
-pub fn all_but(left_out: u64, class_count: ClassCount) -> u64 {
-  claim every k in 0..64 {
-    has_bit(result, k) == (k < class_count and not has_bit(left_out, k))
-  }
-
-  ~left_out & (u64.max_value() >> (max_classes - class_count))
 }
 
 pub fn neighborhood_for<Class: Owned + Key + Copy>(

@@ -1,8 +1,12 @@
 // Finds which of many cubes fit a neighborhood, by testing 64 of them at a time.
+//
+// The matcher uses the same trick, but can't serve here. It's built from patterns, looks a class up
+// by its value, and gives only the first that fits. This takes the cubes and points that a check
+// already has, and can pass over those that its caller no longer wants.
 
-import ../matcher { common_bits }
+import ../bits { common_bits, only_bit }
 import ../orientation { Place, square_of }
-import ./cube { ClassIndex, Cube, Point, max_classes, only_bit }
+import ./cube { ClassIndex, Cube, Point, max_classes }
 
 // There's a row for each class at each place. Bit k of its word n is set if cube 64n + k takes
 // that.

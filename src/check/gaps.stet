@@ -2,11 +2,11 @@
 
 part lemmas/gaps
 
+import ../bits { all_but }
 import ../orientation { Place }
 import ./counting { more_holes_leave_less, size_of }
 import ./cube {
-  Breadth, ClassCount, Cube, Point, all_but, cube_at, everything, is_covered, is_made_of,
-  max_breadth,
+  Breadth, ClassCount, Cube, Point, cube_at, everything, is_covered, is_made_of, max_breadth,
 }
 import ./cube_index { CubeIndex }
 import ./region { Region, any_left, is_left, only_cut_places_matter }

@@ -3,8 +3,9 @@
 
 part lemmas/region
 
+import ../bits { is_set, lone_bit }
 import ../orientation { Place }
-import ./cube { Breadth, Cube, Point, earlier_of, first_class, is_covered, max_breadth }
+import ./cube { Breadth, Cube, Point, earlier_of, is_covered, max_breadth }
 
 pub data Region { bounds: Cube, holes: List<Cube> }
 
@@ -47,10 +48,8 @@ fn trimmed(bounds: Cube, holes: [Cube]) -> Region? {
     if not hole.meets(narrow) { continue }
     places = hole.cut_places(narrow)
     proof only_cut_places_matter(hole, narrow)
-    proof when_few_bits_are_set(places)
     if places == 0 { return none }
-    if places & (places - 1) == 0 {
-      place = Int(first_class(places))
+    if lone_bit(places) is some(place) {
       narrow = narrow.only(place, ~hole.masks[place])
     } else {
       kept.push(hole)
@@ -85,7 +84,7 @@ pub fn Region.halves(self) -> Halves {
     if size > most { (largest, most) = (hole, size) }
     places = hole.cut_places(@bounds)
     for place in 0..9 {
-      if (places >> place) & 1 == 1 { weights[place] += F64(size) }
+      if is_set(places, place) { weights[place] += F64(size) }
     }
   }
 
@@ -105,8 +104,8 @@ fn heaviest(places: u64, weights: [F64; 9]) -> Place {
   for place in 0..9 {
     invariant if any done in 0..place { has_bit(places, done) } { has_bit(places, best) }
 
-    if (places >> place) & 1 == 0 { continue }
-    if (places >> best) & 1 == 0 or weights[place] > weights[best] { best = place }
+    if not is_set(places, place) { continue }
+    if not is_set(places, best) or weights[place] > weights[best] { best = place }
   }
 
   best

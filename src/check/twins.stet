@@ -3,8 +3,9 @@
 
 part lemmas/twins
 
+import ../bits { is_set, lowest_bit, only_bit }
 import ../orientation { square_of }
-import ./cube { ClassIndex, Cube, Point, first_class, only_bit }
+import ./cube { ClassIndex, Cube, Point }
 import ./region { Region, is_left }
 
 // Returns a mask of classes, each of which can swap with this one and leave the region as it was.
@@ -56,7 +57,7 @@ fn with_images(candidates: u64, class: ClassIndex, hole: Cube, holes: Set<Cube>)
       }
     }
 
-    other = first_class(untried)
+    other = lowest_bit(untried)
     untried &= ~only_bit(other)
     if holes.has(swapped_cube(hole, class, other)) { kept |= only_bit(other) }
   }
@@ -90,7 +91,7 @@ fn swapped_cube(cube: Cube, a: ClassIndex, b: ClassIndex) -> Cube {
 fn swapped_mask(mask: u64, a: ClassIndex, b: ClassIndex) -> u64 {
   claim every k: ClassIndex { has_bit(result, swapped_class(k, a, b)) == has_bit(mask, k) }
 
-  if (mask >> a) & 1 == (mask >> b) & 1 { mask } else { mask ^ only_bit(a) ^ only_bit(b) }
+  if is_set(mask, a) == is_set(mask, b) { mask } else { mask ^ only_bit(a) ^ only_bit(b) }
 }
 
 // The claims above are written in terms of these definitions.

@@ -231,7 +231,7 @@ proof fn twins_have_equal_shares(
 
   zero_has_no_bits()
   if twins != 0 {
-    twin = first_class(twins)
+    twin = lowest_bit(twins)
     others = twins & ~only_bit(twin)
     lone_bit_counts_once(twins, twin)
     twins_have_equal_shares(bounds, holes, place, class, others)

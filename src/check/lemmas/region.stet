@@ -11,11 +11,3 @@ pub proof fn only_cut_places_matter(hole: Cube, bounds: Cube) {
     }
   }
 }
-
-proof fn when_few_bits_are_set(bits: u64) {
-  claim every k in 0..64 {
-    if has_bit(bits, k) {
-      bits != 0 and (bits & (bits - 1) != 0 or k == first_class(bits))
-    }
-  }
-}
