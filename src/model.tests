@@ -2,11 +2,12 @@
 // but calls none of its code.
 
 import unicode
-import ./check/cube { Cube, Point }
+import ./check/cube { Cube }
+import ./check/point { Point }
+import ./check/report { IdleRule, Tie }
 import ./grid { Edge, Edges, GridError }
 import ./orientation { Orientation, Symmetry }
 import ./pattern { Want }
-import ./check/report { IdleRule, Tie }
 import ./rules { Pick, Rule }
 
 // Returns the mirrorings and turns that a symmetry allows, with the preferred ones first.

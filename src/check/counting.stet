@@ -4,8 +4,9 @@ part lemmas/counting
 
 import ../bits { is_set, lowest_bit, only_bit }
 import ../orientation { square_of }
-import ./cube { Breadth, Cube, Point, max_breadth, max_classes }
-import ./points { all_points, all_points_are_made_of }
+import ./cube { Breadth, Cube, max_breadth }
+import ./enumeration { all_points, all_points_are_made_of }
+import ./point { Point, max_classes }
 import ./region { Halves, Region, is_left }
 import ./twins { twins_of }
 

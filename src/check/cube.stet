@@ -1,39 +1,10 @@
-// Patterns and neighborhoods as a check sees them, with each class replaced by its position in the
-// list that's being checked.
+// Patterns as a check sees them, with a set of classes at each place.
 
 part lemmas/cube
 
-import ../bits { Bit, all_but, is_set, lowest_bit, only_bit }
+import ../bits { all_but, is_set, lowest_bit, only_bit }
 import ../orientation { Place, square_of }
-import ../pattern { Neighborhood, Pattern, Want }
-
-// A set of classes has to fit in a u64.
-pub const max_classes = 64
-
-pub type ClassCount = Int where 1 <= it <= max_classes
-pub type ClassIndex = Bit
-
-// A neighborhood. Comparing two with `<` gives their dictionary order.
-pub type Point = [ClassIndex; 9]
-
-pub fn with_class(point: Point, place: Place, class: ClassIndex) -> Point {
-  claim every other in 0..9 {
-    result[other] == if other == place { class } else { point[other] }
-  }
-
-  var changed = point
-  changed[place] = class
-  changed
-}
-
-// Returns whichever comes first in dictionary order, or none if both are.
-pub fn earlier_of(a: Point?, b: Point?) -> Point? {
-  claim result == a or result == b
-  claim if a is some(one) { result is some(least) and least <= one }
-  claim if b is some(other) { result is some(least) and least <= other }
-
-  if a is some(one) and b is some(other) and other < one { b } else { a else b }
-}
+import ./point { ClassCount, Point, is_made_of, max_classes }
 
 // A pattern. Bit k of a place's mask is set if it takes class k.
 pub data Cube { masks: [u64; 9] }
@@ -155,71 +126,7 @@ pub fn cube_at(point: Point) -> Cube {
   Cube { masks: square_of(place => only_bit(point[place])) }
 }
 
-pub fn neighborhood_for<Class: Owned + Key + Copy>(
-  point: Point,
-  classes: [Class],
-) -> Neighborhood<Class> {
-  require is_made_of(point, classes.size)
-  claim every place in 0..9 { result[place] == classes[point[place]] }
-
-  square_of(place => copy classes[point[place]])
-}
-
-pub fn is_made_of(point: Point, class_count: Int) -> Bool {
-  every place in 0..9 { point[place] < class_count }
-}
-
-pub fn cube_of<Class: Owned + Key + Copy>(pattern: Pattern<Class>, classes: [Class]) -> Cube {
-  require classes.size <= max_classes
-  claim result.stands_for(pattern, classes)
-
-  Cube { masks: square_of(place => mask_of(pattern.wants[place], classes)) }
-}
-
-fn mask_of<Class: Owned + Key + Copy>(want: Want<Class>, classes: [Class]) -> u64 {
-  require classes.size <= max_classes
-  claim every k in 0..64 {
-    has_bit(result, k) == (k < classes.size and want.accepts(classes[k]))
-  }
-
-  var mask: u64 = 0
-  proof zero_has_no_bits()
-  for k, class in classes {
-    invariant every j in 0..64 { has_bit(mask, j) == (j < k and want.accepts(classes[j])) }
-
-    if want.accepts(class) { mask |= only_bit(u8(k)) }
-  }
-
-  mask
-}
-
-// A place that takes every class is ignored, and any other requires the classes that it takes.
-pub fn pattern_for<Class: Owned + Key + Copy>(cube: Cube, classes: [Class]) -> Pattern<Class> {
-  require classes.size <= max_classes
-  claim if are_checkable(classes) { cube.is_written_as(result, classes) }
-
-  Pattern { wants: square_of(place => want_for(cube, place, classes)) }
-}
-
-fn want_for<Class: Owned + Key + Copy>(cube: Cube, place: Place, classes: [Class]) -> Want<Class> {
-  require classes.size <= max_classes
-  claim if are_checkable(classes) {
-    every k, class in classes { result.accepts(class) == cube.takes(place, k) }
-  }
-
-  var taken = List<Class>()
-  for k, class in classes {
-    invariant if are_checkable(classes) {
-      every j, other in classes { taken.has(other) == (j < k and cube.takes(place, j)) }
-    }
-
-    invariant taken.size <= k and (taken.size < k or every j in 0..k { cube.takes(place, j) })
-
-    if cube.takes(place, k) { taken.push(class) }
-  }
-
-  if taken.size == classes.size { :anything } else { :one_of(taken) }
-}
+// The claims above are written in terms of these definitions.
 
 pub spec fn is_covered(point: Point, cubes: [Cube]) -> Bool {
   any cube in cubes { cube.fits(point) }
@@ -238,54 +145,4 @@ pub spec fn Cube.ways(self, end: Int) -> Int {
 
 pub spec fn Cube.fits_apart_from(self, ignored: Place, point: Point) -> Bool {
   every place in 0..9 { place == ignored or has_bit(@masks[place], point[place]) }
-}
-
-// Whether the cube fits just the neighborhoods of these classes that the pattern does.
-pub spec fn Cube.stands_for<Class: Owned + Key + Copy>(
-  self,
-  pattern: Pattern<Class>,
-  classes: [Class],
-) -> Bool {
-  every point: Point {
-    @fits(point)
-      == (is_made_of(point, classes.size) and pattern.fits(neighborhood_for(point, classes)))
-  }
-}
-
-// Whether each place of the pattern accepts just those of these classes that the cube's takes.
-pub spec fn Cube.is_written_as<Class: Owned + Key + Copy>(
-  self,
-  pattern: Pattern<Class>,
-  classes: [Class],
-) -> Bool {
-  classes.size <= max_classes and every place in 0..9 {
-    every k, class in classes { pattern.wants[place].accepts(class) == @takes(place, k) }
-  }
-}
-
-// Whether a check can take these classes as they are.
-pub spec fn are_checkable<Class: Owned + Key + Copy>(classes: [Class]) -> Bool {
-  1 <= classes.size <= max_classes and classes.all_distinct(class => class)
-}
-
-pub spec fn point_for<Class: Owned + Key + Copy>(
-  around: Neighborhood<Class>,
-  classes: [Class],
-) -> Point {
-  opaque
-
-  square_of(place => index_of(around[place], classes))
-}
-
-spec fn index_of<Class: Owned + Key + Copy>(class: Class, classes: [Class]) -> ClassIndex {
-  if classes.find(class) is some(index) and index < max_classes { u8(index) } else { 0 }
-}
-
-// Whether `a` is no later than `b` in a dictionary whose alphabet is these classes.
-pub spec fn comes_no_later<Class: Owned + Key + Copy>(
-  a: Neighborhood<Class>,
-  b: Neighborhood<Class>,
-  classes: [Class],
-) -> Bool {
-  point_for(a, classes) <= point_for(b, classes)
 }

@@ -6,7 +6,8 @@
 
 import ../bits { common_bits, only_bit }
 import ../orientation { Place, square_of }
-import ./cube { ClassIndex, Cube, Point, max_classes }
+import ./cube { Cube }
+import ./point { ClassIndex, Point, max_classes }
 
 // There's a row for each class at each place. Bit k of its word n is set if cube 64n + k takes
 // that.

@@ -5,10 +5,9 @@ part lemmas/gaps
 import ../bits { all_but }
 import ../orientation { Place }
 import ./counting { more_holes_leave_less, size_of }
-import ./cube {
-  Breadth, ClassCount, Cube, Point, cube_at, everything, is_covered, is_made_of, max_breadth,
-}
+import ./cube { Breadth, Cube, cube_at, everything, is_covered, max_breadth }
 import ./cube_index { CubeIndex }
+import ./point { ClassCount, Point, is_made_of }
 import ./region { Region, any_left, is_left, only_cut_places_matter }
 
 // Some gaps, and whether they cover all that they were sought for.

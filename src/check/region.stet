@@ -5,7 +5,8 @@ part lemmas/region
 
 import ../bits { is_set, lone_bit }
 import ../orientation { Place }
-import ./cube { Breadth, Cube, Point, earlier_of, is_covered, max_breadth }
+import ./cube { Breadth, Cube, is_covered, max_breadth }
+import ./point { Point, earlier_of }
 
 pub data Region { bounds: Cube, holes: List<Cube> }
 

@@ -6,24 +6,26 @@
 // dividing cubes. terms.stet says what its answers mean. Each other module in this folder builds on
 // those that are listed below it:
 //
-//   report      Puts the answer together, from a survey and the gaps.
-//   survey      Counts what each rule wins, and finds where one rule hides another or ties with it.
-//   gaps        Widens unhandled points into *gaps*, which are the patterns that a report lists.
-//   counting    Counts the points of a region.
-//   twins       Finds the classes that a region treats alike, so that one is counted for all.
-//   region      Simplifies, divides and searches a *region*, which is what's left of one cube once
-//               some others, its *holes*, are taken away.
-//   cube_index  Finds which of many cubes fit a point, for dropping the gaps that are spare.
-//   points      Lists every point, to say what a count means. Only proofs use it.
-//   cube        Has points and cubes, and translates to and from a user's classes.
+//   report       Puts the answer together, from a survey and the gaps.
+//   survey       Counts what each rule wins, and finds where one hides another or ties with it.
+//   gaps         Widens unhandled points into *gaps*, which are the patterns that a report lists.
+//   counting     Counts the points of a region.
+//   twins        Finds the classes that a region treats alike, so that one is counted for all.
+//   region       Simplifies, divides and searches a *region*, which is what's left of one cube once
+//                some others, its *holes*, are taken away.
+//   cube_index   Finds which of many cubes fit a point, for dropping the gaps that are spare.
+//   enumeration  Lists every point, to say what a count means. Only proofs use it.
+//   translation  Turns a user's patterns into cubes, and cubes and points back into their classes.
+//   cube, point  Define the two, and what can be asked of them.
 
 part lemmas/report
 
 import ../pattern { Neighborhood, Pattern, is_among }
 import ../rules { RuleSet }
-import ./cube { are_checkable, max_classes, pattern_for }
 import ./gaps { Found, gaps_in }
+import ./point { max_classes }
 import ./survey { Survey }
+import ./translation { are_checkable, pattern_for }
 
 // What a check found. It only covers the neighborhoods that are made of the classes it was given.
 pub data Report<Class: Owned + Key + Copy> {

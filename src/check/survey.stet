@@ -6,12 +6,13 @@ part lemmas/survey
 import ../pattern { Neighborhood, is_among }
 import ../rules { RuleSet, Variant }
 import ./counting { count_left, size_of }
-import ./cube {
-  ClassCount, Cube, Point, are_checkable, cube_of, earlier_of, everything, is_covered, is_made_of,
-  max_classes, neighborhood_for, points_are_neighborhoods,
-}
-import ./points { all_points, all_points_are_made_of }
+import ./cube { Cube, everything, is_covered }
+import ./enumeration { all_points, all_points_are_made_of }
+import ./point { ClassCount, Point, earlier_of, is_made_of, max_classes }
 import ./region { any_left, first_left, is_left }
+import ./translation {
+  are_checkable, cube_of, neighborhood_for, points_are_neighborhoods, stands_for,
+}
 
 // Who wins each neighborhood of some classes.
 pub type Survey<Class: Owned + Key + Copy, Outcome: Owned + Equal + Copy> {
@@ -247,7 +248,7 @@ spec fn stand_for<Class: Owned + Key + Copy, Outcome: Owned + Equal + Copy>(
   classes: [Class],
 ) -> Bool {
   cubes.size == rules.variants().size
-    and every index, cube in cubes { cube.stands_for(rules.variants()[index].pattern, classes) }
+    and every index, cube in cubes { stands_for(cube, rules.variants()[index].pattern, classes) }
 }
 
 spec fn first_fit(point: Point, cubes: [Cube]) -> Int? {

@@ -4,8 +4,9 @@
 part of rules
 
 import ../pattern { is_among }
-import ./cube { comes_no_later, max_classes }
-import ./points { neighborhoods_of }
+import ./enumeration { neighborhoods_of }
+import ./point { max_classes }
+import ./translation { comes_no_later }
 
 // The position of the first variant that fits, and the rule that it came from.
 pub spec fn RuleSet.winning_variant(self, around: Neighborhood<Class>) -> Int? {

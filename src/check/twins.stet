@@ -5,7 +5,8 @@ part lemmas/twins
 
 import ../bits { is_set, lowest_bit, only_bit }
 import ../orientation { square_of }
-import ./cube { ClassIndex, Cube, Point }
+import ./cube { Cube }
+import ./point { ClassIndex, Point }
 import ./region { Region, is_left }
 
 // Returns a mask of classes, each of which can swap with this one and leave the region as it was.

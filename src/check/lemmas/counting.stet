@@ -4,8 +4,9 @@
 part of counting
 
 import ../../orientation { Place }
-import ../cube { ClassCount, ClassIndex, is_covered, is_made_of }
-import ../points { all_points_are_different }
+import ../cube { is_covered }
+import ../enumeration { all_points_are_different }
+import ../point { ClassCount, ClassIndex, is_made_of }
 import ../region { divides, has_just }
 import ../twins { are_twins, swapped, swapped_class, swapping_twice_changes_nothing }
 

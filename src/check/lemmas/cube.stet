@@ -2,24 +2,7 @@
 
 part of cube
 
-import ../../pattern { is_among }
-
-pub proof fn points_are_neighborhoods<Class: Owned + Key + Copy>(classes: [Class]) {
-  require are_checkable(classes)
-  claim every point: Point {
-    if is_made_of(point, classes.size) {
-      is_among(neighborhood_for(point, classes), classes)
-        and point_for(neighborhood_for(point, classes), classes) == point
-    }
-  }
-
-  claim every around: Neighborhood<Class> {
-    if is_among(around, classes) {
-      is_made_of(point_for(around, classes), classes.size)
-        and neighborhood_for(point_for(around, classes), classes) == around
-    }
-  }
-}
+import ../point { ClassIndex }
 
 proof fn when_cubes_meet(a: Cube, b: Cube) {
   claim (every place in 0..9 { a.masks[place] & b.masks[place] != 0 })

@@ -2,7 +2,7 @@
 
 part of gaps
 
-import ../cube { with_class }
+import ../point { with_class }
 
 // A cube's places are independent, so it blocks either all the classes that it takes there or none.
 proof fn what_a_cube_blocks(cube: Cube, place: Place, gap: Cube, opened: Cube) {

@@ -3,10 +3,12 @@
 part of report
 
 import ../../orientation { Place }
-import ../cube { Cube, Point, is_covered, is_made_of, neighborhood_for, points_are_neighborhoods }
+import ../cube { Cube, is_covered }
 import ../gaps {
   covers_unhandled, has_no_spares, is_blocked, is_unhandled, is_widest_gap, times_covered,
 }
+import ../point { Point, is_made_of }
+import ../translation { is_written_as, neighborhood_for, points_are_neighborhoods, stands_for }
 
 // What gaps.stet proves of cubes and points holds of their patterns and neighborhoods.
 proof fn cubes_give_gaps<Class: Owned + Key + Copy, Outcome: Owned + Equal + Copy>(
@@ -19,7 +21,7 @@ proof fn cubes_give_gaps<Class: Owned + Key + Copy, Outcome: Owned + Equal + Cop
 
   require survey.is_sound()
     and patterns.size == cubes.size
-    and every index, cube in cubes { cube.is_written_as(patterns[index], classes) }
+    and every index, cube in cubes { is_written_as(cube, patterns[index], classes) }
   require cover_all == covers_unhandled(cubes, survey.cubes, classes.size) and has_no_spares(cubes)
   require every cube in cubes { is_widest_gap(cube, survey.cubes, classes.size) }
 
@@ -27,7 +29,7 @@ proof fn cubes_give_gaps<Class: Owned + Key + Copy, Outcome: Owned + Equal + Cop
 
   points_are_neighborhoods(classes)
 
-  prove every index, cube in cubes { cube.stands_for(patterns[index], classes) }
+  prove every index, cube in cubes { stands_for(cube, patterns[index], classes) }
   prove every point: Point {
     if is_made_of(point, classes.size) {
       around = neighborhood_for(point, classes)
@@ -70,7 +72,7 @@ proof fn blocked_class_is_refused<Class: Owned + Key + Copy, Outcome: Owned + Eq
 
   require survey.is_sound()
     and 0 <= k < classes.size
-    and cube.is_written_as(gap, classes)
+    and is_written_as(cube, gap, classes)
     and is_blocked(k, place, cube, survey.cubes)
 
   claim is_refused(classes[k], place, gap, survey.rules, classes)

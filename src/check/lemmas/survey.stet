@@ -3,7 +3,7 @@
 part of survey
 
 import ../counting { one_more_hole, size_among_fewer_classes }
-import ../points { neighborhoods_are_complete, neighborhoods_for }
+import ../enumeration { neighborhoods_are_complete, neighborhoods_for }
 
 proof fn what_a_cube_wins(cubes: [Cube], index: Int) {
   require 0 <= index < cubes.size

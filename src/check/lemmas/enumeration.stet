@@ -1,9 +1,9 @@
-// The lemmas that show that points.stet's list has each point once.
+// The lemmas that show that enumeration.stet's list has each point once.
 
-part of points
+part of enumeration
 
 import ../../pattern { is_among }
-import ../cube { are_checkable, points_are_neighborhoods }
+import ../translation { are_checkable, points_are_neighborhoods }
 
 proof fn joined_are_fillings(depth: Place, class_count: ClassCount, parts: [List<Point>]) {
   require parts.size <= class_count

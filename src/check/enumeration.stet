@@ -1,11 +1,12 @@
 // The list of every neighborhood of some classes, which says what a check's counts mean. Only
 // proofs use it.
 
-part lemmas/points
+part lemmas/enumeration
 
 import ../orientation { Place }
 import ../pattern { Neighborhood }
-import ./cube { ClassCount, Point, is_made_of, max_classes, neighborhood_for, with_class }
+import ./point { ClassCount, Point, is_made_of, max_classes, with_class }
+import ./translation { neighborhood_for }
 
 // How many places, in reading order, have been filled in.
 pub type Depth = Int where 0 <= it <= 9
