@@ -1,5 +1,4 @@
 // Laws about several calls. This file is only here for its proofs, and users can't import it.
-// Some are about a rule set that `is_sound`, which `RuleSet.new` claims of every one.
 
 // This covers the whole package. It isn't in gridrules.stet, because each user would then have to
 // repeat the proofs for their own types, and `stet add` refuses the package.

@@ -52,8 +52,11 @@ fn named_classes<Class: Owned + Key + Copy>(patterns: [Pattern<Class>]) -> Set<C
 
 fn block_of<Class: Owned + Key + Copy>(patterns: [Pattern<Class>], named: Set<Class>) -> Block {
   require patterns.size <= 64
+
+  // `Matcher.new` sees to this. See `RuleSet.is_sound`.
+  spec is_sound = every pattern in patterns { has_all_named(named, pattern) }
   claim every place in 0..9 { result[place].size == named.size + 1 }
-  claim if every pattern in patterns { has_all_named(named, pattern) } {
+  claim if is_sound {
     every place in 0..9 { are_masks_for(result[place], patterns, place, named) }
   }
 
@@ -67,9 +70,9 @@ fn masks_by_code<Class: Owned + Key + Copy>(
 ) -> List<u64> {
   require patterns.size <= 64
 
-  spec are_named = every pattern in patterns { has_all_named(named, pattern) }
+  spec is_sound = every pattern in patterns { has_all_named(named, pattern) }
   claim result.size == named.size + 1
-  claim if are_named { are_masks_for(result, patterns, place, named) }
+  claim if is_sound { are_masks_for(result, patterns, place, named) }
 
   var unnamed: u64 = 0
   proof zero_has_no_bits()
@@ -85,7 +88,7 @@ fn masks_by_code<Class: Owned + Key + Copy>(
   var masks = List.filled(named.size + 1, unnamed)
   for k, pattern in patterns {
     invariant masks.size == named.size + 1
-    invariant not are_named or every class: Class {
+    invariant not is_sound or every class: Class {
       every j in 0..64 {
         has_bit(masks[code_in(named, class)], j)
           == if j < k { patterns[j].wants[place].accepts(class) } else { has_bit(unnamed, j) }
@@ -96,7 +99,7 @@ fn masks_by_code<Class: Owned + Key + Copy>(
     spec before = masks
     for done, class in want.named() {
       invariant masks.size == named.size + 1
-      invariant not are_named or every other: Class {
+      invariant not is_sound or every other: Class {
         every j in 0..64 {
           has_bit(masks[code_in(named, other)], j)
             == if j == k and want.named()[..done].has(other) {

@@ -181,15 +181,21 @@ internal fn RuleSet.winners(self, grid: Grid<Class>, edges: Edges<Class>) -> Lis
   })
 }
 
-// A sound rule set's winners are all among its variants. Requiring that here would take a claim on
-// Tiling, which every user's release would have to prove again.
+// A sound rule set's winners are all among its variants, so this is none only if there's no winner.
 internal fn RuleSet.pick_of(self, winner: Winner) -> read Pick<Outcome>? {
   (try @variants.get(try winner)).pick
 }
 
 // The claims above are written in terms of these definitions.
 
-// Whether the matcher stands for the variants. That's so of every rule set, since `new` claims it.
+// Whether the matcher stands for the variants, as `new` claims.
+//
+// Throughout this package, `is_sound` names something that's always true, of a value or of a call's
+// arguments. The package proves it wherever it makes such a value or call, so no user can break it.
+// It's still written as a condition, `claim if is_sound { … }`, since each way of requiring it has
+// a price. A `require` or a `where` would be tested at run time. A `proved require`, or a claim on
+// a type, would be proved again for their own types by every user whose program has any claim, and
+// that search can be slow or give up. test/release.sh keeps those two out.
 pub spec fn RuleSet.is_sound(self) -> Bool {
   opaque
 

@@ -266,17 +266,21 @@ fn refresh<Class: Owned + Key + Copy, Outcome: Owned + Equal + Copy>(
   require winners.size == grid.cells.size
   require every index in stale { index < grid.cells.size }
 
-  spec is_in_order = every j in 0..stale.size {
+  // They're in order, as `stale_cells` gives them. See `RuleSet.is_sound`.
+  spec is_sound = every j in 0..stale.size {
     every i in 0..j { stale[i] < stale[j] }
   }
 
-  spec are_others_fresh = every index, winner in old winners {
-    stale.has(index) or rules.is_winner(winner, grid.neighborhood_at(index, edges))
+  claim winners.size == grid.cells.size
+  claim every i, winner in winners {
+    if stale.has(i) {
+      not rules.is_sound() or rules.is_winner(winner, grid.neighborhood_at(i, edges))
+    } else {
+      winner == (old winners)[i]
+    }
   }
 
-  claim winners.size == grid.cells.size
-  claim if rules.is_sound() and are_others_fresh { rules.are_winners(winners, grid, edges) }
-  claim if is_in_order { are_changes(result, rules, grid, old winners, winners) }
+  claim if is_sound { are_changes(result, rules, grid, old winners, winners) }
 
   var changes = List<Change<Outcome>>()
   for done, index in stale {
@@ -288,7 +292,7 @@ fn refresh<Class: Owned + Key + Copy, Outcome: Owned + Equal + Copy>(
       }
     }
 
-    invariant if is_in_order { are_changes(changes, rules, grid, old winners, winners) }
+    invariant if is_sound { are_changes(changes, rules, grid, old winners, winners) }
     invariant every change in changes { stale[..done].has(change.y * grid.width + change.x) }
 
     (x, y) = grid.position_of(index)
@@ -307,8 +311,8 @@ fn refresh<Class: Owned + Key + Copy, Outcome: Owned + Equal + Copy>(
 
 // The claims above are written in terms of these definitions.
 
-// Whether each cell's winner is up to date. That's so of every tiling, since `new` claims it and
-// each method keeps it.
+// Whether each cell's winner is up to date, as `new` claims and each method keeps it. See
+// `RuleSet.is_sound`.
 pub spec fn Tiling.is_sound(self) -> Bool {
   @rules.is_sound() and @rules.are_winners(@winners, @grid, @edges)
 }

@@ -1,7 +1,6 @@
 #!/bin/sh
 # Releases a user's program that makes every call in README.md's table. The release must have
-# nothing of ours to prove. Whatever it did prove would be searched for again with each user's own
-# types, and for some of them the search would be slow or give up.
+# nothing of ours to prove, for the reason that's given at `RuleSet.is_sound`.
 . test/new_project.sh
 
 # A program that has any claim proves each `proved require` and each type's claim that it reaches,

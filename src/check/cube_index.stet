@@ -71,7 +71,7 @@ pub fn CubeIndex.find(self, point: Point, is_wanted: [Bool]) -> Size? {
   none
 }
 
-// Whether the rows stand for the cubes.
+// Whether the rows stand for the cubes, as `new` claims. See `RuleSet.is_sound`.
 pub spec fn CubeIndex.is_sound(self) -> Bool {
   every i, cube in @cubes {
     every place in 0..9 {

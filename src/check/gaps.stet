@@ -78,10 +78,13 @@ fn gaps_within(
 ) -> Found {
   decreases levels
   require bounds.breadth() <= levels
+
+  // `enough_gaps` sees to this. See `RuleSet.is_sound`.
+  spec is_sound = leaves_only_unhandled(bounds, holes, handled, class_count)
   claim result.gaps.size <= room and (result.is_complete or result.gaps.size == room)
   claim result.is_complete == covers_the_rest(result.gaps, bounds, holes)
   claim result.gaps.size == 0 or covers_more(result.gaps, bounds, holes)
-  claim if leaves_only_unhandled(bounds, holes, handled, class_count) {
+  claim if is_sound {
     every gap in result.gaps { is_widest_gap(gap, handled, class_count) }
   }
 
@@ -128,22 +131,23 @@ const widening_order: [Place; 9] = [8, 6, 2, 0, 7, 5, 3, 1, 4]
 // another, so one pass is enough. The center is last, which keeps a terrain's gaps few: if it took
 // other terrains first, each combination of them could need a gap of its own.
 fn widened(point: Point, handled: [Cube], class_count: ClassCount) -> Cube {
-  spec is_open = is_unhandled(point, handled, class_count)
+  // `gaps_within` sees to this. See `RuleSet.is_sound`.
+  spec is_sound = is_unhandled(point, handled, class_count)
   claim result.fits(point)
-  claim if is_open { is_widest_gap(result, handled, class_count) }
+  claim if is_sound { is_widest_gap(result, handled, class_count) }
 
   var gap = cube_at(point)
   for done, place in widening_order {
     // The gap never stops being one, and a place that can't widen now never can.
     invariant gap.fits(point)
-    invariant if is_open {
+    invariant if is_sound {
       is_gap(gap, handled, class_count)
         and every d in 0..done { is_widest_at(widening_order[d], gap, handled, class_count) }
     }
 
     spec narrow = gap
     gap.masks[place] |= all_but(blocked_at(place, gap, handled), class_count)
-    proof if is_open {
+    proof if is_sound {
       widening_is_safe(narrow, gap, place, point, handled, class_count)
     }
   }

@@ -73,12 +73,11 @@ pub fn report_on<Class: Owned + Key + Copy, Outcome: Owned + Equal + Copy>(
     result.is_right_for(rules, different) and result.keeps_to(max_gaps)
   }
 
-  classes = Set.of(listed).keys()
+  classes = Set.of(listed)
   if classes.is_empty() { fail :no_classes }
   if classes.size > max_classes { fail :too_many_classes }
 
   survey = Survey.new(rules, classes)
-  proof survey.say_what_is_counted()
   (gaps, gaps_cover_all) = gaps_of(survey, max_gaps else Size.largest())
   Report {
     unhandled_count: survey.unhandled_count,
@@ -96,10 +95,10 @@ fn gaps_of<Class: Owned + Key + Copy, Outcome: Owned + Equal + Copy>(
   limit: Size,
 ) -> (List<Pattern<Class>>, Bool) {
   claim result.0.size <= limit and (result.1 or result.0.size == limit)
-  claim if is_reliable(survey) { are_gaps(result.0, result.1, survey.rules, survey.classes) }
+  claim if survey.is_sound() { are_gaps(result.0, result.1, survey.rules, survey.classes) }
 
   // A search that finds nothing could take far longer than the count did.
-  if survey.unhandled_count == 0 { return ([], true) }
+  if survey.is_all_handled() { return ([], true) }
 
   Found { gaps, is_complete } = gaps_in(survey.cubes, survey.classes.size, limit)
   patterns = gaps.map(gap => pattern_for(gap, survey.classes))
@@ -110,15 +109,15 @@ fn gaps_of<Class: Owned + Key + Copy, Outcome: Owned + Equal + Copy>(
 fn idle_rules<Class: Owned + Key + Copy, Outcome: Owned + Equal + Copy>(
   survey: Survey<Class, Outcome>,
 ) -> List<IdleRule> {
-  claim if is_reliable(survey) {
+  claim if survey.is_sound() {
     are_idle_rules(result, survey.rules, survey.classes, survey.rules.rule_count)
   }
 
   var idle = List<IdleRule>()
-  for rule, wins in survey.wins {
-    invariant if is_reliable(survey) { are_idle_rules(idle, survey.rules, survey.classes, rule) }
+  for rule in 0..survey.rules.rule_count {
+    invariant if survey.is_sound() { are_idle_rules(idle, survey.rules, survey.classes, rule) }
 
-    if wins > 0 { continue }
+    if not survey.is_idle(rule) { continue }
     idle.push(IdleRule { rule, hidden_by: hiders(survey, rule) })
   }
 
@@ -130,17 +129,17 @@ fn hiders<Class: Owned + Key + Copy, Outcome: Owned + Equal + Copy>(
   hidden: Size,
 ) -> List<Size> {
   require hidden < survey.rules.rule_count
-  claim if is_reliable(survey) {
+  claim if survey.is_sound() {
     are_hiders(result, hidden, survey.rules, survey.classes, survey.rules.rule_count)
   }
 
   var found = List<Size>()
-  for rule, wins in survey.wins {
-    invariant if is_reliable(survey) {
+  for rule in 0..survey.rules.rule_count {
+    invariant if survey.is_sound() {
       are_hiders(found, hidden, survey.rules, survey.classes, rule)
     }
 
-    if wins > 0 and survey.hides(rule, hidden) { found.push(rule) }
+    if not survey.is_idle(rule) and survey.hides(rule, hidden) { found.push(rule) }
   }
 
   found
@@ -149,17 +148,17 @@ fn hiders<Class: Owned + Key + Copy, Outcome: Owned + Equal + Copy>(
 fn ties<Class: Owned + Key + Copy, Outcome: Owned + Equal + Copy>(
   survey: Survey<Class, Outcome>,
 ) -> List<Tie<Class>> {
-  claim if is_reliable(survey) {
+  claim if survey.is_sound() {
     are_ties(result, survey.rules, survey.classes, survey.rules.rule_count, 0)
   }
 
   var found = List<Tie<Class>>()
-  for earlier, wins in survey.wins {
-    invariant if is_reliable(survey) { are_ties(found, survey.rules, survey.classes, earlier, 0) }
+  for earlier in 0..survey.rules.rule_count {
+    invariant if survey.is_sound() { are_ties(found, survey.rules, survey.classes, earlier, 0) }
 
-    if wins == 0 { continue }
-    for later in earlier + 1..survey.wins.size {
-      invariant if is_reliable(survey) {
+    if survey.is_idle(earlier) { continue }
+    for later in earlier + 1..survey.rules.rule_count {
+      invariant if survey.is_sound() {
         are_ties(found, survey.rules, survey.classes, earlier, later)
       }
 
@@ -317,15 +316,4 @@ spec fn are_ties<Class: Owned + Key + Copy, Outcome: Owned + Equal + Copy>(
             or found[i].earlier == tie.earlier and found[i].later < tie.later
         }
     }
-}
-
-// Whether the survey is sound, and a count is 0 only if there's nothing to find.
-spec fn is_reliable<Class: Owned + Key + Copy, Outcome: Owned + Equal + Copy>(
-  survey: Survey<Class, Outcome>,
-) -> Bool {
-  survey.is_sound()
-    and (every rule, wins in survey.wins {
-      wins >= 0 and (wins > 0) == survey.rules.ever_wins(rule, survey.classes)
-    })
-    and (survey.unhandled_count > 0 or are_gaps([], true, survey.rules, survey.classes))
 }

@@ -32,13 +32,12 @@ pub type Survey<Class: Owned + Key + Copy, Outcome: Owned + Equal + Copy> {
     and by_rule.all(group => group.all(index => index < cubes.size))
 
 // Gives each neighborhood to the first variant that it fits, as a pick does.
-pub fn Survey.new(rules: RuleSet<Class, Outcome>, classes: [Class]) -> Survey<Class, Outcome> {
-  require 1 <= classes.size <= max_classes
-  claim identical(result.rules, rules) and result.classes == classes
-  claim if are_checkable(classes) { result.is_sound() }
-  claim result.unhandled_count == rules.count_won_by(none, classes)
-  claim every rule, count in result.wins { count == rules.count_won_by(rule, classes) }
+pub fn Survey.new(rules: RuleSet<Class, Outcome>, checked: Set<Class>) -> Survey<Class, Outcome> {
+  require 1 <= checked.size <= max_classes
+  claim identical(result.rules, rules) and result.classes == checked.keys()
+  claim result.is_sound()
 
+  classes = checked.keys()
   cubes = rules.variants().map(variant => cube_of(variant.pattern, classes))
   (wins, unhandled_count) = share_out(rules, cubes, classes.size)
   proof counts_agree(rules, classes, cubes)
@@ -96,6 +95,25 @@ fn grouped<Class: Owned + Key + Copy, Outcome: Owned + Equal + Copy>(
   }
 
   by_rule
+}
+
+pub fn Survey.is_all_handled(self) -> Bool {
+  claim if @is_sound() and result {
+    every around: Neighborhood<Class> {
+      if is_among(around, @classes) { @rules.winning_rule(around) is not none }
+    }
+  }
+
+  proof if @is_sound() { @say_what_is_counted() }
+  @unhandled_count == 0
+}
+
+pub fn Survey.is_idle(self, rule: Size) -> Bool {
+  require rule < @rules.rule_count
+  claim if @is_sound() { result == not @rules.ever_wins(rule, @classes) }
+
+  proof if @is_sound() { @say_what_is_counted() }
+  @wins[rule] == 0
 }
 
 // Whether one rule wins a neighborhood that another fits.
@@ -234,11 +252,14 @@ fn Survey.vie(self, a: Size, b: Size) -> Bool {
 
 // The claims above are written in terms of these definitions.
 
-// Whether the cubes and groups stand for the rules.
+// Whether the cubes, groups and counts stand for the rules, as `new` claims. See
+// `RuleSet.is_sound`.
 pub spec fn Survey.is_sound(self) -> Bool {
   are_checkable(@classes)
     and stand_for(@cubes, @rules, @classes)
     and are_grouped(@by_rule, @rules.variants())
+    and @unhandled_count == @rules.count_won_by(none, @classes)
+    and every rule, count in @wins { count == @rules.count_won_by(rule, @classes) }
 }
 
 // Whether there's a cube for each variant, which fits just what that does.

@@ -45,21 +45,19 @@ fn mask_of<Class: Owned + Key + Copy>(want: Want<Class>, classes: [Class]) -> u6
 // A place that takes every class is ignored, and any other requires the classes that it takes.
 pub fn pattern_for<Class: Owned + Key + Copy>(cube: Cube, classes: [Class]) -> Pattern<Class> {
   require classes.size <= max_classes
-  claim if are_checkable(classes) { is_written_as(cube, result, classes) }
+  claim is_written_as(cube, result, classes)
 
   Pattern { wants: square_of(place => want_for(cube, place, classes)) }
 }
 
 fn want_for<Class: Owned + Key + Copy>(cube: Cube, place: Place, classes: [Class]) -> Want<Class> {
   require classes.size <= max_classes
-  claim if are_checkable(classes) {
-    every k, class in classes { result.accepts(class) == cube.takes(place, k) }
-  }
+  claim accepts_just_taken(result, cube, place, classes)
 
   var taken = List<Class>()
   for k, class in classes {
-    invariant if are_checkable(classes) {
-      every j, other in classes { taken.has(other) == (j < k and cube.takes(place, j)) }
+    invariant every other: Class {
+      taken.has(other) == any j in 0..k { classes[j] == other and cube.takes(place, j) }
     }
 
     invariant taken.size <= k and (taken.size < k or every j in 0..k { cube.takes(place, j) })
@@ -84,18 +82,30 @@ pub spec fn stands_for<Class: Owned + Key + Copy>(
   }
 }
 
-// Whether each place of the pattern accepts just those of these classes that the cube's takes.
+// Whether the want accepts just those of these classes that the cube takes at this place.
+spec fn accepts_just_taken<Class: Owned + Key + Copy>(
+  want: Want<Class>,
+  cube: Cube,
+  place: Place,
+  classes: [Class],
+) -> Bool {
+  classes.size <= max_classes and every class in classes {
+    want.accepts(class) == any k, listed in classes { listed == class and cube.takes(place, k) }
+  }
+}
+
+// Whether that's so at each place of the pattern.
 pub spec fn is_written_as<Class: Owned + Key + Copy>(
   cube: Cube,
   pattern: Pattern<Class>,
   classes: [Class],
 ) -> Bool {
-  classes.size <= max_classes and every place in 0..9 {
-    every k, class in classes { pattern.wants[place].accepts(class) == cube.takes(place, k) }
+  every place in 0..9 {
+    accepts_just_taken(pattern.wants[place], cube, place, classes)
   }
 }
 
-// Whether a check can take these classes as they are.
+// Whether they're all different, and few enough to be numbered.
 pub spec fn are_checkable<Class: Owned + Key + Copy>(classes: [Class]) -> Bool {
   1 <= classes.size <= max_classes and classes.all_distinct(class => class)
 }

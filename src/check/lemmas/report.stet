@@ -8,7 +8,9 @@ import ../gaps {
   covers_unhandled, has_no_spares, is_blocked, is_unhandled, is_widest_gap, times_covered,
 }
 import ../point { Point, is_made_of }
-import ../translation { is_written_as, neighborhood_for, points_are_neighborhoods, stands_for }
+import ../translation {
+  is_written_as, neighborhood_for, points_are_neighborhoods, stands_for, written_places_match,
+}
 
 // What gaps.stet proves of cubes and points holds of their patterns and neighborhoods.
 proof fn cubes_give_gaps<Class: Owned + Key + Copy, Outcome: Owned + Equal + Copy>(
@@ -29,7 +31,10 @@ proof fn cubes_give_gaps<Class: Owned + Key + Copy, Outcome: Owned + Equal + Cop
 
   points_are_neighborhoods(classes)
 
-  prove every index, cube in cubes { stands_for(cube, patterns[index], classes) }
+  prove every index, cube in cubes { stands_for(cube, patterns[index], classes) } by {
+    written_places_match(cube, patterns[index], classes)
+  }
+
   prove every point: Point {
     if is_made_of(point, classes.size) {
       around = neighborhood_for(point, classes)

@@ -201,7 +201,7 @@ proof fn Survey.say_what_ties(self, point: Point, earlier: Size, later: Size) {
   }
 }
 
-pub proof fn Survey.say_what_is_counted(self) {
+proof fn Survey.say_what_is_counted(self) {
   require @is_sound()
   claim every rule in 0..@rules.rule_count {
     (@rules.count_won_by(rule, @classes) > 0) == @rules.ever_wins(rule, @classes)

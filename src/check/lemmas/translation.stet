@@ -1,4 +1,4 @@
-// The lemma that shows that translating a point and translating a neighborhood undo each other.
+// The lemmas that show that nothing is lost in translation.
 
 part of translation
 
@@ -18,5 +18,16 @@ pub proof fn points_are_neighborhoods<Class: Owned + Key + Copy>(classes: [Class
       is_made_of(point_for(around, classes), classes.size)
         and neighborhood_for(point_for(around, classes), classes) == around
     }
+  }
+}
+
+pub proof fn written_places_match<Class: Owned + Key + Copy>(
+  cube: Cube,
+  pattern: Pattern<Class>,
+  classes: [Class],
+) {
+  require are_checkable(classes) and is_written_as(cube, pattern, classes)
+  claim every place in 0..9 {
+    every k, class in classes { pattern.wants[place].accepts(class) == cube.takes(place, k) }
   }
 }
