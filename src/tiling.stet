@@ -96,18 +96,8 @@ pub fn Tiling.update(edit self, edits: [Edit<Class>]) -> List<Change<Outcome>> f
     fail :outside(stray.x, stray.y)
   }
 
-  spec unedited = @grid
-  apply_edits(edit @grid, edits)
-  stale = stale_cells(@grid, @edges, edits, [])
-  prove every index in 0..@grid.cells.size {
-    stale.has(index)
-      or @grid.neighborhood_at(index, @edges) == unedited.neighborhood_at(index, @edges)
-  } by {
-    far_cells_see_no_edit(@grid, unedited, @edges, edits, index % @grid.width, index / @grid.width)
-  }
-
   // allow(slow-guard): testing each stale index costs far less than picking for it.
-  refresh(edit @winners, stale, @rules, @grid, @edges)
+  @apply(edits, in_order(cells_near_edits(@grid, @edges, edits)))
 }
 
 // Gives the new class to every cell and filled edge that has the old one, and returns the cells
@@ -121,35 +111,45 @@ pub fn Tiling.replace(edit self, old_class: Class, new_class: Class) -> List<Cha
 
   if old_class == new_class { return [] }
 
-  edits = @grid.indexes_of(old_class).map(index => {
-    (x, y) = @grid.position_of(index)
-    Edit { x, y, class: new_class }
-  })
+  edits = edits_replacing(@grid, old_class, new_class)
+  stale = stale_after_replacing(@grid, @edges, edits, old_class)
 
-  spec unedited = @grid
   spec old_edges = @edges
-  apply_edits(edit @grid, edits)
-  prove is_replaced(@grid, unedited, old_class, new_class)
-
-  // With this many edits, it's cheaper to pick again for every cell than to sort their neighbors.
-  stale = if edits.size > @grid.cells.size / 4 {
-    List.filled_by(@grid.cells.size, index => Size(index))
-  } else {
-    stale_cells(@grid, @edges, edits, cells_beside_fill(@grid, @edges, old_class))
-  }
-
   @edges = @edges.map(class => if class == old_class { new_class } else { class })
-  prove every index in 0..@grid.cells.size {
-    stale.has(index)
-      or @grid.neighborhood_at(index, @edges) == unedited.neighborhood_at(index, old_edges)
-  } by {
-    spec x = index % @grid.width
-    spec y = index / @grid.width
-    far_cells_see_no_edit(@grid, unedited, old_edges, edits, x, y)
-    inner_cells_see_no_refill(@grid, @edges, old_edges, old_class, new_class, x, y)
-  }
+  proof inner_cells_see_no_refill(@grid, @edges, old_edges, old_class, new_class)
 
   // allow(slow-guard): testing each stale index costs far less than picking for it.
+  @apply(edits, stale)
+}
+
+// Makes the edits, picks again for the stale cells, and returns those that changed. Every other
+// cell that was up to date still is.
+fn Tiling.apply(edit self, edits: [Edit<Class>], stale: [Size]) -> List<Change<Outcome>> {
+  require every e in edits { @grid.has(e.x, e.y) }
+  require every index in stale { index < @grid.cells.size }
+
+  // Both callers see to this. See `RuleSet.is_sound`.
+  spec is_sound = is_in_order(stale)
+    and every e in edits { has_cells_near(stale, old @grid, old @edges, e) }
+  claim identical(@rules, old @rules) and @edges == old @edges
+  claim is_edited(@grid, old @grid, edits)
+  claim if is_sound { are_changes(result, @rules, @grid, old @winners, @winners) }
+  claim if is_sound and @rules.is_sound() {
+    every index in 0..@grid.cells.size {
+      if stale.has(index) or (old self).is_up_to_date(index) { @is_up_to_date(index) }
+    }
+  }
+
+  spec unedited = @grid
+  apply_edits(edit @grid, edits)
+  prove every index in 0..@grid.cells.size {
+    if is_sound and not stale.has(index) {
+      @grid.neighborhood_at(index, @edges) == unedited.neighborhood_at(index, @edges)
+    }
+  } by {
+    far_cells_see_no_edit(@grid, unedited, @edges, edits, index % @grid.width, index / @grid.width)
+  }
+
   refresh(edit @winners, stale, @rules, @grid, @edges)
 }
 
@@ -160,34 +160,75 @@ fn apply_edits<Class: Owned + Key + Copy>(edit grid: Grid<Class>, edits: [Edit<C
   for e in edits { grid.set(e.x, e.y, e.class) }
 }
 
-// Returns the index of each cell that can see an edited one, along with the others, once and in
-// order. Under every edge policy, the cells that can see a cell are the ones that it can see.
-fn stale_cells<Class: Owned + Key + Copy>(
+// Returns an edit for each cell that has the old class.
+fn edits_replacing<Class: Owned + Key + Copy>(
+  grid: Grid<Class>,
+  old_class: Class,
+  new_class: Class,
+) -> List<Edit<Class>> {
+  claim every e in result { grid.has(e.x, e.y) }
+  claim every index, class in grid.cells {
+    class_after(result, index % grid.width, index / grid.width, class)
+      == if class == old_class { new_class } else { class }
+  }
+
+  grid.indexes_of(old_class).map(index => {
+    (x, y) = grid.position_of(index)
+    Edit { x, y, class: new_class }
+  })
+}
+
+// Returns the indexes of at least the cells that can see an edit, or an edge that's filled with the
+// old class.
+fn stale_after_replacing<Class: Owned + Key + Copy>(
   grid: Grid<Class>,
   edges: Edges<Class>,
   edits: [Edit<Class>],
-  take others: List<Size>,
+  old_class: Class,
 ) -> List<Size> {
   require every e in edits { grid.has(e.x, e.y) }
-  require every index in others { index < grid.cells.size }
-  claim every index in result { index < grid.cells.size }
-  claim every j in 0..result.size {
-    every i in 0..j { result[i] < result[j] }
-  }
-
+  claim is_in_order(result) and every index in result { index < grid.cells.size }
   claim every e in edits { has_cells_near(result, grid, edges, e) }
-  claim every index in old others { result.has(index) }
+  claim has_cells_beside_fill(result, grid, edges, old_class)
 
-  var stale = others
-  for done, e in edits {
-    invariant every earlier in edits[..done] { has_cells_near(stale, grid, edges, earlier) }
-
-    stale.extend(cells_near(grid, edges, e))
+  // With this many edits, it's cheaper to pick again for every cell than to sort their neighbors.
+  if edits.size > grid.cells.size / 4 {
+    return List.filled_by(grid.cells.size, index => Size(index))
   }
 
-  stale.sort_by_int(index => index)
-  stale.dedup()
-  stale
+  in_order(cells_near_edits(grid, edges, edits) + cells_beside_fill(grid, edges, old_class))
+}
+
+// Sorts the indexes, and drops repeats.
+fn in_order(take indexes: List<Size>) -> List<Size> {
+  claim is_in_order(result)
+  claim every index: Size { result.has(index) == (old indexes).has(index) }
+
+  var sorted = indexes
+  sorted.sort_by_int(index => index)
+  sorted.dedup()
+  sorted
+}
+
+// Returns the indexes of the cells that can see an edited one, with repeats. Under every edge
+// policy, the cells that can see a cell are the ones that it can see.
+fn cells_near_edits<Class: Owned + Key + Copy>(
+  grid: Grid<Class>,
+  edges: Edges<Class>,
+  edits: [Edit<Class>],
+) -> List<Size> {
+  require every e in edits { grid.has(e.x, e.y) }
+  claim every index in result { index < grid.cells.size }
+  claim every e in edits { has_cells_near(result, grid, edges, e) }
+
+  var near = List<Size>()
+  for done, e in edits {
+    invariant every earlier in edits[..done] { has_cells_near(near, grid, edges, earlier) }
+
+    near.extend(cells_near(grid, edges, e))
+  }
+
+  near
 }
 
 // Returns the indexes of the edited cell and its neighbors, with repeats at an edge that's filled
@@ -216,11 +257,7 @@ fn cells_beside_fill<Class: Owned + Key + Copy>(
   class: Class,
 ) -> List<Size> {
   claim every index in result { index < grid.cells.size }
-  claim every index in 0..grid.cells.size {
-    if is_beside_fill(grid, edges, class, index % grid.width, index / grid.width) {
-      result.has(index)
-    }
-  }
+  claim has_cells_beside_fill(result, grid, edges, class)
 
   // A grid with no cells may still have one very long side.
   if grid.cells.is_empty() { return [] }
@@ -266,11 +303,8 @@ fn refresh<Class: Owned + Key + Copy, Outcome: Owned + Equal + Copy>(
   require winners.size == grid.cells.size
   require every index in stale { index < grid.cells.size }
 
-  // They're in order, as `stale_cells` gives them. See `RuleSet.is_sound`.
-  spec is_sound = every j in 0..stale.size {
-    every i in 0..j { stale[i] < stale[j] }
-  }
-
+  // `Tiling.apply` passes this on from its callers.
+  spec is_sound = is_in_order(stale)
   claim winners.size == grid.cells.size
   claim every i, winner in winners {
     if stale.has(i) {
@@ -315,6 +349,17 @@ fn refresh<Class: Owned + Key + Copy, Outcome: Owned + Equal + Copy>(
 // `RuleSet.is_sound`.
 pub spec fn Tiling.is_sound(self) -> Bool {
   @rules.is_sound() and @rules.are_winners(@winners, @grid, @edges)
+}
+
+spec fn Tiling.is_up_to_date(self, index: Int) -> Bool {
+  0 <= index < @grid.cells.size
+    and @rules.is_winner(@winners[index], @grid.neighborhood_at(index, @edges))
+}
+
+spec fn is_in_order(indexes: [Size]) -> Bool {
+  every j in 0..indexes.size {
+    every i in 0..j { indexes[i] < indexes[j] }
+  }
 }
 
 // Whether each cell has the class of its last edit, or else the one that it had before.
@@ -389,6 +434,19 @@ spec fn is_beside_fill<Class: Owned + Key + Copy>(
 ) -> Bool {
   edges.left_right == :fill(class) and is_outermost(x, grid.width)
     or edges.top_bottom == :fill(class) and is_outermost(y, grid.height)
+}
+
+spec fn has_cells_beside_fill<Class: Owned + Key + Copy>(
+  indexes: [Size],
+  grid: Grid<Class>,
+  edges: Edges<Class>,
+  class: Class,
+) -> Bool {
+  every index in 0..grid.cells.size {
+    if is_beside_fill(grid, edges, class, index % grid.width, index / grid.width) {
+      indexes.has(index)
+    }
+  }
 }
 
 spec fn is_outermost(at: Int, size: Int) -> Bool { at == 0 or at == size - 1 }

@@ -22,11 +22,10 @@ proof fn inner_cells_see_no_refill<Class: Owned + Key + Copy>(
   before: Edges<Class>,
   old_class: Class,
   new_class: Class,
-  x: Int,
-  y: Int,
 ) {
-  require are_refilled(edges, before, old_class, new_class) and grid.has(x, y)
-  claim if not is_beside_fill(grid, before, old_class, x, y) {
-    grid.neighborhood(x, y, edges) == grid.neighborhood(x, y, before)
+  require are_refilled(edges, before, old_class, new_class)
+  claim every index in 0..grid.cells.size {
+    is_beside_fill(grid, before, old_class, index % grid.width, index / grid.width)
+      or grid.neighborhood_at(index, edges) == grid.neighborhood_at(index, before)
   }
 }
