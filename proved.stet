@@ -246,7 +246,7 @@ fn tells_of(changes: [Change<Int>], x: Int, y: Int, before: Pick<Int>?, after: P
 }
 
 // If nothing is unhandled, no cell of a two-class grid is left without an outcome.
-pub fn no_gaps_means_no_holes(
+pub fn nothing_unhandled_leaves_no_cell_without_a_pick(
   rules: RuleSet<Int, Int>,
   grid: Grid<Int>,
   edges: Edges<Int>,
@@ -263,7 +263,7 @@ pub fn no_gaps_means_no_holes(
 }
 
 // Once the gaps are added as rules, no cell of a grid of the checked classes is without an outcome.
-pub fn filled_gaps_leave_no_holes(
+pub fn added_gaps_leave_no_cell_without_a_pick(
   rules: [Rule<Int, Int>],
   classes: [Int],
   grid: Grid<Int>,

@@ -57,11 +57,11 @@ fn main() {
     rule("?#? .## ?#?", :tee),
   ]
 
-  // These rules have a gap, which shows before there's any grid to try them on.
-  gaps = RuleSet.new(rules).unhandled(:floor, :wall)
-  example = gaps[0].map(ground => if ground is :wall { "#" } else { "." })
+  // These rules leave something unhandled, which shows before there's any grid to try them on.
+  unhandled = RuleSet.new(rules).unhandled(:floor, :wall)
+  example = unhandled[0].map(ground => if ground is :wall { "#" } else { "." })
   picture = example.chunks(3).map(row => row.join("")).join(" ")
-  Console.print("{gaps.size} neighborhoods have no rule, such as {picture}")
+  Console.print("{unhandled.size} neighborhoods have no rule, such as {picture}")
 
   rules.push(rule("?#? ### ?#?", :cross))
   rule_set = RuleSet.new(rules)

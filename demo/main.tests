@@ -1,6 +1,6 @@
 import system { FakeLog, FakeStdout }
 
-test "the demo finds the gap, draws the plan and lists what the doorway changes" {
+test "the demo finds what's unhandled, draws the plan and lists what the doorway changes" {
   var stdout = FakeStdout.new()
   code = with Console = edit stdout, Log = FakeLog.new() { main() }
   expect code == 0

@@ -134,7 +134,7 @@ test "a rule set picks what the model does" (seed: u64) {
   }
 }
 
-test "a gap in the rules is found" {
+test "a neighborhood that no rule fits is found" {
   rules = RuleSet.new([
     rule_of("??? ?.? ???", 0),
     rule_of("?#? ?#? ???", 1, :turn),

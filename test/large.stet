@@ -25,19 +25,24 @@ fn random_edit(edit rng: random.Rng) -> Edit<Int> {
 
 // Whether the cells of a two-class grid that get no pick are just those whose neighborhoods are
 // listed. The grid is large enough to have each neighborhood.
-fn holes_are_unhandled(edit rng: random.Rng, rules: RuleSet<Int, Int>, a: Int, b: Int) -> Bool {
+fn cells_without_picks_are_unhandled(
+  edit rng: random.Rng,
+  rules: RuleSet<Int, Int>,
+  a: Int,
+  b: Int,
+) -> Bool {
   cells = List.filled_by(128 * 128, _ => if rng.below(2) == 0 { a } else { b })
   tiling = Tiling.new(rules, Grid.new(128, 128, cells), Edges<Int>.all(:wrap))
-  var holes = Set<Neighborhood<Int>>()
+  var unpicked = Set<Neighborhood<Int>>()
   for y in 0..128 {
     for x in 0..128 {
-      if tiling.pick(x, y) is none { holes.add(tiling.grid.neighborhood(x, y, tiling.edges)) }
+      if tiling.pick(x, y) is none { unpicked.add(tiling.grid.neighborhood(x, y, tiling.edges)) }
     }
   }
 
   unhandled = rules.unhandled(a, b)
   Console.print("{unhandled.size} neighborhoods of {a} and {b} are unhandled")
-  unhandled.size == holes.size and Set.of(unhandled) == holes
+  unhandled.size == unpicked.size and Set.of(unhandled) == unpicked
 }
 
 fn timed<T, E>(what: Str, work: fn() -> T fails E) -> T fails E {
@@ -132,7 +137,7 @@ fn main() -> u8 {
   if tiling.picks() != expected or screen != expected { return 1 }
 
   for class in 1..class_count {
-    if not holes_are_unhandled(edit rng, rules, 0, class) { return 1 }
+    if not cells_without_picks_are_unhandled(edit rng, rules, 0, class) { return 1 }
   }
 
   for width in [side, side * side] {

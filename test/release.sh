@@ -47,8 +47,8 @@ fn main() {
     gained = tiling.set(1, 0, wall).size
     agrees = tiling.pick(0, 0) == rules.pick(tiling.grid.neighborhood(0, 0, tiling.edges))
     lost = tiling.update([Edit { x: 1, y: 0, class: floor }]).size
-    holes = tiling.picks().count(pick => pick is none)
-    Console.print("{gained} {agrees} {lost} {holes} {tiling.replace(floor, wall).size}")
+    unpicked = tiling.picks().count(pick => pick is none)
+    Console.print("{gained} {agrees} {lost} {unpicked} {tiling.replace(floor, wall).size}")
   }
 }
 END

@@ -15,7 +15,7 @@ fn add_rule(edit rules: List<Rule<Int, Int>>, terrain: Int, picture: Str, priori
 }
 
 // Returns the report on a finished set, or none if it's late or has a gap.
-fn report_on(name: Str, rules: [Rule<Int, Int>], terrains: Size) -> Report<Int>? {
+fn finished_report(name: Str, rules: [Rule<Int, Int>], terrains: Size) -> Report<Int>? {
   start = Clock.monotonic()
   report = RuleSet.new(rules).check(List.filled_by(terrains, terrain => terrain))
   elapsed = Clock.monotonic() - start
@@ -30,7 +30,7 @@ fn edges_are_checked(terrains: Size, lowest_wins: Int, highest_wins: Int, plain_
   for terrain in 0..terrains { add_rule(edit rules, terrain, "### ?x? ???", terrain + 1) }
   for terrain in 0..terrains { add_rule(edit rules, terrain, "??? ?#? ???", 0) }
 
-  report = report_on("whole edges", rules, terrains) else return false
+  report = finished_report("whole edges", rules, terrains) else return false
   report.wins[0] == lowest_wins
     and report.wins[terrains - 1] == highest_wins
     and report.wins[terrains..].all(wins => wins == plain_wins)
@@ -46,7 +46,7 @@ fn corners_are_checked(terrains: Size, first_wins: Int, tie_count: Int) -> Bool 
     }
   }
 
-  report = report_on("sides and corners", rules, terrains) else return false
+  report = finished_report("sides and corners", rules, terrains) else return false
   report.wins[0] == first_wins
     and report.wins.chunks(4).all(wins => wins[3] == 1)
     and report.idle_rules.is_empty()
@@ -83,7 +83,7 @@ fn style_is_checked(name: Str, pictures: [Text], ranking: Ranking, terrains: Siz
     }
   }
 
-  report_on("{name} by {ranking}", rules, terrains) is not none
+  finished_report("{name} by {ranking}", rules, terrains) is not none
 }
 
 fn main() -> u8 {

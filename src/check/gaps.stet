@@ -14,29 +14,29 @@ import ./region { Region, any_left, is_left, only_cut_places_matter }
 pub data Found { gaps: List<Cube>, is_complete: Bool }
 
 // The unhandled neighborhoods are those that fit none of the cubes in `handled`.
-pub fn gaps_in(handled: [Cube], class_count: ClassCount, limit: Size) -> Found {
+pub fn gaps_in(handled: [Cube], class_count: ClassCount, max_gaps: Size) -> Found {
   claim terminates
   claim result.is_complete == covers_unhandled(result.gaps, handled, class_count)
-  claim result.gaps.size <= limit and (result.is_complete or result.gaps.size == limit)
+  claim result.gaps.size <= max_gaps and (result.is_complete or result.gaps.size == max_gaps)
   claim every gap in result.gaps { is_widest_gap(gap, handled, class_count) }
   claim has_no_spares(result.gaps)
 
-  var found = enough_gaps(handled, class_count, limit)
+  var found = enough_gaps(handled, class_count, max_gaps)
   spec unsorted = found.gaps
   found.gaps.sort_by_int(gap => -gap.count())
   proof order_does_not_matter(found.gaps, unsorted)
-  if found.gaps.size <= limit { return found }
+  if found.gaps.size <= max_gaps { return found }
 
-  proof fewer_gaps_miss_something(found.gaps, limit)
-  Found { gaps: found.gaps[..limit], is_complete: false }
+  proof fewer_gaps_miss_something(found.gaps, max_gaps)
+  Found { gaps: found.gaps[..max_gaps], is_complete: false }
 }
 
-// Returns at least as many gaps as are wanted, unless fewer cover everything. Later gaps can make
-// earlier ones spare, so that may take several rounds.
-fn enough_gaps(handled: [Cube], class_count: ClassCount, wanted: Size) -> Found {
+// Returns enough gaps to fill a list of `max_gaps`, unless fewer cover everything. Later gaps can
+// make earlier ones spare, so that may take several rounds, and the last may overshoot.
+fn enough_gaps(handled: [Cube], class_count: ClassCount, max_gaps: Size) -> Found {
   claim terminates
   claim result.is_complete == covers_unhandled(result.gaps, handled, class_count)
-  claim result.is_complete or result.gaps.size >= wanted
+  claim result.is_complete or result.gaps.size >= max_gaps
   claim every gap in result.gaps { is_widest_gap(gap, handled, class_count) }
   claim has_no_spares(result.gaps)
 
@@ -49,7 +49,7 @@ fn enough_gaps(handled: [Cube], class_count: ClassCount, wanted: Size) -> Found 
     spec before = gaps
 
     // allow(repeated-copy): there are few rounds, and each does far more than this with every gap.
-    more = gaps_within(whole, copy handled + gaps, handled, class_count, wanted)
+    more = gaps_within(whole, copy handled + gaps, handled, class_count, max_gaps)
     gaps.extend(more.gaps)
     gaps = without_spares(gaps)
 
@@ -58,7 +58,7 @@ fn enough_gaps(handled: [Cube], class_count: ClassCount, wanted: Size) -> Found 
       is_covered(point, gaps) == (is_covered(point, before) or is_covered(point, more.gaps))
     }
 
-    if more.is_complete or gaps.size >= wanted {
+    if more.is_complete or gaps.size >= max_gaps {
       return Found { gaps, is_complete: more.is_complete }
     }
 
@@ -66,14 +66,14 @@ fn enough_gaps(handled: [Cube], class_count: ClassCount, wanted: Size) -> Found 
   }
 }
 
-// Returns gaps that cover what's left of the bounds, which has to be unhandled, or else as many as
-// there's room for. Each becomes a hole for the rest of the search.
+// Returns gaps that cover what's left of the bounds, which has to be unhandled, or else `max_gaps`
+// of them. Each becomes a hole for the rest of the search.
 fn gaps_within(
   bounds: Cube,
   holes: [Cube],
   handled: [Cube],
   class_count: ClassCount,
-  room: Size,
+  max_gaps: Size,
   levels: Breadth = max_breadth,
 ) -> Found {
   decreases levels
@@ -81,7 +81,7 @@ fn gaps_within(
 
   // `enough_gaps` sees to this. See `RuleSet.is_sound`.
   spec is_sound = leaves_only_unhandled(bounds, holes, handled, class_count)
-  claim result.gaps.size <= room and (result.is_complete or result.gaps.size == room)
+  claim result.gaps.size <= max_gaps and (result.is_complete or result.gaps.size == max_gaps)
   claim result.is_complete == covers_the_rest(result.gaps, bounds, holes)
   claim result.gaps.size == 0 or covers_more(result.gaps, bounds, holes)
   claim if is_sound {
@@ -94,7 +94,7 @@ fn gaps_within(
   first = region.bounds.first()
   if not region.holes.any(hole => hole.fits(first)) {
     prove is_left(first, bounds, holes)
-    if room == 0 { return Found { gaps, is_complete: false } }
+    if max_gaps == 0 { return Found { gaps, is_complete: false } }
 
     gap = widened(first, handled, class_count)
     gaps.push(gap)
@@ -105,7 +105,7 @@ fn gaps_within(
 
   halves = region.halves()
   for done, half in [halves.outside, halves.inside] {
-    invariant gaps.size <= room and region.holes == start.holes + gaps
+    invariant gaps.size <= max_gaps and region.holes == start.holes + gaps
     invariant done < 1 or covers_the_rest(gaps, halves.outside, start.holes)
     invariant done < 2 or covers_the_rest(gaps, halves.inside, start.holes)
 
@@ -116,7 +116,7 @@ fn gaps_within(
       }
     }
 
-    found = gaps_within(half, region.holes, handled, class_count, room - gaps.size, levels - 1)
+    found = gaps_within(half, region.holes, handled, class_count, max_gaps - gaps.size, levels - 1)
     region.holes.extend(found.gaps)
     gaps.extend(found.gaps)
     if not found.is_complete { return Found { gaps, is_complete: false } }

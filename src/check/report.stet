@@ -92,15 +92,15 @@ pub fn report_on<Class: Owned + Key + Copy, Outcome: Owned + Equal + Copy>(
 // Returns the gaps, and whether they cover everything that's unhandled.
 fn gaps_of<Class: Owned + Key + Copy, Outcome: Owned + Equal + Copy>(
   survey: Survey<Class, Outcome>,
-  limit: Size,
+  max_gaps: Size,
 ) -> (List<Pattern<Class>>, Bool) {
-  claim result.0.size <= limit and (result.1 or result.0.size == limit)
+  claim result.0.size <= max_gaps and (result.1 or result.0.size == max_gaps)
   claim if survey.is_sound() { are_gaps(result.0, result.1, survey.rules, survey.classes) }
 
   // A search that finds nothing could take far longer than the count did.
   if survey.is_all_handled() { return ([], true) }
 
-  Found { gaps, is_complete } = gaps_in(survey.cubes, survey.classes.size, limit)
+  Found { gaps, is_complete } = gaps_in(survey.cubes, survey.classes.size, max_gaps)
   patterns = gaps.map(gap => pattern_for(gap, survey.classes))
   proof if survey.is_sound() { cubes_give_gaps(gaps, is_complete, patterns, survey) }
   (patterns, is_complete)
@@ -188,8 +188,7 @@ pub spec fn Report.is_right_for<Class: Owned + Key + Copy, Outcome: Owned + Equa
 
 // Whether it has no more gaps than are allowed, and fewer only if they cover everything.
 pub spec fn Report.keeps_to(self, max_gaps: Size?) -> Bool {
-  limit = max_gaps else return @gaps_cover_all
-  @gaps.size == limit or @gaps.size < limit and @gaps_cover_all
+  @gaps.size <= (max_gaps else @gaps.size) and (@gaps_cover_all or @gaps.size == max_gaps)
 }
 
 // Whether they fit only what's unhandled, `cover_all` says if they fit all of it, each is as wide

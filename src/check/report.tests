@@ -50,10 +50,10 @@ test "one rule leaves two gaps, which cover everything if there's room for both"
 }
 
 test "a lower limit gives that many of them, and the same counts" {
-  limit = each(0, 1)
-  report = report_for([rule_of("?#? ?#? ???", 0)], "#.", limit)
+  max_gaps = each(0, 1)
+  report = report_for([rule_of("?#? ?#? ???", 0)], "#.", max_gaps)
   expect report.wins == [128] and report.unhandled_count == 384
-  expect report.gaps.size == limit and not report.gaps_cover_all
+  expect report.gaps.size == max_gaps and not report.gaps_cover_all
   expect report.gaps.all(gap => [pattern_of("?.? ??? ???"), pattern_of("??? ?.? ???")].has(gap))
 }
 
@@ -239,7 +239,7 @@ fn expect_right_gaps(report: Report<Char>, contests: [model.Contest], listed: [C
   }
 }
 
-fn expect_as_model(rules: [Rule<Char, Int>], classes: [Char], limit: Size) {
+fn expect_as_model(rules: [Rule<Char, Int>], classes: [Char], max_gaps: Size) {
   report = RuleSet.new(rules).check(classes)
   contests = model.contests(rules, classes)
   expect report.unhandled_count == contests.count(contest => contest.winner is none)
@@ -249,9 +249,9 @@ fn expect_as_model(rules: [Rule<Char, Int>], classes: [Char], limit: Size) {
   expect report.idle_rules == model.idle_rules(rules, contests)
   expect report.ties == model.ties(rules, contests)
 
-  limited = RuleSet.new(rules).check(classes, max_gaps: limit)
+  limited = RuleSet.new(rules).check(classes, max_gaps)
   expect_right_gaps(limited, contests, classes)
-  expect limited.gaps.size == limit or limited.gaps.size < limit and limited.gaps_cover_all
+  expect limited.gaps.size == max_gaps or limited.gaps.size < max_gaps and limited.gaps_cover_all
   expect Report { ..limited, gaps: report.gaps, gaps_cover_all: true } == report
 }
 

@@ -60,7 +60,7 @@ fn share_out<Class: Owned + Key + Copy, Outcome: Owned + Equal + Copy>(
     count == wins_so_far(all, rule, cubes, rules.variants(), cubes.size)
   }
 
-  claim result.1 == all.filter(point => first_fit(point, cubes) == none).size
+  claim result.1 == all.filter(point => winning_cube(point, cubes) == none).size
 
   whole = everything(class_count)
   var wins = List.filled(rules.rule_count, 0), left = count_left(whole, [])
@@ -272,7 +272,7 @@ spec fn stand_for<Class: Owned + Key + Copy, Outcome: Owned + Equal + Copy>(
     and every index, cube in cubes { stands_for(cube, rules.variants()[index].pattern, classes) }
 }
 
-spec fn first_fit(point: Point, cubes: [Cube]) -> Int? {
+spec fn winning_cube(point: Point, cubes: [Cube]) -> Int? {
   cubes.find_where(cube => cube.fits(point))
 }
 
@@ -303,7 +303,7 @@ spec fn wins_so_far<Class: Owned + Key + Copy, Outcome: Owned + Equal + Copy>(
   claim if done == 0 { result == 0 }
 
   points.count(
-    point => first_fit(point, cubes) is some(index)
+    point => winning_cube(point, cubes) is some(index)
       and index < done
       and variants.get(index)?.rule == rule
   )
@@ -311,7 +311,7 @@ spec fn wins_so_far<Class: Owned + Key + Copy, Outcome: Owned + Equal + Copy>(
 
 spec fn takes_from(cubes: [Cube], winner: Size, loser: Size) -> Bool {
   loser < cubes.size and any point: Point {
-    first_fit(point, cubes) == winner and cubes[loser].fits(point)
+    winning_cube(point, cubes) == winner and cubes[loser].fits(point)
   }
 }
 
@@ -322,7 +322,7 @@ spec fn Survey.is_lost_to(self, winner: Size, rivals: [Size], point: Point) -> B
   winner < @cubes.size
     and (every rival in rivals { rival < @cubes.size })
     and is_made_of(point, @classes.size)
-    and first_fit(point, @cubes) == winner
+    and winning_cube(point, @cubes) == winner
     and any j, rival in rivals {
       @cubes[rival].fits(point)
         and @vie(winner, rival)

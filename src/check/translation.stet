@@ -116,10 +116,10 @@ pub spec fn point_for<Class: Owned + Key + Copy>(
 ) -> Point {
   opaque
 
-  square_of(place => index_of(around[place], classes))
+  square_of(place => class_index_for(around[place], classes))
 }
 
-spec fn index_of<Class: Owned + Key + Copy>(class: Class, classes: [Class]) -> ClassIndex {
+spec fn class_index_for<Class: Owned + Key + Copy>(class: Class, classes: [Class]) -> ClassIndex {
   if classes.find(class) is some(index) and index < max_classes { u8(index) } else { 0 }
 }
 

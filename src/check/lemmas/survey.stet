@@ -8,7 +8,7 @@ import ../enumeration { neighborhoods_are_complete, neighborhoods_for }
 proof fn what_a_cube_wins(cubes: [Cube], index: Int) {
   require 0 <= index < cubes.size
   claim every point: Point {
-    (first_fit(point, cubes) == index) == is_left(point, cubes[index], cubes[..index])
+    (winning_cube(point, cubes) == index) == is_left(point, cubes[index], cubes[..index])
   }
 }
 
@@ -19,7 +19,7 @@ proof fn one_more_cube(class_count: ClassCount, cubes: [Cube], done: Int) {
   spec whole = everything(class_count)
   spec bounds = cubes[done].overlap(whole)
   spec won = size_of(bounds, cubes[..done])
-  claim won == all.filter(point => first_fit(point, cubes) == done).size
+  claim won == all.filter(point => winning_cube(point, cubes) == done).size
   claim won == size_of(whole, cubes[..done]) - size_of(whole, cubes[..done + 1])
 
   all_points_are_made_of(class_count)
@@ -29,18 +29,22 @@ proof fn one_more_cube(class_count: ClassCount, cubes: [Cube], done: Int) {
   count_same(
     all,
     point => is_left(point, bounds, cubes[..done]),
-    point => first_fit(point, cubes) == done,
+    point => winning_cube(point, cubes) == done,
   )
 }
 
 proof fn what_no_cube_fits(class_count: ClassCount, cubes: [Cube]) {
   spec all = all_points(class_count, 0)
   spec whole = everything(class_count)
-  claim size_of(whole, cubes) == all.filter(point => first_fit(point, cubes) == none).size
+  claim size_of(whole, cubes) == all.filter(point => winning_cube(point, cubes) == none).size
 
   all_points_are_made_of(class_count)
   size_among_fewer_classes(class_count, whole, cubes)
-  count_same(all, point => is_left(point, whole, cubes), point => first_fit(point, cubes) == none)
+  count_same(
+    all,
+    point => is_left(point, whole, cubes),
+    point => winning_cube(point, cubes) == none,
+  )
 }
 
 proof fn one_more_share<Class: Owned + Key + Copy, Outcome: Owned + Equal + Copy>(
@@ -54,7 +58,7 @@ proof fn one_more_share<Class: Owned + Key + Copy, Outcome: Owned + Equal + Copy
     wins_so_far(points, rule, cubes, variants, done + 1)
       == wins_so_far(points, rule, cubes, variants, done)
         + if variants[done].rule == rule {
-          points.filter(point => first_fit(point, cubes) == done).size
+          points.filter(point => winning_cube(point, cubes) == done).size
         } else {
           0
         }
@@ -65,14 +69,14 @@ proof fn one_more_share<Class: Owned + Key + Copy, Outcome: Owned + Equal + Copy
   }
 }
 
-proof fn first_fits_agree<Class: Owned + Key + Copy, Outcome: Owned + Equal + Copy>(
+proof fn winners_agree<Class: Owned + Key + Copy, Outcome: Owned + Equal + Copy>(
   rules: RuleSet<Class, Outcome>,
   classes: [Class],
   cubes: [Cube],
 ) {
   require stand_for(cubes, rules, classes)
   claim every point: Point {
-    first_fit(point, cubes)
+    winning_cube(point, cubes)
       == if is_made_of(point, classes.size) {
         rules.winning_variant(neighborhood_for(point, classes))
       } else {
@@ -91,13 +95,13 @@ proof fn counts_agree<Class: Owned + Key + Copy, Outcome: Owned + Equal + Copy>(
 
   spec all = all_points(classes.size, 0)
   claim rules.count_won_by(none, classes)
-    == all.filter(point => first_fit(point, cubes) == none).size
+    == all.filter(point => winning_cube(point, cubes) == none).size
   claim every rule in 0..rules.rule_count {
     rules.count_won_by(rule, classes) == wins_so_far(all, rule, cubes, rules.variants(), cubes.size)
   }
 
   all_points_are_made_of(classes.size)
-  first_fits_agree(rules, classes, cubes)
+  winners_agree(rules, classes, cubes)
   counts_agree_on(all, rules, classes, cubes, none)
   prove every rule in 0..rules.rule_count {
     rules.count_won_by(rule, classes) == wins_so_far(all, rule, cubes, rules.variants(), cubes.size)
@@ -115,14 +119,14 @@ proof fn counts_agree_on<Class: Owned + Key + Copy, Outcome: Owned + Equal + Cop
 ) {
   require classes.size > 0 and every point in points {
     is_made_of(point, classes.size)
-      and first_fit(point, cubes) == rules.winning_variant(neighborhood_for(point, classes))
+      and winning_cube(point, cubes) == rules.winning_variant(neighborhood_for(point, classes))
   }
 
   claim neighborhoods_for(points, classes).count(around => rules.winning_rule(around) == rule)
     == if rule is some(number) {
       wins_so_far(points, number, cubes, rules.variants(), cubes.size)
     } else {
-      points.filter(point => first_fit(point, cubes) == none).size
+      points.filter(point => winning_cube(point, cubes) == none).size
     }
 
   if points.last() is some(last) {
@@ -143,7 +147,7 @@ proof fn Survey.say_what_hides(self, rule: Size, hidden: Size) {
   prove every point: Point {
     (is_made_of(point, @classes.size)
         and @rules.hides_at(neighborhood_for(point, @classes), rule, hidden))
-      == ((any a in @by_rule[rule] { first_fit(point, @cubes) == a })
+      == ((any a in @by_rule[rule] { winning_cube(point, @cubes) == a })
         and any b in @by_rule[hidden] { @cubes[b].fits(point) })
   } by {
     @say_what_happens_at(point, rule, hidden)
@@ -167,7 +171,7 @@ proof fn Survey.say_what_happens_at(self, point: Point, rule: Size, other: Size)
     none
   }
 
-  claim first_fit(point, @cubes) == winner
+  claim winning_cube(point, @cubes) == winner
   claim if winner is some(index) {
     @by_rule[rule].has(index) == (@rules.variants()[index].rule == rule)
   }
