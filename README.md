@@ -191,4 +191,4 @@ Nothing panics, apart from what's listed under "What can panic". That and the ru
 - A rule's default symmetry and priority, the order of the unhandled list, and the wording of errors.
 - That another project can run the examples above, release a program without repeating any of these proofs, release a claim about a tiling's cells and look up each method. Scripts in test/ try those.
 
-The tests also compare the package with a separate plain version on random rules, grids, edits, replacements and checks. test/large.stet reads and edits grids of four million cells, and tests that replacing a few of them takes under a tenth as long as processing them all. test/large_check.stet checks 47-tile sets for twelve terrains and 64, and times a limit on gaps. test/transitions.stet times several styles of transition tile for up to 64 terrains. Memory was only measured by hand.
+The tests also compare the package with a separate plain version on random rules, grids, edits, replacements and checks. test/tile_large_grids.stet reads and edits grids of four million cells, and tests that replacing a few of them takes under a tenth as long as processing them all. test/check_tile_sets.stet checks 47-tile sets for twelve terrains and 64, and times a limit on gaps. test/check_transitions.stet times several styles of transition tile for up to 64 terrains. Memory was only measured by hand.

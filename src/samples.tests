@@ -35,24 +35,6 @@ pub fn rule_of(
   Rule { pattern: pattern_of(picture), outcome, symmetry, priority }
 }
 
-const tile_pictures: List<Text> = [
-  "?x? x#x ?x?", "?#? x#x ?x?", "?#? x#x ?#?", "?#x x## ?x?", "?## x## ?x?",
-  "?#x x## ?#x", "?## x## ?#x", "?#x x## ?##", "?## x## ?##", "x#x ### x#x",
-  "x## ### x#x", "x## ### x##", "x## ### ##x", "x## ### ###", "### ### ###",
-]
-
-// Returns the fifteen rules of a 47-tile set for one class. Each has an outcome of its own.
-pub fn tile_set(class: Char) -> List<Rule<Char, Int>> {
-  var symbols = legend()
-  symbols['#'] = :one_of([class])
-  symbols['x'] = :none_of([class])
-  List.filled_by(15, index => Rule {
-    pattern: Pattern.parse(tile_pictures[index], symbols),
-    outcome: Int(class) * 15 + index,
-    symmetry: :turn,
-  })
-}
-
 // No random rule names the last class.
 const classes = ['#', '.', '~', 'z']
 

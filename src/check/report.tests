@@ -2,7 +2,8 @@ import random
 import ../model
 import ../pattern { Want, all_neighborhoods }
 import ../rules { Pick, Rule }
-import ../samples { neighborhood_of, pattern_of, random_class, random_rules, rule_of, tile_set }
+import ../samples { neighborhood_of, pattern_of, random_class, random_rules, rule_of }
+import ../terrains { tile_sets }
 
 fn report_for(rules: [Rule<Char, Int>], classes: Str, max_gaps: Size? = none) -> Report<Char> {
   RuleSet.new(rules).check(classes.char_list(), max_gaps)
@@ -174,14 +175,14 @@ test "there's no tie where a rule of higher priority wins" {
 }
 
 test "a whole 47-tile set has nothing wrong" {
-  report = report_for(tile_set('#') + [rule_of("??? ?x? ???", 0)], "#.")
+  report = report_for(tile_sets(['#']) + [rule_of("??? ?x? ???", 0)], "#.")
   expect report.wins == [16, 64, 32, 32, 32, 16, 16, 16, 16, 1, 4, 4, 2, 4, 1, 256]
   expect report.unhandled_count == 0 and report.gaps == []
   expect report.idle_rules == [] and report.ties == []
 }
 
 test "a 47-tile set that lacks a rule has a gap for each of its turns" {
-  var rules = tile_set('#') + [rule_of("??? ?x? ???", 0)]
+  var rules = tile_sets(['#']) + [rule_of("??? ?x? ???", 0)]
   rules.remove(1)
   report = report_for(rules, "#.")
   expect report.unhandled_count == 64
@@ -190,7 +191,7 @@ test "a 47-tile set that lacks a rule has a gap for each of its turns" {
 
 test "a rule that one of twelve terrains lacks is found" {
   terrains = "abcdefghijkl"
-  var rules = terrains.char_list().flat_map(tile_set)
+  var rules = tile_sets(terrains.char_list())
   rules.remove(11 * 15 + 1)
   report = report_for(rules, terrains)
   expect report.unhandled_count == 110_398_464 and report.gaps.size == 4
