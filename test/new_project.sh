@@ -9,18 +9,3 @@ cd "$project"
 
 stet new . tool empty
 stet add "$package" local/gridrules > added.txt
-
-# Adds a claim that has nothing to do with the package, and checks that a release proves just that.
-release_with_own_claim() {
-  cat >> src/main.stet <<END
-
-fn larger(a: Int, b: Int) -> Int {
-  claim result >= a
-
-  max(a, b)
-}
-END
-
-  stet release > released.txt 2>&1 && grep -q '^Proved  *1 claim,' released.txt ||
-    { cat released.txt; exit 1; }
-}
