@@ -95,6 +95,15 @@ proof fn wide_places_divide(cube: Cube) {
   } else {
     every point: Point { not cube.fits(point) or point == cube.first() }
   }
+
+  // Without this step the search is long.
+  prove every point: Point {
+    if wide_place(cube) is none and cube.fits(point) { point == cube.first() }
+  } by {
+    prove every p in 0..9 { point[p] == cube.first()[p] } by {
+      prove range_list(0, 9)[p] == p and cube.masks[p] & ~only_bit(cube.first()[p]) == 0
+    }
+  }
 }
 
 proof fn lone_point_counts_once(class_count: ClassCount, bounds: Cube, holes: [Cube], lone: Point) {
